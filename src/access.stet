@@ -1,0 +1,38 @@
+// Who may see what. A group may do anything with its own rows, and nothing with another's.
+import error
+import server/http
+import server/private_rows { Private, Reader }
+import server/saved_state { Tx }
+import ./state { State, Survey, SurveyKey }
+
+// Who is asking. The field is private, so that other modules can't read a row by themselves.
+pub check Viewer { reader: Reader }
+
+pub fn viewer_for(caller: http.SignedIn<Text>) -> Viewer {
+  claim result.reader.owner == caller.id
+
+  Viewer { reader: private_rows.read_as(caller.id) }
+}
+
+// The group that a change is made for, which a handler can't set.
+pub fn writer_for(tx: Tx) -> Viewer {
+  claim result.reader.owner == tx.user_id
+
+  Viewer { reader: private_rows.read_as(tx.user_id) }
+}
+
+pub fn Viewer.group(self) -> Str { @reader.owner }
+
+pub fn Viewer.survey_key(self, name: Str) -> SurveyKey { (@group(), name) }
+
+// Returns none if there's no row, or it's another group's.
+pub fn Viewer.open<T: Copy>(self, stored: read Private<T>?) -> T? {
+  claim if result is not none { stored is some(row) and row.owner == @reader.owner }
+
+  (try stored).read(@reader)
+}
+
+// Another group's survey gets 404, as if it didn't exist.
+pub fn Viewer.survey(self, state: State, name: Str) -> Survey {
+  error.found(@open(state.surveys.get(@survey_key(name))))
+}

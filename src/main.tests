@@ -1,0 +1,81 @@
+// These tests run the real server on a simulated network, disk and clock.
+import tasks
+import server/access_test { Customer }
+import server/request_search
+import server/scenarios { Reply, TestClient, anonymous, as_user, day, kill, start, wait }
+import server/two_worlds
+
+fn with_server(scenario: fn()) { scenarios.run(main, scenario) }
+
+fn sign_up(name: Str) -> TestClient {
+  as_user(name).with_login(anonymous().post("/join", "name={name}&password={name}+password", :form))
+}
+
+fn log_in(name: Str) -> TestClient {
+  as_user(name)
+    .with_login(anonymous().post("/login", "name={name}&password={name}+password", :form))
+}
+
+const small_survey = "x,y,thickness\n0,0,12\n100,0,7.5\n0,100,6\n100,100,2\n200,200,0\n"
+
+fn upload(client: TestClient, name: Str, file: Str = small_survey) -> Reply {
+  client.put("/surveys/{name}", file, :text)
+}
+
+test "a survey is saved once under its name, and survives a crash" with scenarios {
+  with_server(() => {
+    etna = sign_up("etna")
+    expect upload(etna, "may").status() == 201
+    expect upload(etna, "may.csv").text_at("error") == "bad_name"
+
+    kill()
+    start([])
+    expect upload(etna, "may").status() == 200
+    expect upload(etna, "may", "{small_survey}5,5,5\n").text_at("error") == "name_taken"
+    expect etna.get("/surveys/may/file").body == small_survey
+    expect sign_up("hekla").get("/surveys/may/file").status() == 404
+  })
+}
+
+test "when two files race for one name, only one is saved" with scenarios {
+  with_server(() => {
+    etna = sign_up("etna")
+    statuses = simulate(only: [], () => {
+      tasks.map_index(2, i => upload(etna, "may", "{small_survey}5,5,{i}\n").status())
+    })
+
+    expect statuses.has(201) and statuses.has(409)
+  })
+}
+
+fn set_up_customer(name: Str) -> Customer {
+  (owner, spare) = (sign_up(name), log_in(name))
+  expect upload(owner, "{name}-may").status() == 201
+  Customer { people: [owner], leavers: [(spare, spare.new_request("POST", "/logout", ""))] }
+}
+
+// The next three tests find each route by themselves.
+test "each route keeps groups apart" with scenarios {
+  set_time_limit(5m)
+  access_test.run(with_server, set_up_customer)
+}
+
+test "no sequence of requests breaks a rule" (seed: request_search.Seed) with scenarios {
+  request_search.run(with_server, seed, set_up_customer)
+}
+
+test "nobody else can tell that a group has a survey" with scenarios {
+  two_worlds.run(with_server, worlds => {
+    (etna, hekla) = (set_up_customer("etna").people[0], set_up_customer("hekla").people[0])
+    _ = worlds.secretly(owner: etna, outsiders: [hekla, anonymous()], () => upload(etna, "june"))
+  })
+}
+
+test "an old session needs the password to delete the account" with scenarios {
+  with_server(() => {
+    etna = sign_up("etna")
+    wait(day)
+    expect etna.delete("/me").status() == 403
+    expect etna.call("DELETE", "/me", `{"password":"etna password"}`).status() == 204
+  })
+}
