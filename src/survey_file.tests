@@ -1,0 +1,95 @@
+fn report(rows: Rows) -> List<Text> {
+  rows.rejections.map(rejection => "{rejection.line}: {rejection.reason.message()}")
+}
+
+test "each bad row is reported with its line number and its reason" {
+  rows = read("""
+    x,y,thickness
+    0,0,12.5
+
+    1,1
+    1,1,2,5
+    ,1,2
+    1,north,2
+    1,1,NaN
+    1,1,-0.5
+    1e9,1,2
+    1,1,1e7
+    "1,1,2
+    0.0004,0,3
+    1,1,2"
+    1,1,2
+    """)
+
+  expect rows.sites.map(site => site.line) == [2, 15]
+  expect report(rows) == [
+    "4: it doesn't have as many cells as the header",
+    "5: it doesn't have as many cells as the header",
+    "6: x is missing",
+    "7: y isn't a number",
+    "8: thickness isn't a number",
+    "9: thickness is negative",
+    "10: x is out of range",
+    "11: thickness is out of range",
+    "12: it has a stray quote or carriage return",
+    "13: it has the same position as line 2",
+    "14: it has a stray quote or carriage return",
+  ]
+}
+
+test "a spreadsheet's export is read, whatever its separator and its other columns" {
+  file = "\u{feff}Thickness|Site| Y |X\r\n 4.5 |\"Quarry| north\"|-2|1e3\r\n"
+  rows = read(file.replace("|", each(",", ";", "\t")))
+  expect rows.sites == [Site { line: 2, at: Point { x: 1000, y: -2 }, thickness: 4.5 }]
+  expect rows.rejections.is_empty()
+}
+
+test "a name that isn't UTF-8 doesn't cost its row" {
+  expect read(concat(["x,y,thickness,site\n1,2,3,Gr", [0xed], "msey"])).sites.size == 1
+}
+
+test "a carriage return doesn't hide the rest of its line" {
+  expect report(read("x,y,thickness\n1,2,3\r4,5,6\n")).size == 1
+}
+
+expect "{read("x,y,thickness\n1,2,-0").sites[0].thickness}" == "0"
+
+test "a file needs a header that names each column once" {
+  expect read(each("", "1,2,3", "lat,lon,thickness", "x,y,x,thickness")) fails FileError.bad_header
+}
+
+test "a file may have 20,000 rows" {
+  file = "x,y,thickness" + "\n,,".repeat(20_000)
+  expect read(file + each("", "\n")).rejections.size == 20_000
+  expect read(file + "\n,,") fails FileError.too_many_rows
+}
+
+// There are few positions, so that rows often share one.
+type Small = Int where 0 <= it <= 2
+type Line = good(x: Small, y: Small, thickness: u8) | blank | junk(Text)
+
+test "each row is one site with its own numbers, or is rejected" (lines: List<Line>) {
+  var file = "x,y,thickness\n", sites = List<Site>(), rejected_lines = List<Int>()
+  for index, line in lines {
+    match line {
+      :good(x, y, thickness) => {
+        file.add("{x},{y},{thickness}\n")
+        at = Point { x: plane.Meters(x), y: plane.Meters(y) }
+        if sites.any(site => site.at == at) {
+          rejected_lines.push(index + 2)
+        } else {
+          sites.push(Site { line: index + 2, at, thickness: F64(thickness) })
+        }
+      }
+      :blank => file.add(" \r\n")
+      :junk(text) => {
+        file.add("?{text.replace("\n", "")}\n")
+        rejected_lines.push(index + 2)
+      }
+    }
+  }
+
+  rows = read(file)
+  expect rows.sites == sites
+  expect rows.rejections.map(rejection => rejection.line) == rejected_lines
+}
