@@ -4,6 +4,7 @@ import server/http
 import server/private_rows { Private, Reader }
 import server/saved_state { Tx }
 import ./state { State, Survey, SurveyKey }
+import ./survey_file { Rows }
 
 // Who is asking. The field is private, so that other modules can't read a row by themselves.
 pub check Viewer { reader: Reader }
@@ -35,4 +36,8 @@ pub fn Viewer.open<T: Copy>(self, stored: read Private<T>?) -> T? {
 // Another group's survey gets 404, as if it didn't exist.
 pub fn Viewer.survey(self, state: State, name: Str) -> Survey {
   error.found(@open(state.surveys.get(@survey_key(name))))
+}
+
+pub fn Viewer.survey_rows(self, state: State, name: Str) -> Rows {
+  error.found(@open(state.survey_rows.get(@survey_key(name))))
 }

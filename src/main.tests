@@ -37,6 +37,29 @@ test "a survey is saved once under its name, and survives a crash" with scenario
   })
 }
 
+test "an upload reports what became of each row" with scenarios {
+  with_server(() => {
+    etna = sign_up("etna")
+    uploaded = upload(etna, "may", "x,y,thickness\n1.5,2,3\n4,5,-6\n")
+    expect uploaded.json_at("sites") == `[{"line":2,"x":1.500,"y":2.000,"thickness":3}]`
+    expect uploaded.json_at("rejections") == `[{"line":3,"reason":"thickness is negative"}]`
+    expect etna.get("/surveys/may").body == uploaded.body
+
+    expect upload(etna, "june", "1,2,3").text_at("error") == "bad_header"
+    expect etna.get("/surveys").json_at("surveys") == "[{uploaded.json_at("survey")}]"
+  })
+}
+
+test "a deleted survey is gone, and its name is free" with scenarios {
+  with_server(() => {
+    etna = sign_up("etna")
+    expect upload(etna, "may").status() == 201
+    expect etna.delete("/surveys/may").status() == 204
+    expect ["/surveys/may", "/surveys/may/file"].all(path => etna.get(path).status() == 404)
+    expect upload(etna, "may", "x,y,thickness").status() == 201
+  })
+}
+
 test "when two files race for one name, only one is saved" with scenarios {
   with_server(() => {
     etna = sign_up("etna")
@@ -50,7 +73,8 @@ test "when two files race for one name, only one is saved" with scenarios {
 
 fn set_up_customer(name: Str) -> Customer {
   (owner, spare) = (sign_up(name), log_in(name))
-  expect upload(owner, "{name}-may").status() == 201
+  file = "x,y,thickness,site\n0,0,12,{name}\n100,0,7.5,b\n0,100,6,c\n0,10,11,d\n0,0,1,again\n"
+  expect upload(owner, "{name}-may", file).status() == 201
   Customer { people: [owner], leavers: [(spare, spare.new_request("POST", "/logout", ""))] }
 }
 

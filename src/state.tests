@@ -12,16 +12,23 @@ fn is_allowed(group: Str, make_edit: fn(edit State)) -> Bool {
 }
 
 fn a_survey() -> Survey {
-  Survey { file: attachments.fake_file(), uploaded_at: Moment.epoch() }
+  Survey {
+    file: attachments.fake_file(),
+    uploaded_at: Moment.epoch(),
+    site_count: 0,
+    rejection_count: 0,
+  }
 }
 
 fn add_survey(edit state: State, group: Str, name: Str) {
   state.surveys.put((group, name), Private(group, a_survey()))
+  state.survey_rows.put((group, name), Private(group, Rows { sites: [], rejections: [] }))
 }
 
 test "a group can change only its own rows" {
   expect is_allowed("etna", state => state.surveys.remove(("etna", "0")))
   expect not is_allowed("hekla", state => state.surveys.remove(("etna", "0")))
+  expect not is_allowed("hekla", state => state.survey_rows.remove(("etna", "0")))
   expect not is_allowed("hekla", state => add_survey(edit state, "etna", "1"))
 
   readable_by_etna = Private("etna", a_survey())
@@ -39,6 +46,7 @@ test "a group has at most 1,000 surveys" {
 test "a removed group's rows are deleted, and nobody else's are" {
   var state = State {}, tx = saved_state.fake_tx("etna", Moment.epoch())
   for group in ["etna", "hekla"] { add_survey(edit state, group, "0") }
-  state.remove_group(edit tx, "etna")
+  while state.remove_group(edit tx, "etna") {}
   expect state.surveys.size() == 1 and state.surveys.has(("hekla", "0"))
+  expect state.survey_rows.all().keys() == [("hekla", "0")]
 }

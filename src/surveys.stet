@@ -8,7 +8,9 @@ import server/private_rows { Private }
 import server/rules
 import server/verbs { Verbs }
 import ./access
+import ./plane { Coordinate }
 import ./state { Survey, database }
+import ./survey_file { FileError, Rows }
 
 const max_file_bytes = 8 << 20
 
@@ -17,7 +19,10 @@ pub fn add_routes(edit router: http.Router<Text>) {
     group.write("PUT /surveys/:survey", upload)
   })
 
+  router.read("GET /surveys", list)
+  router.read("GET /surveys/:survey", show)
   router.stream("GET /surveys/:survey/file", download)
+  router.write("DELETE /surveys/:survey", delete)
 }
 
 // A name goes into paths and the names of downloads, so it has only characters that are safe there.
@@ -25,27 +30,69 @@ fn is_valid_name(name: Str) -> Bool {
   1 <= name.size <= 100 and name.bytes.all(c => c.is_letter() or c.is_digit() or c is '-' | '_')
 }
 
-data SurveyView is Json { name: Text, uploaded_at: Moment, bytes: Int, sha256: Text }
+data Summary is Json {
+  name: Text,
+  uploaded_at: Moment,
+  sha256: Text,
+  site_count: Int,
+  rejection_count: Int,
+}
 
-fn view(name: Str, survey: Survey) -> SurveyView {
-  SurveyView {
-    name,
-    uploaded_at: survey.uploaded_at,
-    bytes: survey.file.blob.size,
-    sha256: survey.file.sha256,
+fn summary(name: Str, survey: Survey) -> Summary {
+  Survey { file, uploaded_at, site_count, rejection_count } = survey
+  Summary { name, uploaded_at, sha256: file.sha256, site_count, rejection_count }
+}
+
+data SiteView { line: Int, x: Coordinate, y: Coordinate, thickness: F64 }
+data RejectionView { line: Int, reason: Text }
+
+// What became of each row.
+data Report is Json { survey: Summary, rejections: List<RejectionView>, sites: List<SiteView> }
+
+fn report(name: Str, survey: Survey, rows: Rows) -> Report {
+  Report {
+    survey: summary(name, survey),
+    rejections: rows.rejections.map(row => RejectionView {
+      line: row.line,
+      reason: row.reason.message(),
+    }),
+    sites: rows.sites.map(site => SiteView {
+      line: site.line,
+      x: site.at.x,
+      y: site.at.y,
+      thickness: site.thickness,
+    }),
+  }
+}
+
+fn read_file(bytes: [u8]) -> Rows {
+  survey_file.read(bytes) catch e {
+    fail match e {
+      :bad_header => error.new(
+        422,
+        "The first line has to name the columns x, y and thickness, once each.",
+        code: "bad_header",
+      )
+      :too_many_rows => error.new(
+        422,
+        "A survey may have {survey_file.max_rows} lines after its header.",
+        code: "too_many_rows",
+      )
+    }
   }
 }
 
 // The client names the survey, so an upload that's sent twice is saved once.
-fn upload(caller: SignedIn<Text>, survey: Str, body: http.Body) -> Response {
+fn upload(caller: SignedIn<Text>, request: Request, survey: Str, body: http.Body) -> Response {
   error.check(
     is_valid_name(survey),
     "A survey's name is 1 to 100 letters, digits, hyphens or underscores.",
     code: "bad_name",
   )
 
+  rows = request.compute(() => read_file(body.bytes))
   var at: Size = 0
-  attachments.create(
+  (status, saved) = attachments.create(
     rules.caller(caller),
     caller.id,
     database.upload_folder(),
@@ -60,17 +107,53 @@ fn upload(caller: SignedIn<Text>, survey: Str, body: http.Body) -> Response {
           fail error.conflict("A different file has that name.", code: "name_taken")
         }
 
-        return http.json_of(200, view(survey, earlier))
+        return (u16(200), earlier)
       }
 
-      saved = Survey { file, uploaded_at: tx.now }
-      state.surveys.insert(key, Private(tx.user_id, saved))
-      http.json_of(201, view(survey, saved))
+      new = Survey {
+        file,
+        uploaded_at: tx.now,
+        site_count: rows.sites.size,
+        rejection_count: rows.rejections.size,
+      }
+
+      state.surveys.insert(key, Private(tx.user_id, new))
+      state.survey_rows.insert(key, Private(tx.user_id, rows))
+      (u16(201), new)
     },
   )
+
+  http.json_of(status, report(survey, saved, rows))
+}
+
+data Surveys is Json { surveys: List<Summary> }
+
+// A group's quota keeps this short enough for one reply.
+fn list(caller: SignedIn<Text>, request: Request) -> Surveys {
+  database.read(request, state => {
+    viewer = access.viewer_for(caller)
+    keys = state.surveys.all().under(viewer.group()).keys()
+    Surveys { surveys: keys.map(((_, name)) => summary(name, viewer.survey(state, name))) }
+  })
+}
+
+fn show(caller: SignedIn<Text>, request: Request, survey: Str) -> Report {
+  database.read(request, state => {
+    viewer = access.viewer_for(caller)
+    report(survey, viewer.survey(state, survey), viewer.survey_rows(state, survey))
+  })
 }
 
 fn download(caller: SignedIn<Text>, edit out: http.Stream, request: Request, survey: Str) {
   file = database.read(request, state => access.viewer_for(caller).survey(state, survey).file)
   attachments.send(request, database.upload_folder(), file, "text/csv", "{survey}.csv", edit out)
+}
+
+fn delete(caller: SignedIn<Text>, request: Request, survey: Str) -> Response {
+  database.write(request, caller, (state, tx) => {
+    viewer = access.writer_for(tx)
+    _ = viewer.survey(state, survey)
+    state.remove_survey(viewer.survey_key(survey))
+    http.empty(204)
+  })
 }
