@@ -1,0 +1,40 @@
+import ./samples { deposit, sites_of }
+
+fn bins_of(sites: [Site], max_distance: Distance, bin_count: BinCount) -> List<Bin> {
+  var tally = Tally.new(max_distance, bin_count)
+  tally.add_sites(sites, sites.size)
+  tally.bins()
+}
+
+test "a transect that's worked by hand" {
+  sites = sites_of([(0.0, 0.0, 9.0), (10.0, 0.0, 7.0), (20.0, 0.0, 3.0), (40.0, 0.0, 2.0)])
+
+  // No pair is under 10 m apart, one is exactly 30 m apart, and the one at 40 m is left out.
+  expect bins_of(sites, 30.0, 3) == [
+    Bin { from: 10.0, to: 20.0, pairs: 2, mean_distance: 10.0, semivariance: (4.0 + 16.0) / 4.0 },
+    Bin {
+      from: 20.0,
+      to: 30.0,
+      pairs: 3,
+      mean_distance: 70.0 / 3.0,
+      semivariance: (36.0 + 1.0 + 25.0) / 6.0,
+    },
+  ]
+}
+
+test "each pair is counted once, however the work is divided" (
+  part: BinCount,
+  bin_count: BinCount,
+) {
+  sites = deposit(60)
+  var tally = Tally.new(2000.0, bin_count)
+  while tally.sites_done < sites.size { tally.add_sites(sites, part) }
+  expect tally.bins() == bins_of(sites, 2000.0, bin_count)
+  expect tally.bins().sum(bin => bin.pairs) == 60 * 59 / 2
+  expect tally.bins().all(bin => bin.from <= bin.mean_distance < bin.to)
+}
+
+test "the default distance always takes in a pair" {
+  sites = deposit(each(2, 3, 29, 30, 100), each(1, 2, 3))
+  expect not bins_of(sites, default_max_distance(sites), 15).is_empty()
+}
