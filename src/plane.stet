@@ -36,6 +36,14 @@ pub fn Bounds.around(points: [Point]) -> Bounds {
   Bounds { low, high }
 }
 
+// No point within the bounds is nearer than this.
+pub fn Bounds.distance_to(self, point: Point) -> F64 {
+  point.distance_to(Point {
+    x: max(@low.x, min(point.x, @high.x)),
+    y: max(@low.y, min(point.y, @high.y)),
+  })
+}
+
 expect Point { x: -1, y: 2 }.distance_to(Point { x: 2, y: 6 }) == 5.0
 expect coordinate_of(0.1 + 0.2) == coordinate_of(0.3)
 expect coordinate_of(-12.3456) == -12.346
