@@ -1,0 +1,30 @@
+// The deposit's mapped edge: a polygon, whose last corner joins its first.
+import ./plane { Point }
+
+pub const max_corners = 10_000
+
+pub data Edge { corners: List<Point> } where 3 <= corners.size <= max_corners
+
+// A point on the edge itself is part of the deposit. Any other is inside if a line going east from
+// it crosses the edge an odd number of times.
+pub fn Edge.encloses(self, point: Point) -> Bool {
+  var is_inside = false, from = @corners[@corners.size - 1]
+  for to in @corners {
+    (south, north) = if from.y <= to.y { (from, to) } else { (to, from) }
+    from = to
+    if point.y < south.y or point.y > north.y { continue }
+    turn = cross_product(south, north, point)
+    if turn == 0 and min(south.x, north.x) <= point.x <= max(south.x, north.x) { return true }
+
+    // A side doesn't include its northern end, so a line through a corner isn't counted twice.
+    if turn > 0 and point.y < north.y { is_inside = not is_inside }
+  }
+
+  is_inside
+}
+
+// This is positive if `point` is to the left of the line from `from` to `to`, and 0 if it's on it.
+fn cross_product(from: Point, to: Point, point: Point) -> i128 {
+  i128((to.x - from.x).units) * i128((point.y - from.y).units)
+    - i128((to.y - from.y).units) * i128((point.x - from.x).units)
+}
