@@ -1,5 +1,6 @@
 // Made-up surveys, for tests.
 import random
+import ./edge { Edge }
 import ./plane { Point }
 import ./survey_file { Site }
 
@@ -25,4 +26,9 @@ pub fn deposit(count: Size, seed: u8 = 1) -> List<Site> {
   }
 
   sites_of(rows)
+}
+
+// An edge whose southwest corner is at (0, 0).
+pub fn square(side: F64) -> Edge {
+  Edge { corners: [point(0.0, 0.0), point(side, 0.0), point(side, side), point(0.0, side)] }
 }

@@ -1,0 +1,86 @@
+// The work of one run, from a survey's sites to its grid.
+//
+// It's done in short turns, each of which starts from a `Stage` and returns the next. So other
+// groups' turns can come in between, and a saved stage is all that's needed to go on after a crash.
+import ./edge { Edge }
+import ./grid { Grid }
+import ./kriging
+import ./model { Fit, Shape }
+import ./prediction { Cell }
+import ./survey_file { Site }
+import ./variogram { Bin, BinCount, Distance, Tally }
+
+pub const min_sites = 3
+
+// On the largest survey, each of these takes some tens of milliseconds.
+const sites_per_turn = 500
+const cells_per_turn = 1_000
+
+// What a group asked for. With no `shape`, the one that fits better is used.
+pub data Plan { grid: Grid, shape: Shape?, bin_count: BinCount, max_distance: Distance }
+
+// Every shape is fitted, so that they can be compared. `used` is the one that the grid comes from.
+pub data Analysis { bins: List<Bin>, fits: List<Fit>, used: Fit }
+
+pub table Failure | message: Str {
+  no_pairs        | "No two sites are within max_distance of each other."
+  unsolvable      | "A cell's weights couldn't be made to add up to one."
+  crashed         | "The server has a bug, which it has logged."
+}
+
+pub type Stage =
+  | binning(Tally)
+  | kriging(Analysis, cells_done: Int)
+  | done(Analysis)
+  | failed(Failure)
+
+// The cells that are numbered from `first` on.
+pub data Block { first: Int, cells: List<Cell> }
+
+pub data Turn { next: Stage, block: Block? = none }
+
+pub fn Plan.first_stage(self) -> Stage { :binning(Tally(@max_distance, @bin_count)) }
+
+pub fn Stage.is_finished(self) -> Bool { self is :done(_) | :failed(_) }
+
+pub fn Stage.analysis(self) -> Analysis? {
+  match self {
+    :kriging(analysis, _) | :done(analysis) => analysis
+    :binning(_) | :failed(_) => none
+  }
+}
+
+pub fn take_turn(plan: Plan, stage: Stage, sites: [Site], edge: Edge) -> Turn {
+  match stage {
+    :binning(tally) => Turn { next: bin_more(plan, tally, sites) }
+    :kriging(analysis, cells_done) => krige_more(plan.grid, analysis, cells_done, sites, edge)
+    :done(_) | :failed(_) => Turn { next: stage }
+  }
+}
+
+fn bin_more(plan: Plan, take tally: Tally, sites: [Site]) -> Stage {
+  tally.add_sites(sites, sites_per_turn)
+  if tally.sites_done < sites.size { return :binning(tally) }
+  bins = tally.bins()
+  if bins.is_empty() { return :failed(:no_pairs) }
+
+  fits = Shape.all.map(shape => model.fit(shape, bins))
+  allowed = fits.filter(fit => plan.shape is none or plan.shape == fit.model.shape)
+  used = allowed.min_by(fit => fit.error) else panic("every shape is fitted")
+  :kriging(Analysis { bins, fits, used }, 0)
+}
+
+fn krige_more(cells: Grid, analysis: Analysis, first: Int, sites: [Site], edge: Edge) -> Turn {
+  end = min(first + cells_per_turn, cells.cell_count())
+  centers = List.filled_by(end - first, i => cells.center(first + i))
+  predicted = prediction.predict(
+    sites, analysis.used.model, edge, centers,
+  ) catch kriging.Unsolvable(_) {
+    return Turn { next: :failed(:unsolvable) }
+  }
+
+  Turn {
+    next: if end < cells.cell_count() { :kriging(analysis, end) } else { :done(analysis) },
+    block: Block { first, cells: predicted },
+  }
+}

@@ -1,0 +1,88 @@
+import sim
+import ./samples { deposit, point, sites_of, square }
+
+fn plan_for(sites: [Site], cells: Grid, shape: Shape? = none) -> Plan {
+  Plan { grid: cells, shape, bin_count: 15, max_distance: variogram.default_max_distance(sites) }
+}
+
+// Returns the last stage, and all the cells.
+fn finish(plan: Plan, sites: [Site], edge: Edge) -> (Stage, List<Cell>) {
+  var stage = plan.first_stage(), cells = List<Cell>()
+  while not stage.is_finished() {
+    turn = take_turn(plan, stage, sites, edge)
+    if turn.block is some(block) {
+      expect block.first == cells.size and block.cells.size <= cells_per_turn
+      cells.extend(block.cells)
+    }
+
+    stage = turn.next
+  }
+
+  (stage, cells)
+}
+
+test "the map of a noisy survey is close to the deposit that it came from" {
+  sites = deposit(600)
+  cells = Grid(point(50.0, 50.0), 100, 10, 10)
+  (stage, predicted) = finish(plan_for(sites, cells), sites, square(1000.0))
+  expect stage is :done(_) and predicted.size == 100
+  for number, cell in predicted {
+    center = cells.center(number)
+    truth = 50.0 * (-((F64(center.x) - 200.0) / 2.0).hypot(F64(center.y) - 500.0) / 150.0).exp()
+    expect cell.thickness.is_near(truth, 0.15 * truth)
+  }
+}
+
+test "a grid that takes several turns has each cell once, in its place" {
+  sites = deposit(5)
+  cells = Grid(point(0.0, 0.0), 25, each(40, 41), 50)
+  (stage, predicted) = finish(plan_for(sites, cells), sites, square(1000.0))
+  :done(analysis) = stage else panic("the run failed")
+  centers = List.filled_by(cells.cell_count(), number => cells.center(number))
+  expect predicted == prediction.predict(sites, analysis.used.model, square(1000.0), centers)
+}
+
+test "the shape that's asked for is used, and otherwise the better fit" {
+  sites = deposit(40, each(1, 2, 3))
+  wanted: Shape? = each(none, some(Shape.spherical), some(Shape.exponential))
+  (stage, _) = finish(plan_for(sites, Grid(point(0.0, 0.0), 1, 1, 1), wanted), sites, square(9.0))
+  :done(analysis) = stage else panic("the run failed")
+  expect analysis.fits.map(fit => fit.model.shape) == [:spherical, :exponential]
+  match wanted {
+    some(shape) => expect analysis.used.model.shape == shape
+    none => expect analysis.fits.all(fit => analysis.used.error <= fit.error)
+  }
+}
+
+test "a run fails if no pair is near enough to bin" {
+  sites = deposit(5)
+  plan = Plan { ..plan_for(sites, Grid(point(0.0, 0.0), 1, 1, 1)), max_distance: 0.5 }
+  expect finish(plan, sites, square(9.0)).0 == :failed(:no_pairs)
+}
+
+// Sites and cells share a small lattice, so they're often in line, tied or on top of each other.
+type Small = Int where 0 <= it <= 5
+
+test "any survey's map keeps the spec's rules" (rows: List<(Small, Small, u8)>, shape: Shape?) {
+  scale = sim.one_of([0.0, 1e-160, 1.0, 3000.0])
+  lines = rows.map(((x, y, thickness)) => "\n{x},{y},{F64(thickness) * scale}")
+  sites = survey_file.read("x,y,thickness{lines.join("")}").sites
+  if sites.size < min_sites { return }
+
+  cells = Grid(point(0.0, 0.0), 1, 7, 7)
+  (stage, predicted) = finish(plan_for(sites, cells, shape), sites, square(5.0))
+  :done(analysis) = stage else panic("the run failed")
+  expect analysis.fits.all(
+    fit => 0.0 <= fit.model.nugget <= fit.model.sill() and fit.model.range > 0.0
+  )
+  for number, cell in predicted {
+    expect 0.0 <= cell.thickness < 1e7 and 0.0 <= cell.variance < 1e14
+    if number % 7 == 6 or number / 7 == 6 {
+      expect cell.thickness == 0.0
+    } else {
+      expect cell.weight_sum is some(sum) and sum.is_near(1.0, 1e-9)
+    }
+
+    expect sites.all(site => site.at != cells.center(number) or site.thickness == cell.thickness)
+  }
+}

@@ -1,0 +1,58 @@
+// What the map says at each cell.
+import ./edge { Edge }
+import ./grid { Grid }
+import ./kriging
+import ./model { Model }
+import ./nearest { SiteIndex }
+import ./plane { Point }
+import ./survey_file { Site }
+
+// Kriging from every site would take time that's cubic in their number, and far ones get almost no
+// weight anyway.
+const neighbor_count = 32
+
+// How a cell got its thickness. `clipped` means that kriging gave a value below zero.
+pub type Basis = kriged | clipped | measured | beyond_edge
+
+// Nothing is weighted beyond the edge, so there `weight_sum` is none.
+pub data Cell { basis: Basis, thickness: F64, variance: F64, weight_sum: F64? }
+
+// Returns a cell for each center.
+pub fn predict(sites: [Site], fitted: Model, edge: Edge, centers: [Point]) -> List<Cell> {
+  index = SiteIndex(sites)
+  measurements = Map.of(sites, site => (site.at, site.thickness))
+  var cells = List<Cell>()
+  for center in centers {
+    if not edge.encloses(center) {
+      cells.push(Cell { basis: :beyond_edge, thickness: 0.0, variance: 0.0, weight_sum: none })
+    } else if measurements.get(center) is some(thickness) {
+      // Kriging would give this site all of the weight, but only to within rounding.
+      cells.push(Cell { basis: :measured, thickness, variance: 0.0, weight_sum: 1.0 })
+    } else {
+      cells.push(krige(index.nearest(center, neighbor_count), fitted, center))
+    }
+  }
+
+  cells
+}
+
+fn krige(neighbors: [Site], fitted: Model, center: Point) -> Cell {
+  kriging.Estimate { thickness, variance, weight_sum } = kriging.estimate(neighbors, fitted, center)
+  if thickness < 0.0 {
+    Cell { basis: :clipped, thickness: 0.0, variance, weight_sum }
+  } else {
+    Cell { basis: :kriged, thickness, variance, weight_sum }
+  }
+}
+
+// The sites that found ash where the edge says that there's none.
+pub fn ash_beyond_edge(sites: [Site], edge: Edge) -> List<Site> {
+  sites.filter(site => site.thickness > 0.0 and not edge.encloses(site.at))
+}
+
+// Finds a site whose cell would have to be both its measurement and zero.
+pub fn contradiction(sites: [Site], edge: Edge, cells: Grid) -> Site? {
+  try sites.first_where(site => {
+    site.thickness > 0.0 and cells.has_center(site.at) and not edge.encloses(site.at)
+  })
+}
