@@ -3,7 +3,8 @@ import error
 import server/http
 import server/private_rows { Private, Reader }
 import server/saved_state { Tx }
-import ./state { State, Survey, SurveyKey }
+import ./edge { Edge }
+import ./state { Run, RunKey, State, Survey, SurveyKey }
 import ./survey_file { Rows }
 
 // Who is asking. The field is private, so that other modules can't read a row by themselves.
@@ -26,6 +27,8 @@ pub fn Viewer.group(self) -> Str { @reader.owner }
 
 pub fn Viewer.survey_key(self, name: Str) -> SurveyKey { (@group(), name) }
 
+pub fn Viewer.run_key(self, survey: Str, id: Str) -> RunKey { (@group(), survey, id) }
+
 // Returns none if there's no row, or it's another group's.
 pub fn Viewer.open<T: Copy>(self, stored: read Private<T>?) -> T? {
   claim if result is not none { stored is some(row) and row.owner == @reader.owner }
@@ -40,4 +43,23 @@ pub fn Viewer.survey(self, state: State, name: Str) -> Survey {
 
 pub fn Viewer.survey_rows(self, state: State, name: Str) -> Rows {
   error.found(@open(state.survey_rows.get(@survey_key(name))))
+}
+
+pub fn Viewer.run(self, state: State, survey: Str, id: Str) -> Run {
+  error.found(@open(state.runs.get(@run_key(survey, id))))
+}
+
+// Returns a survey's runs and their ids, oldest first.
+pub fn Viewer.runs(self, state: State, survey: Str) -> List<(Text, Run)> {
+  _ = @survey(state, survey)
+  var found = List<(Text, Run)>()
+  for (_, _, id) in state.runs.all().under(@survey_key(survey)).keys() {
+    found.push((id, @run(state, survey, id)))
+  }
+
+  found
+}
+
+pub fn Viewer.edge(self, state: State, survey: Str, id: Str) -> Edge {
+  error.found(@open(state.edges.get(@run_key(survey, id))))
 }

@@ -1,6 +1,7 @@
 // A grid of square cells. They're numbered from 0, in rows from west to east, beginning with the
 // southernmost row.
 import json { Json }
+import server/store
 import ./plane { Coordinate, Meters, Point }
 
 // A sheet of this many rows still opens in Excel.
@@ -18,6 +19,7 @@ pub type Grid {
 }
 
 pub Grid is Json
+pub Grid is store.Row
 
 pub type GridError = cells_too_small | too_many_cells | out_of_range
 

@@ -71,10 +71,84 @@ test "when two files race for one name, only one is saved" with scenarios {
   })
 }
 
+const small_grid = `{"x":0,"y":0,"cell_size":50,"columns":5,"rows":4}`
+const square_edge = "[[0,0],[150,0],[150,150],[0,150]]"
+
+// `more` is any other fields, each after a comma.
+fn submit(
+  client: TestClient,
+  survey: Str,
+  cells: Str = small_grid,
+  edge: Str = square_edge,
+  more: Str = "",
+) -> Reply {
+  client.post("/surveys/{survey}/runs", "\{\"grid\":{cells},\"edge\":{edge}{more}}")
+}
+
+fn group_with_survey(name: Str, file: Str = small_survey) -> TestClient {
+  client = sign_up(name)
+  expect upload(client, "may", file).status() == 201
+  client
+}
+
+test "a run is saved with its survey, which can't be deleted before it" with scenarios {
+  with_server(() => {
+    etna = group_with_survey("etna", "{small_survey}170,0,0.5\n")
+    submitted = submit(etna, "may")
+    expect submitted.status() == 202 and submitted.text_at("status") == "queued"
+    expect submitted.int_at("sites_beyond_edge") == 1
+
+    id = submitted.text_at("id")
+    expect etna.get("/surveys/may/runs").text_at("runs.0.id") == id
+    expect etna.get("/surveys/may/runs/{id}").json_at("edge.1") == "[150.000,0.000]"
+    expect etna.delete("/surveys/may").status() == 409
+    expect etna.delete("/surveys/may/runs/{id}").status() == 204
+    expect etna.get("/surveys/may/runs/{id}").status() == 404
+    expect etna.delete("/surveys/may").status() == 204
+  })
+}
+
+test "a run that can't be done is refused, with the reason" with scenarios {
+  with_server(() => {
+    etna = group_with_survey("etna")
+    expect submit(etna, "june").status() == 404
+    expect submit(etna, "may", small_grid.replace("50", "0.0004")).text_at("error") == "bad_grid"
+    expect submit(etna, "may", edge: "[[0,0],[1,1]]").text_at("error") == "bad_edge"
+    expect submit(etna, "may", more: `,"model":"gaussian"`).text_at("field") == "model"
+
+    // The edge leaves out (100, 100), which is both a cell's center and a site with ash.
+    cut_off = submit(etna, "may", edge: "[[0,0],[150,0],[0,150]]")
+    expect cut_off.text_at("error") == "ash_beyond_edge" and cut_off.contains("Line 5 ")
+
+    expect upload(etna, "two", "x,y,thickness\n0,0,1\n1,1,2\n").status() == 201
+    expect submit(etna, "two").text_at("error") == "too_few_sites"
+    expect etna.get("/surveys/may/runs").int_at("runs.size") == 0
+  })
+}
+
+test "a run isn't attached to a file that replaces its survey meanwhile" with scenarios {
+  with_server(() => {
+    etna = group_with_survey("etna")
+    (submitted, replaced) = simulate(
+      only: [],
+      () => tasks.all(
+        () => submit(etna, "may"),
+        () => etna.delete("/surveys/may").status() == 204
+          and upload(etna, "may", "x,y,thickness").status() == 201,
+      ),
+    )
+
+    expect (submitted.status() == 202) != replaced
+  })
+}
+
 fn set_up_customer(name: Str) -> Customer {
   (owner, spare) = (sign_up(name), log_in(name))
   file = "x,y,thickness,site\n0,0,12,{name}\n100,0,7.5,b\n0,100,6,c\n0,10,11,d\n0,0,1,again\n"
   expect upload(owner, "{name}-may", file).status() == 201
+  options = `,"model":"spherical","bins":4,"max_distance":200`
+  expect submit(owner, "{name}-may", more: options).status() == 202
+  expect upload(owner, "{name}-spare", file).status() == 201
   Customer { people: [owner], leavers: [(spare, spare.new_request("POST", "/logout", ""))] }
 }
 
@@ -92,6 +166,7 @@ test "nobody else can tell that a group has a survey" with scenarios {
   two_worlds.run(with_server, worlds => {
     (etna, hekla) = (set_up_customer("etna").people[0], set_up_customer("hekla").people[0])
     _ = worlds.secretly(owner: etna, outsiders: [hekla, anonymous()], () => upload(etna, "june"))
+    _ = hekla.delete("/surveys/june")
   })
 }
 

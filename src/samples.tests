@@ -13,7 +13,11 @@ pub fn point(x: F64, y: F64) -> Point {
 
 // Each row has x, y and a thickness.
 pub fn sites_of(rows: [(F64, F64, F64)]) -> List<Site> {
-  List.filled_by(rows.size, i => Site { line: i + 2, at: point(rows[i].0, rows[i].1), thickness: rows[i].2 })
+  List.filled_by(rows.size, i => Site {
+    line: i + 2,
+    at: point(rows[i].0, rows[i].1),
+    thickness: rows[i].2,
+  })
 }
 
 // Sites scattered over a square kilometer, where the ash thins away from a vent at (200, 500).

@@ -3,6 +3,8 @@ import server/attachments
 import server/private_rows { Private }
 import server/saved_state { Tx }
 import server/store
+import ./edge { Edge }
+import ./job { Plan, Stage }
 import ./survey_file { Rows }
 
 // A survey never changes once it's uploaded.
@@ -16,10 +18,18 @@ pub data Survey {
 // The group's id, and the name that the group gave the survey.
 pub type SurveyKey = (Text, Text)
 
+// `sites_beyond_edge` counts only the sites that found ash.
+pub data Run { submitted_at: Moment, plan: Plan, sites_beyond_edge: Int, stage: Stage }
+
+// A survey's key, and then the run's id.
+pub type RunKey = (Text, Text, Text)
+
 // What's large is kept on disk, apart from the small rows that lists show.
 pub type State {
   pub surveys: store.Table<SurveyKey, Private<Survey>> = store.Table(),
   pub survey_rows: store.Table<SurveyKey, Private<Rows>, store.OnDisk> = store.Table(),
+  pub runs: store.Table<RunKey, Private<Run>> = store.Table(),
+  pub edges: store.Table<RunKey, Private<Edge>, store.OnDisk> = store.Table(),
 }
 
 pub State is store.Tables
@@ -27,16 +37,28 @@ pub State is store.Tables
 pub const database = saved_state.Database<State>.new()
 
 const max_surveys_per_group = 1_000
+const max_runs_per_group = 200
 
 pub fn State.remove_survey(edit self, key: SurveyKey) {
   @surveys.remove(key)
   @survey_rows.remove(key)
 }
 
+pub fn State.remove_run(edit self, key: RunKey) {
+  @runs.remove(key)
+  @edges.remove(key)
+}
+
 // Deletes some of what a removed group stored, and returns false once nothing is left. It may be
 // too much for one change. The library calls this as that group.
 pub fn State.remove_group(edit self, edit tx: Tx, _group: Str) -> Bool {
-  State { surveys: _, survey_rows: _ } = self  // A new table won't compile until it's listed here.
+  // A new table won't compile until it's listed here.
+  State { surveys: _, survey_rows: _, runs: _, edges: _ } = self
+  if @runs.all().under(tx.user_id).limit(1).keys() is [run] {
+    @remove_run(run)
+    return true
+  }
+
   [key] = @surveys.all().under(tx.user_id).limit(1).keys() else return false
   @remove_survey(key)
   true
@@ -48,12 +70,33 @@ pub State is saved_state.Stored {
 
   fn rules(before: State, after: State, edit tx: Tx) {
     // A new table won't compile until it's listed here.
-    State { surveys, survey_rows } = after
+    State { surveys, survey_rows, runs, edges } = after
     group = tx.user_id
 
     only_own_rows = surveys.all_changes(before.surveys, (key, _, row) => is_own(group, key.0, row))
       and survey_rows.all_changes(before.survey_rows, (key, _, row) => is_own(group, key.0, row))
+      and runs.all_changes(before.runs, (key, _, row) => is_own(group, key.0, row))
+      and edges.all_changes(before.edges, (key, _, row) => is_own(group, key.0, row))
     tx.guard_rule("a group can change only its own rows", only_own_rows)
+
+    runs_have_survey =
+      runs.all_changes(before.runs, (key, _, row) => row is none or surveys.has((key.0, key.1)))
+    tx.guard_rule("a run is of a survey that's stored", runs_have_survey)
+
+    tx.guard_rule(
+      "a survey is kept unchanged for as long as it has runs",
+      surveys.all_changes(
+        before.surveys,
+        (key, earlier, _) => earlier is none or runs.count_under(key) == 0,
+      ),
+      message: "A survey is kept with its results. Delete its runs first.",
+    )
+
+    tx.guard_rule(
+      "a group has at most 200 runs",
+      runs.count_under(group) <= max_runs_per_group,
+      message: "A group may keep 200 runs. Delete one first.",
+    )
 
     tx.guard_rule(
       "a group has at most 1,000 surveys",

@@ -1,0 +1,80 @@
+// How a run is shown to its group.
+import format { Flat }
+import json { Json }
+import ./edge { Edge }
+import ./grid { Grid }
+import ./job { Analysis, Stage }
+import ./model { Shape }
+import ./plane { Coordinate }
+import ./state { Run }
+import ./variogram { Bin }
+
+pub type Status = queued | binning | kriging | done | failed
+
+pub data FitView { model: Shape, nugget: F64, sill: F64, range: F64, error: F64, is_used: Bool }
+
+pub data Summary is Json {
+  id: Text,
+  submitted_at: Moment,
+  status: Status,
+  failure: Text?,
+  grid: Grid,
+  cells_done: Int,
+  bins: Int,
+  max_distance: F64,
+  sites_beyond_edge: Int,
+  fits: List<FitView>,
+}
+
+pub data Detail is Json {
+  summary: Flat<Summary>,
+  variogram: List<Bin>,
+  edge: List<(Coordinate, Coordinate)>,
+}
+
+fn status(stage: Stage) -> Status {
+  match stage {
+    :binning(tally) => if tally.sites_done == 0 { :queued } else { :binning }
+    :kriging(_, _) => :kriging
+    :done(_) => :done
+    :failed(_) => :failed
+  }
+}
+
+pub fn fits(analysis: Analysis) -> List<FitView> {
+  analysis.fits.map(fit => FitView {
+    model: fit.model.shape,
+    nugget: fit.model.nugget,
+    sill: fit.model.sill(),
+    range: fit.model.range,
+    error: fit.error,
+    is_used: fit.model.shape == analysis.used.model.shape,
+  })
+}
+
+pub fn summary(id: Str, run: Run) -> Summary {
+  Summary {
+    id,
+    submitted_at: run.submitted_at,
+    status: status(run.stage),
+    failure: if run.stage is :failed(failure) { failure.message } else { none },
+    grid: run.plan.grid,
+    cells_done: match run.stage {
+      :binning(_) | :failed(_) => 0
+      :kriging(_, cells_done) => cells_done
+      :done(_) => run.plan.grid.cell_count()
+    },
+    bins: run.plan.bin_count,
+    max_distance: run.plan.max_distance,
+    sites_beyond_edge: run.sites_beyond_edge,
+    fits: if run.stage.analysis() is some(analysis) { fits(analysis) } else { [] },
+  }
+}
+
+pub fn detail(id: Str, run: Run, outline: Edge) -> Detail {
+  Detail {
+    summary: Flat(summary(id, run)),
+    variogram: run.stage.analysis()?.bins else [],
+    edge: outline.corners.map(corner => (corner.x, corner.y)),
+  }
+}

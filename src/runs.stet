@@ -1,0 +1,133 @@
+// The routes for runs. A run is one kriging of a survey, onto one grid and within one edge.
+import error
+import json { Json }
+import server/http { Accepted, Reply, Request, Response, SignedIn }
+import server/private_rows { Private }
+import server/verbs { Verbs }
+import ./access
+import ./edge { Edge }
+import ./grid { Grid }
+import ./job { Plan }
+import ./model { Shape }
+import ./plane { Coordinate, Point }
+import ./prediction
+import ./run_view { Detail, Summary }
+import ./state { Run, database }
+import ./survey_file { Site }
+import ./variogram { BinCount, Distance }
+
+pub fn add_routes(edit router: http.Router<Text>) {
+  // An edge may have 10,000 corners.
+  router.with(http.Options { max_body: 1 << 20 }, group => {
+    group.write("POST /surveys/:survey/runs", submit)
+  })
+
+  router.read("GET /surveys/:survey/runs", list)
+  router.read("GET /surveys/:survey/runs/:run", show)
+  router.write("DELETE /surveys/:survey/runs/:run", delete)
+}
+
+// A mapping program exports more decimal places than a Coordinate has, so these are rounded.
+type Number = F64 where -1e8 <= it <= 1e8
+
+data NewGrid { x: Number, y: Number, cell_size: Number, columns: grid.Count, rows: grid.Count }
+
+data NewRun is Json {
+  grid: NewGrid,
+  edge: List<(Number, Number)>,
+  model: Shape? = none,
+  bins: BinCount = 15,
+  max_distance: Distance? = none,
+}
+
+fn rounded(number: Number) -> Coordinate {
+  plane.coordinate_of(number) else panic("a Number is in range")
+}
+
+fn read_grid(new: NewGrid) -> Grid {
+  first = Point { x: rounded(new.x), y: rounded(new.y) }
+  Grid(first, rounded(new.cell_size), new.columns, new.rows) catch e {
+    fail match e {
+      :cells_too_small => error.bad_request("cell_size has to be at least 0.001.", code: "bad_grid")
+      :too_many_cells =>
+        error.bad_request("A grid may have {grid.max_cells} cells.", code: "bad_grid")
+      :out_of_range => error.bad_request("The grid goes past 100,000 km.", code: "bad_grid")
+    }
+  }
+}
+
+fn read_edge(corners: [(Number, Number)]) -> Edge {
+  if not (3 <= corners.size <= edge.max_corners) {
+    fail error.bad_request("An edge has 3 to {edge.max_corners} corners.", code: "bad_edge")
+  }
+
+  Edge { corners: corners.map(((x, y)) => Point { x: rounded(x), y: rounded(y) }) }
+}
+
+fn plan_run(new: NewRun, cells: Grid, outline: Edge, sites: [Site]) -> Plan {
+  if sites.size < job.min_sites {
+    fail error.new(422, "A run needs at least {job.min_sites} sites.", code: "too_few_sites")
+  }
+
+  if prediction.contradiction(sites, outline, cells) is some(site) {
+    fail error.new(
+      422,
+      "Line {site.line} measured ash at a cell's center, but the edge leaves that cell out.",
+      code: "ash_beyond_edge",
+    )
+  }
+
+  max_distance = new.max_distance else variogram.default_max_distance(sites)
+  Plan { grid: cells, shape: new.model, bin_count: new.bins, max_distance }
+}
+
+fn submit(caller: SignedIn<Text>, request: Request, survey: Str, new: NewRun) -> Response {
+  (cells, outline) = (read_grid(new.grid), read_edge(new.edge))
+  (sha256, sites) = database.read(request, state => {
+    viewer = access.viewer_for(caller)
+    (viewer.survey(state, survey).file.sha256, viewer.survey_rows(state, survey).sites)
+  })
+
+  (plan, sites_beyond_edge) = request.compute(() => {
+    (plan_run(new, cells, outline, sites), prediction.ash_beyond_edge(sites, outline).size)
+  })
+
+  database.write(request, caller, (state, tx) => {
+    viewer = access.writer_for(tx)
+    if viewer.survey(state, survey).file.sha256 != sha256 {
+      fail error.conflict("The survey was replaced just now.", code: "survey_replaced")
+    }
+
+    id = tx.new_id()
+    run = Run { submitted_at: tx.now, plan, sites_beyond_edge, stage: plan.first_stage() }
+    state.runs.insert(viewer.run_key(survey, id), Private(tx.user_id, run))
+    state.edges.insert(viewer.run_key(survey, id), Private(tx.user_id, outline))
+    Accepted(run_view.summary(id, run)).respond()
+  })
+}
+
+data Runs is Json { runs: List<Summary> }
+
+fn list(caller: SignedIn<Text>, request: Request, survey: Str) -> Runs {
+  database.read(request, state => {
+    runs = access.viewer_for(caller).runs(state, survey)
+    Runs { runs: runs.map(((id, run)) => run_view.summary(id, run)) }
+  })
+}
+
+fn show(caller: SignedIn<Text>, request: Request, survey: Str, run: Str) -> Detail {
+  database.read(request, state => {
+    viewer = access.viewer_for(caller)
+    run_view.detail(run, viewer.run(state, survey, run), viewer.edge(state, survey, run))
+  })
+}
+
+// This also cancels a run that isn't finished.
+fn delete(caller: SignedIn<Text>, request: Request, survey: Str, run: Str) -> Response {
+  database.write(request, caller, (state, tx) => {
+    viewer = access.writer_for(tx)
+    _ = viewer.run(state, survey, run)
+    state.remove_run(viewer.run_key(survey, run))
+    http.empty(204)
+  })
+}
