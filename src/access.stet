@@ -2,7 +2,7 @@
 import error
 import server/http
 import server/private_rows { Private, Reader }
-import server/saved_state { Tx }
+import server/saved_state { Operator, Tx }
 import ./edge { Edge }
 import ./state { Run, RunKey, State, Survey, SurveyKey }
 import ./survey_file { Rows }
@@ -21,6 +21,13 @@ pub fn writer_for(tx: Tx) -> Viewer {
   claim result.reader.owner == tx.user_id
 
   Viewer { reader: private_rows.read_as(tx.user_id) }
+}
+
+// For background work on a group's run. No route is given an Operator.
+pub fn worker_for(_: Operator, group: Str) -> Viewer {
+  claim result.reader.owner == group
+
+  Viewer { reader: private_rows.read_as(group) }
 }
 
 pub fn Viewer.group(self) -> Str { @reader.owner }

@@ -11,19 +11,27 @@ import server/members
 import server/private_rows
 import server/saved_state
 import server/saved_state_disk
+import server/work_queue
 import ./access
 import ./accounts
+import ./background
 import ./runs
 import ./state { database }
 import ./surveys
 
-// With the claims in access.stet, this shows that a saved row is only read for its own group.
-claim never uses private_rows.read_as except [access.viewer_for, access.writer_for]
+// With the claims in access.stet, this shows that a saved row is only read for its own group,
+// or by background work.
+claim never uses private_rows.read_as except [
+  access.viewer_for,
+  access.writer_for,
+  access.worker_for,
+]
 
 fn add_routes(edit router: http.Router<Text>) {
   accounts.add_routes(edit router)
   surveys.add_routes(edit router)
   runs.add_routes(edit router)
+  background.add_tasks(edit router)
   router.health("/healthz", () => true)
 }
 
@@ -41,7 +49,8 @@ fn main() {
 
   // Check the settings first, since opening the data may upgrade it, and that can't be undone.
   http_config.validate(host)
-  with saved_state.Store = saved_state_disk.open(database) {
+  with saved_state.Store = saved_state_disk.open(database),
+      background.Turns = work_queue.new(background.queue_capacity) {
     cores.each(config.core_count(port), _ => {
       http.serve(
         host,

@@ -1,8 +1,13 @@
 // These tests run the real server on a simulated network, disk and clock.
+import json
 import tasks
 import server/access_test { Customer }
 import server/request_search
-import server/scenarios { Reply, TestClient, anonymous, as_user, day, kill, start, wait }
+import server/scenarios {
+  Reply, TestClient, anonymous, as_user, becomes_true, day, kill, power_loss, set_disk_fault, start,
+  stored_rows, wait,
+}
+import server/scenarios_disk { disk_store_rows }
 import server/two_worlds
 
 fn with_server(scenario: fn()) { scenarios.run(main, scenario) }
@@ -142,12 +147,110 @@ test "a run isn't attached to a file that replaces its survey meanwhile" with sc
   })
 }
 
+// Submits a run of the survey "may", and returns its path.
+fn start_run(client: TestClient, cells: Str = small_grid, more: Str = "") -> Text {
+  "/surveys/may/runs/{submit(client, "may", cells, more: more).text_at("id")}"
+}
+
+fn reaches(client: TestClient, run: Str, status: Str) -> Bool {
+  becomes_true(1m, () => client.get(run).text_at("status") == status)
+}
+
+// Kriging this takes a turn for each row. The cells are all beyond the edge, which is quick to
+// test.
+fn grid_of_turns(turns: Int) -> Text {
+  json.object()
+    .put("x", 1000)
+    .put("y", 0)
+    .put("cell_size", 1)
+    .put("columns", 1000)
+    .put("rows", turns)
+    .finish()
+}
+
+test "a run is done in the background, and shows its variogram and both fits" with scenarios {
+  with_server(() => {
+    etna = group_with_survey("etna")
+    run = start_run(etna, more: `,"model":"exponential","bins":2,"max_distance":220`)
+    expect reaches(etna, run, "done")
+
+    shown = etna.get(run)
+    expect shown.int_at("cells_done") == 20
+    expect shown.json_at("variogram.0")
+      == `{"from":0,"to":110,"pairs":4,"mean_distance":100,"semivariance":12.8125}`
+    expect shown.text_at("fits.0.model") == "spherical"
+      and shown.json_at("fits.0.is_used") == "false"
+    expect shown.text_at("fits.1.model") == "exponential"
+      and shown.json_at("fits.1.is_used") == "true"
+  })
+}
+
+test "a run that fails says why, and doesn't hold up the next" with scenarios {
+  with_server(() => {
+    etna = group_with_survey("etna")
+    (first, second) = (start_run(etna, more: `,"max_distance":1`), start_run(etna))
+    expect reaches(etna, first, "failed") and etna.get(first).contains("within max_distance")
+    expect reaches(etna, second, "done")
+  })
+}
+
+// How many turns of kriging the runs of the survey "may" have had.
+fn turns_done(client: TestClient) -> Int {
+  listed = client.get("/surveys/may/runs")
+  List.filled_by(listed.int_at("runs.size"), i => listed.int_at("runs.{i}.cells_done")).sum() / 1000
+}
+
+// First come, first served would give each of the 100 runs a turn for every one of the small run's.
+test "a small group's run is done before large groups' runs have had a turn each" with scenarios {
+  with_server(() => {
+    large = List.filled_by(each(1, 5), i => group_with_survey("large{i}"))
+    small = group_with_survey("small")
+    _ = tasks.map_index(100, i => start_run(large[i % large.size], grid_of_turns(1000)))
+    while large.any(group => turns_done(group) == 0) {}
+
+    before = tasks.map(large, turns_done).sum()
+    run = start_run(small, grid_of_turns(5))
+    while small.get(run).text_at("status") != "done" {}
+    expect 0 < tasks.map(large, turns_done).sum() - before < 100
+  })
+}
+
+test "a run goes on from where it was, after a power failure or a full disk" with scenarios {
+  with_server(() => {
+    etna = group_with_survey("etna")
+    run = start_run(etna, grid_of_turns(40))
+    while turns_done(etna) < 10 {}
+    power_loss()
+    start([])
+    expect 10 <= turns_done(etna) < 40
+
+    set_disk_fault(:full)
+    wait(1m)
+    expect etna.get(run).text_at("status") == "kriging"
+    set_disk_fault(:ok)
+    expect reaches(etna, run, "done")
+  })
+}
+
+test "deleting a run or its group stops the work, and leaves nothing behind" with scenarios {
+  with_server(() => {
+    etna = group_with_survey("etna")
+    run = start_run(etna, grid_of_turns(1000))
+    while turns_done(etna) < 3 {}
+    expect disk_store_rows("cells").size >= 3
+    expect etna.delete(if each(true, false) { run } else { "/me" }).status() == 204
+    wait(2m)
+    expect ["runs", "edges", "cells"].all(name => disk_store_rows(name).is_empty())
+  })
+}
+
 fn set_up_customer(name: Str) -> Customer {
   (owner, spare) = (sign_up(name), log_in(name))
   file = "x,y,thickness,site\n0,0,12,{name}\n100,0,7.5,b\n0,100,6,c\n0,10,11,d\n0,0,1,again\n"
   expect upload(owner, "{name}-may", file).status() == 201
   options = `,"model":"spherical","bins":4,"max_distance":200`
   expect submit(owner, "{name}-may", more: options).status() == 202
+  expect submit(owner, "{name}-may", more: `,"model":"exponential"`).status() == 202
   expect upload(owner, "{name}-spare", file).status() == 201
   Customer { people: [owner], leavers: [(spare, spare.new_request("POST", "/logout", ""))] }
 }

@@ -5,6 +5,7 @@ import server/saved_state { Tx }
 import server/store
 import ./edge { Edge }
 import ./job { Plan, Stage }
+import ./prediction { Cell }
 import ./survey_file { Rows }
 
 // A survey never changes once it's uploaded.
@@ -24,12 +25,25 @@ pub data Run { submitted_at: Moment, plan: Plan, sites_beyond_edge: Int, stage: 
 // A survey's key, and then the run's id.
 pub type RunKey = (Text, Text, Text)
 
+// `unfinished` is by id, which is the order that runs were submitted in.
+pub data RunIndexes { unfinished: store.Index<Text> }
+
+pub RunIndexes is store.Indexes<RunKey, Private<Run>> {
+  fn add_keys(edit self, key: RunKey, run: Private<Run>) {
+    if not run.read_for_index(@unfinished).stage.is_finished() { @unfinished.add(key.2) }
+  }
+}
+
+// A run's key, and then the number of the first cell in a block of them.
+pub type BlockKey = (Text, Text, Text, Int)
+
 // What's large is kept on disk, apart from the small rows that lists show.
 pub type State {
   pub surveys: store.Table<SurveyKey, Private<Survey>> = store.Table(),
   pub survey_rows: store.Table<SurveyKey, Private<Rows>, store.OnDisk> = store.Table(),
-  pub runs: store.Table<RunKey, Private<Run>> = store.Table(),
+  pub runs: store.Table<RunKey, Private<Run>, store.InMemory, RunIndexes> = store.Table(),
   pub edges: store.Table<RunKey, Private<Edge>, store.OnDisk> = store.Table(),
+  pub cells: store.Table<BlockKey, Private<List<Cell>>, store.OnDisk> = store.Table(),
 }
 
 pub State is store.Tables
@@ -47,13 +61,14 @@ pub fn State.remove_survey(edit self, key: SurveyKey) {
 pub fn State.remove_run(edit self, key: RunKey) {
   @runs.remove(key)
   @edges.remove(key)
+  _ = @cells.remove_range(:under(key))
 }
 
 // Deletes some of what a removed group stored, and returns false once nothing is left. It may be
 // too much for one change. The library calls this as that group.
 pub fn State.remove_group(edit self, edit tx: Tx, _group: Str) -> Bool {
   // A new table won't compile until it's listed here.
-  State { surveys: _, survey_rows: _, runs: _, edges: _ } = self
+  State { surveys: _, survey_rows: _, runs: _, edges: _, cells: _ } = self
   if @runs.all().under(tx.user_id).limit(1).keys() is [run] {
     @remove_run(run)
     return true
@@ -70,13 +85,14 @@ pub State is saved_state.Stored {
 
   fn rules(before: State, after: State, edit tx: Tx) {
     // A new table won't compile until it's listed here.
-    State { surveys, survey_rows, runs, edges } = after
+    State { surveys, survey_rows, runs, edges, cells } = after
     group = tx.user_id
 
     only_own_rows = surveys.all_changes(before.surveys, (key, _, row) => is_own(group, key.0, row))
       and survey_rows.all_changes(before.survey_rows, (key, _, row) => is_own(group, key.0, row))
       and runs.all_changes(before.runs, (key, _, row) => is_own(group, key.0, row))
       and edges.all_changes(before.edges, (key, _, row) => is_own(group, key.0, row))
+      and cells.all_changes(before.cells, (key, _, row) => is_own(group, key.0, row))
     tx.guard_rule("a group can change only its own rows", only_own_rows)
 
     runs_have_survey =

@@ -34,6 +34,7 @@ fn add_run(edit state: State, key: RunKey) {
   run = Run { submitted_at: Moment.epoch(), plan, sites_beyond_edge: 0, stage: plan.first_stage() }
   state.runs.put(key, Private(key.0, run))
   state.edges.put(key, Private(key.0, square(1.0)))
+  state.cells.put((key.0, key.1, key.2, 0), Private(key.0, []))
 }
 
 test "a group can change only its own rows" {
@@ -43,6 +44,7 @@ test "a group can change only its own rows" {
   expect not is_allowed("hekla", state => add_survey(edit state, "etna", "1"))
   expect not is_allowed("hekla", state => state.runs.remove(("etna", "mapped", "0")))
   expect not is_allowed("hekla", state => state.edges.remove(("etna", "mapped", "0")))
+  expect not is_allowed("hekla", state => state.cells.remove(("etna", "mapped", "0", 0)))
 
   readable_by_etna = Private("etna", a_survey())
   expect not is_allowed("hekla", state => state.surveys.insert(("hekla", "1"), readable_by_etna))
@@ -83,4 +85,5 @@ test "a removed group's rows are deleted, and nobody else's are" {
   expect state.surveys.size() == 1 and state.surveys.has(("hekla", "0"))
   expect state.survey_rows.all().keys() == [("hekla", "0")]
   expect state.runs.all().keys() == [("hekla", "0", "0")] and state.edges.size() == 1
+  expect state.cells.all().keys() == [("hekla", "0", "0", 0)]
 }
