@@ -15,6 +15,7 @@ import server/work_queue
 import ./access
 import ./accounts
 import ./background
+import ./downloads
 import ./runs
 import ./state { database }
 import ./surveys
@@ -31,6 +32,7 @@ fn add_routes(edit router: http.Router<Text>) {
   accounts.add_routes(edit router)
   surveys.add_routes(edit router)
   runs.add_routes(edit router)
+  downloads.add_routes(edit router)
   background.add_tasks(edit router)
   router.health("/healthz", () => true)
 }

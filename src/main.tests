@@ -1,4 +1,5 @@
 // These tests run the real server on a simulated network, disk and clock.
+import csv
 import json
 import tasks
 import server/access_test { Customer }
@@ -244,6 +245,118 @@ test "deleting a run or its group stops the work, and leaves nothing behind" wit
   })
 }
 
+fn sheet_at(client: TestClient, path: Str) -> List<List<Text>> {
+  reply = client.get(path)
+  expect reply.status() == 200 and reply.header("content-disposition").starts_with("attachment")
+  csv.rows(reply.body, ',')
+}
+
+test "the grid's sheet has every cell, and keeps the spec's rules" with scenarios {
+  with_server(() => {
+    etna = group_with_survey("etna")
+    run = start_run(etna, `{"x":-10,"y":-10,"cell_size":5,"columns":45,"rows":50}`)
+    expect etna.get("{run}/grid.csv").text_at("error") == "not_ready"
+    expect reaches(etna, run, "done")
+
+    sheet = sheet_at(etna, "{run}/grid.csv")
+    expect sheet[0] == ["x", "y", "thickness", "variance", "weight_sum", "basis"]
+    expect sheet.size == 1 + 45 * 50
+    expect sheet.filter(row => row[5] == "measured").map(row => row.join(" ")) == [
+      "0.000 0.000 12 0 1 measured",
+      "100.000 0.000 7.5 0 1 measured",
+      "0.000 100.000 6 0 1 measured",
+      "100.000 100.000 2 0 1 measured",
+    ]
+
+    for number, row in sheet[1..] {
+      (x, y) = (-10 + 5 * (number % 45), -10 + 5 * (number / 45))
+      expect row[..2] == ["{x}.000", "{y}.000"]
+      if 0 <= x <= 150 and 0 <= y <= 150 {
+        expect row[2..4].all(text => text.to_float() is some(value) and value >= 0.0)
+        expect row[4].to_float() is some(sum) and sum.is_near(1.0, 1e-9)
+      } else {
+        expect row[2..] == ["0", "0", "", "beyond_edge"]
+      }
+    }
+  })
+}
+
+test "the fit tables compare the models of a survey's runs" with scenarios {
+  with_server(() => {
+    etna = group_with_survey("etna")
+    first = start_run(etna, more: `,"model":"spherical","bins":2,"max_distance":220`)
+    failing = start_run(etna, more: `,"max_distance":1`)
+    second = start_run(etna, more: `,"model":"exponential"`)
+    expect reaches(etna, first, "done") and reaches(etna, second, "done")
+
+    fits = sheet_at(etna, "/surveys/may/fits.csv")
+    expect fits.map(row => "{row[1]} {row[3]} {row[8]}") == [
+      "bins model is_used",
+      "2 spherical true",
+      "2 exponential false",
+      "15 spherical false",
+      "15 exponential true",
+    ]
+
+    shown = etna.get(second)
+    expect fits[4][0] == shown.text_at("id")
+    for column in 4..8 {
+      expect fits[4][column] == shown.json_at("fits.1.{fits[0][column]}")
+    }
+
+    bins = sheet_at(etna, "{first}/variogram.csv")
+    expect bins[0][4..] == ["semivariance", "spherical", "exponential"]
+    expect bins.size == 3 and bins[1][..5] == ["0", "110", "4", "100", "12.8125"]
+    expect etna.get("{failing}/variogram.csv").text_at("error") == "not_ready"
+  })
+}
+
+// Sheets hold only numbers, so the search for leaks below can't tell whose they are.
+test "a group can't download another's results, even with a survey of the same name"
+    with scenarios {
+  with_server(() => {
+    (etna, hekla) = (group_with_survey("etna"), group_with_survey("hekla"))
+    run = start_run(etna)
+    expect reaches(etna, run, "done")
+    for path in ["{run}/grid.csv", "{run}/variogram.csv"] {
+      expect [etna, hekla, anonymous()].map(client => client.get(path).status()) == [200, 404, 401]
+    }
+
+    expect sheet_at(hekla, "/surveys/may/fits.csv").size == 1
+  })
+}
+
+// This runs many times, each with a different fault: a crash, a power loss, a full disk or a failed
+// sync, at each write in turn.
+test "whatever fails, a retried upload and run are saved once, and give the same map"
+    with scenarios {
+  set_time_limit(5m)
+  with_server(() => {
+    cells = `{"x":140,"y":0,"cell_size":10,"columns":600,"rows":2}`
+    hekla = group_with_survey("hekla")
+    undisturbed = start_run(hekla, cells)
+    expect reaches(hekla, undisturbed, "done")
+
+    etna = sign_up("etna")
+    once = etna.with_header("idempotency-key", "k")
+    (uploaded, submitted) = simulate(() => {
+      replies = (upload(etna, "may"), submit(once, "may", cells))
+      wait(1s)
+      replies
+    })
+
+    // A call that was cut off has no status, so these match on how it ended.
+    if uploaded.end is :status(201) { expect etna.get("/surveys/may/file").body == small_survey }
+    expect upload(etna, "may").status() is 200 | 201
+    id = submit(once, "may", cells).text_at("id")
+    if submitted.end is :status(202) { expect submitted.text_at("id") == id }
+
+    run = "/surveys/may/runs/{id}"
+    expect reaches(etna, run, "done") and etna.get("/surveys/may/runs").int_at("runs.size") == 1
+    expect etna.get("{run}/grid.csv").body == hekla.get("{undisturbed}/grid.csv").body
+  })
+}
+
 fn set_up_customer(name: Str) -> Customer {
   (owner, spare) = (sign_up(name), log_in(name))
   file = "x,y,thickness,site\n0,0,12,{name}\n100,0,7.5,b\n0,100,6,c\n0,10,11,d\n0,0,1,again\n"
@@ -262,10 +375,12 @@ test "each route keeps groups apart" with scenarios {
 }
 
 test "no sequence of requests breaks a rule" (seed: request_search.Seed) with scenarios {
+  set_time_limit(5m)
   request_search.run(with_server, seed, set_up_customer)
 }
 
 test "nobody else can tell that a group has a survey" with scenarios {
+  set_time_limit(5m)
   two_worlds.run(with_server, worlds => {
     (etna, hekla) = (set_up_customer("etna").people[0], set_up_customer("hekla").people[0])
     _ = worlds.secretly(owner: etna, outsiders: [hekla, anonymous()], () => upload(etna, "june"))

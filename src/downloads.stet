@@ -1,0 +1,110 @@
+// The routes that send results as spreadsheets.
+import csv
+import error
+import server/exports
+import server/http { Request, Response, SignedIn }
+import server/sheets
+import server/verbs { Verbs }
+import ./access
+import ./plane { Point }
+import ./prediction { Cell }
+import ./run_view
+import ./state { database }
+
+pub fn add_routes(edit router: http.Router<Text>) {
+  router.read("GET /surveys/:survey/fits.csv", fits_sheet)
+  router.read("GET /surveys/:survey/runs/:run/variogram.csv", variogram_sheet)
+  router.with(exports.long, group => {
+    group.stream("GET /surveys/:survey/runs/:run/grid.csv", grid_sheet)
+  })
+}
+
+fn not_ready() -> error.Error {
+  error.conflict("The run hasn't got that far. See its status.", code: "not_ready")
+}
+
+// A row for each model of each run that has been fitted.
+fn fits_sheet(caller: SignedIn<Text>, request: Request, survey: Str) -> Response {
+  database.read(request, state => {
+    var sheet = csv.Writer.for_people(',')
+    sheet.write_row([
+      "run", "bins", "max_distance", "model", "nugget", "sill", "range", "error", "is_used",
+    ])
+    for (id, run) in access.viewer_for(caller).runs(state, survey) {
+      for fit in run_view.fits(run.stage.analysis() else continue) {
+        sheet.write_row([
+          id,
+          "{run.plan.bin_count}",
+          "{run.plan.max_distance}",
+          fit.model.name,
+          "{fit.nugget}",
+          "{fit.sill}",
+          "{fit.range}",
+          "{fit.error}",
+          "{fit.is_used}",
+        ])
+      }
+    }
+
+    sheets.download("{survey}-fits.csv", sheet)
+  })
+}
+
+// A row for each bin, with each model's value beside the measured one, ready to be plotted.
+fn variogram_sheet(caller: SignedIn<Text>, request: Request, survey: Str, run: Str) -> Response {
+  database.read(request, state => {
+    stage = access.viewer_for(caller).run(state, survey, run).stage
+    analysis = stage.analysis() else fail not_ready()
+    var sheet = csv.Writer.for_people(',')
+    for name in ["from", "to", "pairs", "mean_distance", "semivariance"] { sheet.write_cell(name) }
+    for fit in analysis.fits { sheet.write_cell(fit.model.shape.name) }
+    sheet.end_row()
+    for bin in analysis.bins {
+      for number in [bin.from, bin.to, F64(bin.pairs), bin.mean_distance, bin.semivariance] {
+        sheet.write_cell("{number}")
+      }
+
+      for fit in analysis.fits {
+        sheet.write_cell("{fit.model.semivariance(bin.mean_distance)}")
+      }
+
+      sheet.end_row()
+    }
+
+    sheets.download("{survey}-{run}-variogram.csv", sheet)
+  })
+}
+
+// A row for each cell. Part of a grid could pass for a whole one, so the run has to be done.
+fn grid_sheet(caller: SignedIn<Text>, edit out: http.Stream, survey: Str, run: Str) {
+  snapshot = database.state()
+  found = access.viewer_for(caller).run(snapshot, survey, run)
+  if found.stage is not :done(_) { fail not_ready() }
+
+  var header = csv.Writer.for_people(',')
+  header.write_row(["x", "y", "thickness", "variance", "weight_sum", "basis"])
+  sheets.send(
+    database.upload_folder().path,
+    caller.id,
+    exports.File { name: "{survey}-{run}-grid.csv" },
+    header,
+    snapshot,
+    (state, rows) => {
+      viewer = access.viewer_for(caller)
+      rows.of(state.cells.all().under(viewer.run_key(survey, run)), (key, block, sheet) => {
+        cells = viewer.open(block) else panic("a row is filed under its own group")
+        for i, cell in cells {
+          sheet.write_row(grid_row(found.plan.grid.center(key.3 + i), cell))
+        }
+      })
+    },
+    () => database.members().get(caller.id) is some(member) and not member.disabled,
+    edit out,
+  )
+}
+
+// Floats are written in full, so a measurement comes back exactly as it was read.
+fn grid_row(center: Point, cell: Cell) -> [Text; 6] {
+  weight_sum = if cell.weight_sum is some(sum) { "{sum}" } else { "" }
+  ["{center.x}", "{center.y}", "{cell.thickness}", "{cell.variance}", weight_sum, cell.basis.name]
+}
