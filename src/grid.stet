@@ -17,6 +17,8 @@ pub type Grid {
   pub readonly columns: Count,
   pub readonly rows: Count,
 }
+  where cell_size > 0
+    and max(x + cell_size * (columns - 1), y + cell_size * (rows - 1)) <= 100_000_000
 
 pub Grid is Json
 pub Grid is store.Row
@@ -40,6 +42,10 @@ pub fn Grid.center(self, cell: Int) -> Point {
 }
 
 pub fn Grid.has_center(self, point: Point) -> Bool {
+  claim every cell in 0..@cell_count() {
+    if @center(cell) == point { result }
+  }
+
   is_step(point.x - @x, @cell_size, @columns) and is_step(point.y - @y, @cell_size, @rows)
 }
 

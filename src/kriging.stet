@@ -4,7 +4,7 @@ import ./plane { Point }
 import ./survey_file { Site }
 
 // How far from one the weights' sum may be. README.md states it.
-pub const tolerance = 1e-9
+const tolerance = 1e-9
 
 // The equations couldn't be solved that accurately.
 pub data Unsolvable {}
@@ -13,13 +13,16 @@ pub data Unsolvable {}
 pub data Estimate { thickness: F64, variance: F64, weight_sum: F64 }
 
 pub fn estimate(sites: [Site], fitted: Model, target: Point) -> Estimate {
+  claim if succeeds {
+    result.weight_sum.is_near(1.0, 1e-9) and result.thickness.is_finite()
+  }
+
   unit = with_unit_sill(fitted)
   to_target = sites.map(site => unit.semivariance(site.at.distance_to(target)))
   (weights, multiplier) = solve_weights(sites, unit, to_target)
   weight_sum = weights.sum()
-  if not ((weight_sum - 1.0).abs() <= tolerance) { fail Unsolvable {} }
-
   thickness = dot(weights, sites.map(site => site.thickness))
+  if not (weight_sum.is_near(1.0, tolerance) and thickness.is_finite()) { fail Unsolvable {} }
 
   // Rounding can take a variance of nearly zero below it.
   variance = fitted.sill() * max(dot(weights, to_target) + multiplier, 0.0)

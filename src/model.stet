@@ -41,6 +41,9 @@ const search_rounds = 4
 pub fn fit(shape: Shape, bins: [Bin]) -> Fit {
   require bins.size > 0
 
+  claim result.model.nugget >= 0.0 and result.model.sill() >= 0.0 and result.model.range > 0.0
+  claim result.model.shape == shape
+
   var low = bins[0].mean_distance, high = max_range_factor * bins[bins.size - 1].mean_distance
   var best = fit_at_range(shape, low, bins)
   for _ in 0..search_rounds {

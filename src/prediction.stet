@@ -17,12 +17,33 @@ pub type Basis = kriged | clipped | measured | beyond_edge
 // Nothing is weighted beyond the edge, so there `weight_sum` is none.
 pub data Cell { basis: Basis, thickness: F64, variance: F64, weight_sum: F64? }
 
+// The spec's rules about a cell.
+pub spec fn keeps_the_rules(cell: Cell, center: Point, sites: [Site], edge: Edge) -> Bool {
+  if not edge.encloses(center) { return cell.thickness == 0.0 }
+  cell.thickness >= 0.0
+    and cell.weight_sum is some(sum)
+    and sum.is_near(1.0, 1e-9)
+    and if survey_file.are_apart(sites) {
+      every site in sites {
+        if site.at == center { cell.thickness == site.thickness }
+      }
+    }
+}
+
 // Returns a cell for each center.
 pub fn predict(sites: [Site], fitted: Model, edge: Edge, centers: [Point]) -> List<Cell> {
+  claim if succeeds {
+    result.size == centers.size
+      and every i, cell in result { keeps_the_rules(cell, centers[i], sites, edge) }
+  }
+
   index = SiteIndex(sites)
   measurements = Map.of(sites, site => (site.at, site.thickness))
   var cells = List<Cell>()
-  for center in centers {
+  for done, center in centers {
+    invariant cells.size == done
+      and every i, cell in cells { keeps_the_rules(cell, centers[i], sites, edge) }
+
     if not edge.encloses(center) {
       cells.push(Cell { basis: :beyond_edge, thickness: 0.0, variance: 0.0, weight_sum: none })
     } else if measurements.get(center) is some(thickness) {
@@ -37,6 +58,10 @@ pub fn predict(sites: [Site], fitted: Model, edge: Edge, centers: [Point]) -> Li
 }
 
 fn krige(neighbors: [Site], fitted: Model, center: Point) -> Cell {
+  claim if succeeds {
+    result.thickness >= 0.0 and result.weight_sum is some(sum) and sum.is_near(1.0, 1e-9)
+  }
+
   kriging.Estimate { thickness, variance, weight_sum } = kriging.estimate(neighbors, fitted, center)
   if thickness < 0.0 {
     Cell { basis: :clipped, thickness: 0.0, variance, weight_sum }
@@ -52,6 +77,14 @@ pub fn ash_beyond_edge(sites: [Site], edge: Edge) -> List<Site> {
 
 // Finds a site whose cell would have to be both its measurement and zero.
 pub fn contradiction(sites: [Site], edge: Edge, cells: Grid) -> Site? {
+  claim if result is none {
+    every number in 0..cells.cell_count() {
+      every site in sites {
+        if site.at == cells.center(number) and not edge.encloses(site.at) { site.thickness == 0.0 }
+      }
+    }
+  }
+
   try sites.first_where(site => {
     site.thickness > 0.0 and cells.has_center(site.at) and not edge.encloses(site.at)
   })

@@ -54,11 +54,41 @@ pub fn read(bytes: [u8]) -> Rows {
   read_lines(text.lines())
 }
 
+spec fn is_row(lines: [Str], line: Int) -> Bool {
+  2 <= line <= lines.size and not lines[line - 1].is_blank()
+}
+
+spec fn times_listed(sites: [Site], rejections: [Rejection], line: Int) -> Int {
+  sites.count(site => site.line == line) + rejections.count(row => row.line == line)
+}
+
+// No two sites have the same position.
+pub spec fn are_apart(sites: [Site]) -> Bool {
+  every i in 0..sites.size {
+    every j in 0..i { sites[i].at != sites[j].at }
+  }
+}
+
 // Line numbers count from 1, which is the header.
 fn read_lines(lines: [Str]) -> Rows {
+  // Each row is exactly one site or one rejection, and no other line is either.
+  claim if succeeds {
+    every line: Int {
+      times_listed(result.sites, result.rejections, line) == Int(is_row(lines, line))
+    }
+  }
+
+  claim if succeeds { are_apart(result.sites) }
+
   header = read_header(lines.first() else fail FileError.bad_header)
   var sites = List<Site>(), rejections = List<Rejection>(), line_at = Map<Point, Int>()
   for index in 1..lines.size {
+    invariant every number: Int {
+      times_listed(sites, rejections, number) == Int(number <= index and is_row(lines, number))
+    }
+
+    invariant are_apart(sites) and every site in sites { line_at.has(site.at) }
+
     if lines[index].is_blank() { continue }
     line = index + 1
     (at, thickness) = header.measurement(lines[index]) catch reason {
