@@ -18,3 +18,36 @@
 5. Every row of my survey becomes exactly one site, or I'm told its line number and why it didn't.
 6. Another group's dense surveys don't keep my run waiting, and a restart doesn't lose it.
 7. Only my group can see or change its surveys and results, and results never outlive their file.
+
+## Other rules
+Surveys:
+- A name has 1 to 100 ASCII letters, digits, hyphens or underscores. Sending the same file under it
+  again changes nothing, and a different file gets 409.
+- Cells may be separated by commas, semicolons or tabs, and column names may be in any case and
+  order. Numbers have a decimal point, and not a comma.
+- The header is line 1. A blank line isn't a row, but it's numbered, and counts toward the 20,000.
+- A row is rejected for a stray quote, a wrong number of cells (1,000 at most), a value that's
+  missing or isn't a number, a coordinate beyond 100,000 km, or a thickness outside 0 to 1,000,000.
+- Coordinates and cell sizes are rounded to the millimeter. If two rows then share a position, the
+  first valid one is the site, and the later one is rejected. They aren't averaged.
+- A file with a bad header or too many rows gets 422, and isn't stored. Any other is stored, even
+  if every row is rejected.
+
+Runs:
+- A run needs three sites. It fails if no pair is within `max_distance`.
+- A repeated submission makes a second run, unless it repeats an `idempotency-key` header.
+- Bins have equal widths, and empty ones are left out.
+- Fits are by least squares, with each bin weighted by its pairs over the square of its middle
+  distance. `error` is the root of that mean square, so compare it only between fits to the same
+  bins. If the errors tie, the spherical model is used.
+- The sill includes the nugget. An exponential model's range is where it has risen 95% of the way.
+  A range is between the first bin's mean distance and ten times the last bin's.
+- A cell is predicted at its center, by ordinary kriging from the 32 nearest sites. So one that
+  contains a site gets its exact measurement only if the site is at the center.
+- A value below zero becomes zero wherever it is, and keeps its variance.
+- A center that's on the edge is inside it. A cell beyond it isn't kriged, so it has no weights, and
+  its variance is zero too. Where an edge crosses itself, a part that it circles twice is outside.
+- `sites_beyond_edge` counts only the sites that found ash.
+- The grid's sheet goes from west to east, and then from south to north. It gets 409 until the run
+  is done, and the variogram's does until the models are fitted, or if the run has failed.
+- Work is shared by group, in turns of 500 sites or 1,000 cells. One group's runs advance together.

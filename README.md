@@ -1,4 +1,91 @@
 # Shared Kriging Workbench
 
-An HTTP service where research groups upload surveys of tephra thickness, and get a kriged map of
-the deposit. SPEC.md says what it's for.
+An HTTP service where research groups upload surveys of tephra thickness, and get a map of the whole
+deposit. In the background, a *run* bins a survey's pairs of sites into a variogram, fits a
+spherical and an exponential model to it, and kriges a thickness and a variance for each cell of a
+grid. Groups take turns, so a large backlog doesn't keep a small group waiting.
+
+## Running it
+
+    stet build
+    tmp/main
+
+It listens on `HOST` and `PORT` (127.0.0.1 and 8080), and keeps its data in the folder `DATA`
+(data). Behind a proxy, set `HOSTS` to the names that it's called by. This example uses curl:
+
+```sh
+URL=http://127.0.0.1:8080
+TOKEN=$(curl -s $URL/join --json '{"name": "etna", "password": "a long password"}' |
+  sed 's/.*"token":"\([^"]*\)".*/\1/')
+api() { curl -s -H "Authorization: Bearer $TOKEN" "$@"; }
+
+printf 'x,y,thickness\n0,0,12\n100,0,7.5\n0,100,6\n100,100,2\n200,200,0\n50,50,trace\n' > may.csv
+api -T may.csv $URL/surveys/may    # Line 7 is rejected: thickness isn't a number.
+
+RUN=$(api $URL/surveys/may/runs --json '{
+  "grid": {"x": 0, "y": 0, "cell_size": 50, "columns": 5, "rows": 5},
+  "edge": [[-20, -20], [180, -20], [180, 180], [-20, 180]]
+}' | cut -d '"' -f 4)
+
+sleep 1
+api $URL/surveys/may/runs/$RUN     # Its status is "done".
+api $URL/surveys/may/runs/$RUN/grid.csv
+api $URL/surveys/may/fits.csv
+```
+
+## Routes
+
+| Route | What it does |
+|-|-|
+| `POST /join`, `POST /login` | Take a group's `name` and `password`, and return a `token` |
+| `POST /logout`, `DELETE /me` | End the session, or delete the group and all its data, which may need its `password` |
+| `PUT /surveys/:name` | Stores a survey file, and reports each row as a site or a rejection |
+| `GET /surveys`, `GET /surveys/:name` | List the surveys, or show one's report again |
+| `GET /surveys/:name/file` | The original file, byte for byte |
+| `POST /surveys/:name/runs` | Starts a run |
+| `GET /surveys/:name/runs` | The runs, each with its fits and its `status`: queued, binning, kriging, done or failed |
+| `GET /surveys/:name/runs/:id` | One run, with its variogram and its edge too |
+| `GET /surveys/:name/runs/:id/grid.csv` | Each cell's `thickness`, `variance`, `weight_sum` and `basis`: kriged, clipped (to zero), measured or beyond_edge |
+| `GET /surveys/:name/runs/:id/variogram.csv` | Each bin, beside both models' values |
+| `GET /surveys/:name/fits.csv` | Each run's two fits: nugget, sill, range and error |
+| `DELETE /surveys/:name/runs/:id`, `DELETE /surveys/:name` | Cancel or delete a run, or delete a survey that has none |
+| `GET /healthz` | Says whether the service is ready |
+
+**A survey** is CSV with one row on each line. Its first line names the columns `x`, `y` and
+`thickness`, and other columns are ignored. Coordinates are meters on a flat projection such as UTM,
+and not degrees. Thickness may be in any unit, and the results are in the same one.
+
+**A run** has a `grid`, whose `x` and `y` are the center of its southwest cell, and an `edge`, which
+is a polygon's corners. It may also have:
+- `model`: `"spherical"` or `"exponential"`. By default it uses the one with the smaller error.
+- `bins`: from 1 to 100, and 15 by default.
+- `max_distance`: how far apart a binned pair may be. By default it's half of the survey's diagonal,
+  or all of it if there are fewer than 30 sites.
+
+A survey may have 8 MiB and 20,000 rows, a grid 1,000,000 cells, and an edge 10,000 corners. A run
+at all of those limits takes about a minute. A group may keep 1,000 surveys, 1 GiB of files and 200
+runs. NOTES.md has the finer rules, and the open questions.
+
+## What's proved, and what's only tested
+
+Proved, for every input:
+- No predicted thickness is negative, and a cell beyond the edge is zero. Telling which cells are
+  beyond the edge is only tested.
+- A cell that's centered on a site within the edge gets exactly that site's measurement. The check
+  on a new run lets no cell be centered on a site that found ash beyond the edge.
+- Each line after a survey's header, unless it's blank, is exactly one site or one rejection with
+  that line's number, and no two sites share a position. Which rows are rejected, and the numbers
+  that are read from the rest, are only tested.
+- A stored survey or result is read only for its own group once it has signed in, or by the
+  background work. This trusts the library's sign-in and store.
+
+Checked each time, as the program runs:
+- A kriged cell's weights add up to one, to within **1e-9**. If they didn't, the run would fail.
+- A model's nugget and sill aren't negative, and its range is above zero.
+- A change touches only its own group's rows, and never leaves a run without its survey file.
+
+Only tested:
+- The binning, the fits and the kriging, against hand-worked cases and a textbook's example.
+- That cells are saved and written to the sheets unchanged, and in their places.
+- That a small group's run doesn't wait for large groups' runs.
+- That a run survives a crash, a power failure or a full disk, and gives the same map.
