@@ -4,6 +4,7 @@ import server/http
 import server/private_rows { Private, Reader }
 import server/saved_state { Operator, Tx }
 import ./edge { Edge }
+import ./prediction { Cell }
 import ./state { Run, RunKey, State, Survey, SurveyKey }
 import ./survey_file { Rows }
 
@@ -69,4 +70,9 @@ pub fn Viewer.runs(self, state: State, survey: Str) -> List<(Text, Run)> {
 
 pub fn Viewer.edge(self, state: State, survey: Str, id: Str) -> Edge {
   error.found(@open(state.edges.get(@run_key(survey, id))))
+}
+
+// Returns the block of a run's cells that begins with the one numbered `first`.
+pub fn Viewer.block(self, state: State, survey: Str, id: Str, first: Int) -> List<Cell> {
+  error.found(@open(state.cells.get((@group(), survey, id, first))))
 }

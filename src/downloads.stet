@@ -1,7 +1,6 @@
 // The routes that send results as spreadsheets.
 import csv
 import error
-import server/exports
 import server/http { Request, Response, SignedIn }
 import server/sheets
 import server/verbs { Verbs }
@@ -14,7 +13,7 @@ import ./state { database }
 pub fn add_routes(edit router: http.Router<Text>) {
   router.read("GET /surveys/:survey/fits.csv", fits_sheet)
   router.read("GET /surveys/:survey/runs/:run/variogram.csv", variogram_sheet)
-  router.with(exports.long, group => {
+  router.with(http.Options { time_limit: 1h }, group => {
     group.stream("GET /surveys/:survey/runs/:run/grid.csv", grid_sheet)
   })
 }
@@ -75,32 +74,36 @@ fn variogram_sheet(caller: SignedIn<Text>, request: Request, survey: Str, run: S
   })
 }
 
-// A row for each cell. Part of a grid could pass for a whole one, so the run has to be done.
-fn grid_sheet(caller: SignedIn<Text>, edit out: http.Stream, survey: Str, run: Str) {
-  snapshot = database.state()
-  found = access.viewer_for(caller).run(snapshot, survey, run)
+// A row for each cell. Part of a grid could pass for a whole one, so the run has to be done, and
+// the response breaks off if it's deleted meanwhile.
+//
+// This may be 75 MB, so it's read and sent a block at a time.
+fn grid_sheet(
+  caller: SignedIn<Text>,
+  edit out: http.Stream,
+  request: Request,
+  survey: Str,
+  run: Str,
+) {
+  found = database.read(request, state => access.viewer_for(caller).run(state, survey, run))
   if found.stage is not :done(_) { fail not_ready() }
 
-  var header = csv.Writer.for_people(',')
-  header.write_row(["x", "y", "thickness", "variance", "weight_sum", "basis"])
-  sheets.send(
-    database.upload_folder().path,
-    caller.id,
-    exports.File { name: "{survey}-{run}-grid.csv" },
-    header,
-    snapshot,
-    (state, rows) => {
-      viewer = access.viewer_for(caller)
-      rows.of(state.cells.all().under(viewer.run_key(survey, run)), (key, block, sheet) => {
-        cells = viewer.open(block) else panic("a row is filed under its own group")
-        for i, cell in cells {
-          sheet.write_row(grid_row(found.plan.grid.center(key.3 + i), cell))
-        }
-      })
-    },
-    () => database.members().get(caller.id) is some(member) and not member.disabled,
-    edit out,
-  )
+  head = http.bytes(200, sheets.content_type, []).as_attachment("{survey}-{run}-grid.csv")
+  out.send_with(head, body => {
+    var sheet = csv.Writer.for_people(','), number = 0
+    body.add("\u{feff}")  // Every sheet begins with this mark, for Excel.
+    sheet.write_row(["x", "y", "thickness", "variance", "weight_sum", "basis"])
+    while number < found.plan.grid.cell_count() {
+      block =
+        database.read(request, state => access.viewer_for(caller).block(state, survey, run, number))
+      for cell in block {
+        sheet.write_row(grid_row(found.plan.grid.center(number), cell))
+        number += 1
+      }
+
+      body.add(sheet.take_text())
+    }
+  })
 }
 
 // Floats are written in full, so a measurement comes back exactly as it was read.

@@ -281,6 +281,17 @@ test "the grid's sheet has every cell, and keeps the spec's rules" with scenario
   })
 }
 
+test "a grid whose run is deleted meanwhile never arrives as a shorter one" with scenarios {
+  with_server(() => {
+    etna = group_with_survey("etna")
+    run = start_run(etna, grid_of_turns(4))
+    expect reaches(etna, run, "done")
+    (sheet, _) =
+      simulate(only: [], () => tasks.all(() => etna.get("{run}/grid.csv"), () => etna.delete(run)))
+    if sheet.end is :status(200) { expect sheet.body.lines().size == 4_001 }
+  })
+}
+
 test "the fit tables compare the models of a survey's runs" with scenarios {
   with_server(() => {
     etna = group_with_survey("etna")
