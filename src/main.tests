@@ -5,10 +5,9 @@ import tasks
 import server/access_test { Customer }
 import server/request_search
 import server/scenarios {
-  Reply, TestClient, anonymous, as_user, becomes_true, day, kill, power_loss, set_disk_fault, start,
-  stored_rows, wait,
+  Reply, TestClient, anonymous, as_user, becomes_true, checkpoint, count_writes_containing, day,
+  kill, power_loss, set_disk_fault, start, stored_rows, wait,
 }
-import server/scenarios_disk { disk_store_rows }
 import server/two_worlds
 
 fn with_server(scenario: fn()) { scenarios.run(main, scenario) }
@@ -233,15 +232,22 @@ test "a run goes on from where it was, after a power failure or a full disk" wit
   })
 }
 
-test "deleting a run or its group stops the work, and leaves nothing behind" with scenarios {
+// A turn that went on would break a rule in state.stet, and be logged.
+test "deleting a run or its group stops the work" with scenarios {
   with_server(() => {
     etna = group_with_survey("etna")
     run = start_run(etna, grid_of_turns(1000))
     while turns_done(etna) < 3 {}
-    expect disk_store_rows("cells").size >= 3
+    since = checkpoint()
     expect etna.delete(if each(true, false) { run } else { "/me" }).status() == 204
     wait(2m)
-    expect ["runs", "edges", "cells"].all(name => disk_store_rows(name).is_empty())
+    expect not since.was_logged("tried again")
+
+    // Each turn writes its run's id.
+    id = run.trim_prefix("/surveys/may/runs/")
+    writes = count_writes_containing(id)
+    wait(1m)
+    expect 3 <= writes < 100 and count_writes_containing(id) == writes
   })
 }
 

@@ -99,6 +99,16 @@ pub State is saved_state.Stored {
       runs.all_changes(before.runs, (key, _, row) => row is none or surveys.has((key.0, key.1)))
     tx.guard_rule("a run is of a survey that's stored", runs_have_survey)
 
+    nothing_left_behind = runs.all_changes(
+      before.runs,
+      (key, _, row) => row is not none or (not edges.has(key) and cells.count_under(key) == 0),
+    )
+      and cells.all_changes(
+        before.cells,
+        (key, _, row) => row is none or runs.has((key.0, key.1, key.2)),
+      )
+    tx.guard_rule("a deleted run leaves nothing behind", nothing_left_behind)
+
     tx.guard_rule(
       "a survey is kept unchanged for as long as it has runs",
       surveys.all_changes(

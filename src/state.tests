@@ -74,6 +74,20 @@ test "a run is never without the file that it came from" {
   expect not is_allowed("etna", state => state.surveys.put(("etna", "mapped"), other_file))
 }
 
+test "a deleted run leaves nothing behind" {
+  key: RunKey = ("etna", "mapped", "0")
+  expect is_allowed("etna", state => state.remove_run(key))
+  expect not is_allowed("etna", state => {
+    state.runs.remove(key)
+    if each(true, false) { state.edges.remove(key) } else { state.cells.clear() }
+  })
+
+  expect not is_allowed(
+    "etna",
+    state => state.cells.put(("etna", "0", "0", 0), Private("etna", [])),
+  )
+}
+
 test "a removed group's rows are deleted, and nobody else's are" {
   var state = State {}, tx = saved_state.fake_tx("etna", Moment.epoch())
   for group in ["etna", "hekla"] {
