@@ -17,16 +17,20 @@ pub fn estimate(sites: [Site], fitted: Model, target: Point) -> Estimate {
     result.weight_sum.is_near(1.0, 1e-9) and result.thickness.is_finite()
   }
 
+  claim if succeeds { result.variance >= 0.0 and result.variance.is_finite() }
+
   unit = with_unit_sill(fitted)
   to_target = sites.map(site => unit.semivariance(site.at.distance_to(target)))
   (weights, multiplier) = solve_weights(sites, unit, to_target)
   weight_sum = weights.sum()
   thickness = dot(weights, sites.map(site => site.thickness))
-  if not (weight_sum.is_near(1.0, tolerance) and thickness.is_finite()) { fail Unsolvable {} }
+  variance = fitted.sill() * (dot(weights, to_target) + multiplier)
+  if not (weight_sum.is_near(1.0, tolerance) and thickness.is_finite() and variance.is_finite()) {
+    fail Unsolvable {}
+  }
 
   // Rounding can take a variance of nearly zero below it.
-  variance = fitted.sill() * max(dot(weights, to_target) + multiplier, 0.0)
-  Estimate { thickness, variance, weight_sum }
+  Estimate { thickness, variance: if variance > 0.0 { variance } else { 0.0 }, weight_sum }
 }
 
 // Scaling a model doesn't change the weights, and this scale keeps the equations balanced whatever

@@ -39,6 +39,12 @@ test "two sites at one place are refused, and not given made-up weights" {
   expect estimate(twins, fitted, point(1.0, 1.0)) fails Unsolvable {}
 }
 
+test "a variance that overflows is refused" {
+  fitted = Model { shape: :spherical, nugget: 0.0, partial_sill: F64.max_value(), range: 1.0 }
+  sites = sites_of([(0.0, 0.0, 1.0), (10.0, 0.0, 2.0)])
+  expect estimate(sites, fitted, point(5.0, 5.0)) fails Unsolvable {}
+}
+
 // Sites are in clusters that may be a millimeter across and 200,000 km apart.
 type Step = Int where -1 <= it <= 1
 data Place { far: (Step, Step), near: (Step, Step) }

@@ -17,10 +17,14 @@ pub type Basis = kriged | clipped | measured | beyond_edge
 // Nothing is weighted beyond the edge, so there `weight_sum` is none.
 pub data Cell { basis: Basis, thickness: F64, variance: F64, weight_sum: F64? }
 
+// This rules out NaN too.
+spec fn is_amount(number: F64) -> Bool { number >= 0.0 and number.is_finite() }
+
 // The spec's rules about a cell.
 pub spec fn keeps_the_rules(cell: Cell, center: Point, sites: [Site], edge: Edge) -> Bool {
-  if not edge.encloses(center) { return cell.thickness == 0.0 }
-  cell.thickness >= 0.0
+  if not edge.encloses(center) { return cell.thickness == 0.0 and cell.variance == 0.0 }
+  is_amount(cell.thickness)
+    and is_amount(cell.variance)
     and cell.weight_sum is some(sum)
     and sum.is_near(1.0, 1e-9)
     and if survey_file.are_apart(sites) {
@@ -59,7 +63,17 @@ pub fn predict(sites: [Site], fitted: Model, edge: Edge, centers: [Point]) -> Li
 
 fn krige(neighbors: [Site], fitted: Model, center: Point) -> Cell {
   claim if succeeds {
-    result.thickness >= 0.0 and result.weight_sum is some(sum) and sum.is_near(1.0, 1e-9)
+    is_amount(result.thickness)
+      and is_amount(result.variance)
+      and result.weight_sum is some(sum)
+      and sum.is_near(1.0, 1e-9)
+  }
+
+  // A value below zero becomes zero, and nothing else is changed.
+  claim if kriging.estimate(neighbors, fitted, center) returns raw {
+    succeeds
+      and result.thickness == (if raw.thickness < 0.0 { 0.0 } else { raw.thickness })
+      and result.variance == raw.variance
   }
 
   kriging.Estimate { thickness, variance, weight_sum } = kriging.estimate(neighbors, fitted, center)

@@ -42,6 +42,9 @@ fn status(stage: Stage) -> Status {
 }
 
 pub fn fits(analysis: Analysis) -> List<FitView> {
+  claim result.size == analysis.fits.size
+  claim every fit in result { fit.nugget >= 0.0 and fit.sill >= 0.0 and fit.range > 0.0 }
+
   analysis.fits.map(fit => FitView {
     model: fit.model.shape,
     nugget: fit.model.nugget,
