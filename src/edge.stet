@@ -1,4 +1,6 @@
 // The deposit's mapped edge: a polygon, whose last corner joins its first.
+part edge_spec
+
 import ./plane { Point }
 
 pub const max_corners = 10_000
@@ -8,8 +10,24 @@ pub data Edge { corners: List<Point> } where 3 <= corners.size <= max_corners
 // A point on the edge itself is part of the deposit. Any other is inside if a line going east from
 // it crosses the edge an odd number of times.
 pub fn Edge.encloses(self, point: Point) -> Bool {
+  claim result == @surrounds(point)
+
+  // Whatever the shape, its own corners are in, and a point that's past all of them is out.
+  claim if @corners.has(point) { result }
+  claim if @corners.all(corner => corner.x < point.x) { not result }
+  claim if @corners.all(corner => corner.x > point.x) { not result }
+  claim if @corners.all(corner => corner.y < point.y) { not result }
+  claim if @corners.all(corner => corner.y > point.y) { not result }
+
   var is_inside = false, from = @corners[@corners.size - 1]
-  for to in @corners {
+  for i, to in @corners {
+    invariant from == @corners[if i == 0 { @corners.size - 1 } else { i - 1 }]
+    invariant sides_through(@corners, point, i) == 0
+    invariant (is_inside != (sides_north_of(@corners, point, i) % 2 == 1))
+      == (is_northeast(offset(@corners, -1, point)) != is_northeast(offset(@corners, i - 1, point)))
+
+    // edge_spec.stet says why this is so.
+    proof crosses_a_border(offset(@corners, i - 1, point), offset(@corners, i, point))
     (south, north) = if from.y <= to.y { (from, to) } else { (to, from) }
     from = to
     if point.y < south.y or point.y > north.y { continue }

@@ -22,7 +22,7 @@ spec fn is_amount(number: F64) -> Bool { number >= 0.0 and number.is_finite() }
 
 // The spec's rules about a cell.
 pub spec fn keeps_the_rules(cell: Cell, center: Point, sites: [Site], edge: Edge) -> Bool {
-  if not edge.encloses(center) { return cell.thickness == 0.0 and cell.variance == 0.0 }
+  if not edge.surrounds(center) { return cell.thickness == 0.0 and cell.variance == 0.0 }
   is_amount(cell.thickness)
     and is_amount(cell.variance)
     and cell.weight_sum is some(sum)
@@ -94,7 +94,7 @@ pub fn contradiction(sites: [Site], edge: Edge, cells: Grid) -> Site? {
   claim if result is none {
     every number in 0..cells.cell_count() {
       every site in sites {
-        if site.at == cells.center(number) and not edge.encloses(site.at) { site.thickness == 0.0 }
+        if site.at == cells.center(number) and not edge.surrounds(site.at) { site.thickness == 0.0 }
       }
     }
   }
