@@ -25,7 +25,8 @@ Surveys:
   again changes nothing, and a different file gets 409.
 - Cells may be separated by commas, semicolons or tabs, and column names may be in any case and
   order. Numbers have a decimal point, and not a comma.
-- The header is line 1. A blank line isn't a row, but it's numbered, and counts toward the 20,000.
+- The header is line 1. A line that has only white space, in any script, is blank. It isn't a row,
+  but it's numbered, and counts toward the 20,000.
 - A row is rejected for a stray quote, a wrong number of cells (1,000 at most), a value that's
   missing or isn't a number, a coordinate beyond 100,000 km, or a thickness outside 0 to 1,000,000.
 - Coordinates and cell sizes are rounded to the millimeter. If two rows then share a position, the

@@ -45,6 +45,16 @@ pub fn Reason.message(self) -> Text {
 }
 
 pub fn read(bytes: [u8]) -> Rows {
+  claim if succeeds { accounts_for(result, bytes.utf8_lossy().lines()) }
+  claim if succeeds { are_apart(result.sites) }
+
+  // No bad row can get the whole file refused.
+  claim if bytes.count(byte => byte == '\n') <= 20_000 {
+    if bytes.utf8_lossy().lines().first() is some(first) and read_header(first) returns _ {
+      succeeds
+    }
+  }
+
   // A last line ending doesn't start a row.
   line_endings = bytes.count(byte => byte == '\n') - Int(bytes.ends_with("\n"))
   if line_endings > max_rows { fail FileError.too_many_rows }
@@ -62,6 +72,37 @@ spec fn times_listed(sites: [Site], rejections: [Rejection], line: Int) -> Int {
   sites.count(site => site.line == line) + rejections.count(row => row.line == line)
 }
 
+// The site has the numbers that are on its line.
+spec fn is_read_from(site: Site, header: Header, lines: [Str]) -> Bool {
+  is_row(lines, site.line)
+    and header.measurement(lines[site.line - 1]) returns found
+    and found.0 == site.at
+    and found.1 == site.thickness
+}
+
+// Its line has that fault, or else an earlier line, which it names, is a site at the same position.
+spec fn is_deserved(row: Rejection, header: Header, lines: [Str], sites: [Site]) -> Bool {
+  if not is_row(lines, row.line) { return false }
+  if header.measurement(lines[row.line - 1]) returns found {
+    row.reason is :same_position(first)
+      and first < row.line
+      and any site in sites { site.line == first and site.at == found.0 }
+  } else {
+    header.measurement(lines[row.line - 1]) fails reason and reason == row.reason
+  }
+}
+
+// Each row is exactly one site or one rejection, and no other line is either.
+pub spec fn accounts_for(rows: Rows, lines: [Str]) -> Bool {
+  (every line: Int {
+    times_listed(rows.sites, rows.rejections, line) == Int(is_row(lines, line))
+  })
+    and lines.size > 0
+    and read_header(lines[0]) returns header
+    and (every site in rows.sites { is_read_from(site, header, lines) })
+    and every row in rows.rejections { is_deserved(row, header, lines, rows.sites) }
+}
+
 // No two sites have the same position.
 pub spec fn are_apart(sites: [Site]) -> Bool {
   every i in 0..sites.size {
@@ -71,13 +112,7 @@ pub spec fn are_apart(sites: [Site]) -> Bool {
 
 // Line numbers count from 1, which is the header.
 fn read_lines(lines: [Str]) -> Rows {
-  // Each row is exactly one site or one rejection, and no other line is either.
-  claim if succeeds {
-    every line: Int {
-      times_listed(result.sites, result.rejections, line) == Int(is_row(lines, line))
-    }
-  }
-
+  claim if succeeds { accounts_for(result, lines) }
   claim if succeeds { are_apart(result.sites) }
 
   header = read_header(lines.first() else fail FileError.bad_header)
@@ -88,6 +123,11 @@ fn read_lines(lines: [Str]) -> Rows {
     }
 
     invariant are_apart(sites) and every site in sites { line_at.has(site.at) }
+    invariant every site in sites { is_read_from(site, header, lines) }
+    invariant every row in rejections { is_deserved(row, header, lines, sites) }
+    invariant every at, first in line_at {
+      first <= index and any site in sites { site.line == first and site.at == at }
+    }
 
     if lines[index].is_blank() { continue }
     line = index + 1

@@ -93,3 +93,29 @@ test "each row is one site with its own numbers, or is rejected" (lines: List<Li
   expect rows.sites == sites
   expect rows.rejections.map(rejection => rejection.line) == rejected_lines
 }
+
+// The claims go by the decoded text. This goes by the bytes, where a broken character could swallow
+// a line ending.
+table Piece | bytes: [u8] {
+  line_feed | "\n"
+  carriage  | "\r"
+  space     | " "
+  quote     | "\""
+  mark      | "\u{feff}"
+  separator | "\u{2028}"
+  cut_short | [0xe2, 0x80]
+  zero      | [0]
+  row       | "1,2,3"
+}
+
+test "lines are numbered by the file's line feeds, whatever is between them" (pieces: List<Piece>) {
+  file = concat(["x,y,thickness\n", pieces.flat_map(piece => copy piece.bytes)])
+  var expected = List<Int>()
+  for index, line in file.split('\n').list() {
+    if index > 0 and not line.utf8_lossy().is_blank() { expected.push(index + 1) }
+  }
+
+  rows = read(file)
+  listed = rows.sites.map(site => site.line) + rows.rejections.map(row => row.line)
+  expect listed.sorted() == expected
+}

@@ -50,6 +50,16 @@ data RejectionView { line: Int, reason: Text }
 data Report is Json { survey: Summary, rejections: List<RejectionView>, sites: List<SiteView> }
 
 fn report(name: Str, survey: Survey, rows: Rows) -> Report {
+  claim result.rejections.size == rows.rejections.size and result.sites.size == rows.sites.size
+  claim every i, row in rows.rejections {
+    result.rejections[i].line == row.line and result.rejections[i].reason == row.reason.message()
+  }
+
+  claim every i, site in rows.sites {
+    result.sites[i]
+      == SiteView { line: site.line, x: site.at.x, y: site.at.y, thickness: site.thickness }
+  }
+
   Report {
     survey: summary(name, survey),
     rejections: rows.rejections.map(row => RejectionView {
@@ -66,6 +76,8 @@ fn report(name: Str, survey: Survey, rows: Rows) -> Report {
 }
 
 fn read_file(bytes: [u8]) -> Rows {
+  claim if succeeds { survey_file.accounts_for(result, bytes.utf8_lossy().lines()) }
+
   survey_file.read(bytes) catch e {
     fail match e {
       :bad_header => error.new(
