@@ -52,3 +52,5 @@ Runs:
 - The grid's sheet goes from west to east, and then from south to north. It gets 409 until the run
   is done, and the variogram's does until the models are fitted, or if the run has failed.
 - Work is shared by group, in turns of 500 sites or 1,000 cells. One group's runs advance together.
+- A group's uploads, submissions and grid downloads are worked on one at a time, so many that are
+  sent at once wait for each other. One that waits for ten minutes gets 503, or breaks off.

@@ -8,6 +8,7 @@ import ./access
 import ./plane { Point }
 import ./prediction { Cell }
 import ./run_view
+import ./shares
 import ./state { database }
 
 pub fn add_routes(edit router: http.Router<Text>) {
@@ -94,13 +95,18 @@ fn grid_sheet(
     body.add("\u{feff}")  // Every sheet begins with this mark, for Excel.
     sheet.write_row(["x", "y", "thickness", "variance", "weight_sum", "basis"])
     while number < found.plan.grid.cell_count() {
-      block =
-        database.read(request, state => access.viewer_for(caller).block(state, survey, run, number))
-      for cell in block {
-        sheet.write_row(grid_row(found.plan.grid.center(number), cell))
-        number += 1
-      }
+      shares.one_at_a_time(caller.id, () => {
+        block = database.read(
+          request,
+          state => access.viewer_for(caller).block(state, survey, run, number),
+        )
+        for cell in block {
+          sheet.write_row(grid_row(found.plan.grid.center(number), cell))
+          number += 1
+        }
+      })
 
+      // A client may be slow to take this, so it's sent outside the group's turn.
       body.add(sheet.take_text())
     }
   })

@@ -11,12 +11,14 @@ import server/members
 import server/private_rows
 import server/saved_state
 import server/saved_state_disk
+import server/slots
 import server/work_queue
 import ./access
 import ./accounts
 import ./background
 import ./downloads
 import ./runs
+import ./shares
 import ./state { database }
 import ./surveys
 
@@ -27,6 +29,9 @@ claim never uses private_rows.read_as except [
   access.writer_for,
   access.worker_for,
 ]
+
+// A request only hands work to another core in its group's turn.
+claim before http.Request.compute(_, _) inside shares.one_at_a_time { true }
 
 fn add_routes(edit router: http.Router<Text>) {
   accounts.add_routes(edit router)
@@ -51,7 +56,8 @@ fn main() {
 
   // Check the settings first, since opening the data may upgrade it, and that can't be undone.
   http_config.validate(host)
-  with saved_state.Store = saved_state_disk.open(database),
+  with slots.Slots = slots.SlotTable.new(),
+      saved_state.Store = saved_state_disk.open(database),
       background.Turns = work_queue.new(background.queue_capacity) {
     cores.each(config.core_count(port), _ => {
       http.serve(

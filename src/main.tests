@@ -215,6 +215,24 @@ test "a small group's run is done before large groups' runs have had a turn each
   })
 }
 
+// Binning this survey takes three turns. If the small run's six turns each waited for one of every
+// dense run's, or a run were binned all at once, most of the backlog would be fitted first.
+test "a small group's run is done before most dense surveys' runs are binned" with scenarios {
+  set_time_limit(5m)
+  with_server(() => {
+    rows = List.filled_by(1_001, i => "{1000 + i % 40},{i / 40},0\n")
+    large = group_with_survey("large", "x,y,thickness\n{rows.join("")}")
+    small = group_with_survey("small")
+    _ = tasks.map_index(60, _ => start_run(large, grid_of_turns(1000), `,"max_distance":2`))
+
+    run = start_run(small, grid_of_turns(5))
+    while small.get(run).text_at("status") != "done" {}
+    listed = large.get("/surveys/may/runs")
+    statuses = List.filled_by(60, i => listed.text_at("runs.{i}.status"))
+    expect statuses.has("binning") and statuses.count(status => status == "kriging") < 30
+  })
+}
+
 test "a run goes on from where it was, after a power failure or a full disk" with scenarios {
   with_server(() => {
     etna = group_with_survey("etna")

@@ -12,13 +12,14 @@ import ./model { Shape }
 import ./plane { Coordinate, Point }
 import ./prediction
 import ./run_view { Detail, Summary }
+import ./shares
 import ./state { Run, database }
 import ./survey_file { Site }
 import ./variogram { BinCount, Distance }
 
 pub fn add_routes(edit router: http.Router<Text>) {
   // An edge may have 10,000 corners.
-  router.with(http.Options { max_body: 1 << 20 }, group => {
+  router.with(http.Options { max_body: 1 << 20, time_limit: shares.time_limit }, group => {
     group.write("POST /surveys/:survey/runs", submit)
   })
 
@@ -83,13 +84,19 @@ fn plan_run(new: NewRun, cells: Grid, outline: Edge, sites: [Site]) -> Plan {
 
 fn submit(caller: SignedIn<Text>, request: Request, survey: Str, new: NewRun) -> Response {
   (cells, outline) = (read_grid(new.grid), read_edge(new.edge))
-  (sha256, sites) = database.read(request, state => {
-    viewer = access.viewer_for(caller)
-    (viewer.survey(state, survey).file.sha256, viewer.survey_rows(state, survey).sites)
-  })
+  (sha256, plan, sites_beyond_edge) = shares.one_at_a_time(caller.id, () => {
+    (file, sites) = database.read(request, state => {
+      viewer = access.viewer_for(caller)
+      (viewer.survey(state, survey).file, viewer.survey_rows(state, survey).sites)
+    })
 
-  (plan, sites_beyond_edge) = request.compute(() => {
-    (plan_run(new, cells, outline, sites), prediction.ash_beyond_edge(sites, outline).size)
+    request.compute(() => {
+      (
+        file.sha256,
+        plan_run(new, cells, outline, sites),
+        prediction.ash_beyond_edge(sites, outline).size,
+      )
+    })
   })
 
   database.write(request, caller, (state, tx) => {

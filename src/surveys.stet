@@ -9,13 +9,14 @@ import server/rules
 import server/verbs { Verbs }
 import ./access
 import ./plane { Coordinate }
+import ./shares
 import ./state { Survey, database }
 import ./survey_file { FileError, Rows }
 
 const max_file_bytes = 8 << 20
 
 pub fn add_routes(edit router: http.Router<Text>) {
-  router.with(http.Options { max_body: max_file_bytes }, group => {
+  router.with(http.Options { max_body: max_file_bytes, time_limit: shares.time_limit }, group => {
     group.write("PUT /surveys/:survey", upload)
   })
 
@@ -102,7 +103,7 @@ fn upload(caller: SignedIn<Text>, request: Request, survey: Str, body: http.Body
     code: "bad_name",
   )
 
-  rows = request.compute(() => read_file(body.bytes))
+  rows = shares.one_at_a_time(caller.id, () => request.compute(() => read_file(body.bytes)))
   var at: Size = 0
   (status, saved) = attachments.create(
     rules.caller(caller),

@@ -1,80 +1,10 @@
 // Runs the largest survey, edge and grid through the built server, which is killed partway, and
 // checks that a small group is served meanwhile. The largest edge goes with a small grid, since
 // all three at once would take about a minute.
-//
-// This starts in an empty folder, with the program's path in PROGRAM and its address in URL.
 import exec
-import json { Json }
-import math { tau }
-import settings
-import tasks
 import unix
 import web
-
-data Login is Json { name: Text, password: Text }
-data Joined is Json { token: Text }
-data Grid { x: Int = 0, y: Int = 0, cell_size: Int, columns: Int, rows: Int }
-data NewRun is Json { grid: Grid, edge: List<(F64, F64)>, bins: Int = 100 }
-data Run is Json { id: Text, status: Text, cells_done: Int }
-
-fn start() -> exec.Child {
-  program = settings.program("PROGRAM") else panic("PROGRAM isn't set")
-  options = exec.Start { output: :pipe, error: :inherit, overrides: exec.any_environment() }
-  :started(server) = exec.start(program, options) else panic("the server didn't start")
-  if Exec.stream(server, :output)?.next() is none { panic("the server didn't start") }
-  server
-}
-
-fn sign_up(name: Str) -> web.Client {
-  url = settings.url("URL") else panic("URL isn't set")
-  var api = web.Client { site: web.site(url) }
-  login = Login { name, password: "a long password" }
-  api.auth = web.bearer_from_secret(api.post_json<Joined>("/join", json.encode(login)).token, url)
-  api
-}
-
-// The ash thins to nothing at 1.5 km from a vent at (5000, 5000).
-fn thickness_at(x: Int, y: Int) -> F64 {
-  max(15.0 - F64(x - 5000).hypot(F64(y - 5000)) / 100.0, 0.0)
-}
-
-// There's a site every `step` meters from west to east, and every 2 * `step` from south to north.
-fn upload(api: web.Client, step: Int) {
-  var file = "x,y,thickness,notes\n"
-  for y in 0..10_000 / (2 * step) {
-    for x in 0..10_000 / step {
-      (east, north) = (x * step, y * 2 * step)
-      file.add("{east},{north},{thickness_at(east, north)},{"n".repeat(390)}\n")
-    }
-  }
-
-  _ = api.request("/surveys/may", web.Request { method: "PUT", body: :bytes("text/csv", file) })
-  if api.get("/surveys/may/file").text() != file { panic("the file has changed") }
-}
-
-fn submit(api: web.Client, cell_size: Int, corners: Size) -> Text {
-  side = 10_000 / cell_size
-  edge = List.filled_by(corners, i => {
-    angle = tau * F64(i) / F64(corners)
-    (5000.0 + 1505.0 * angle.cos(), 5000.0 + 1505.0 * angle.sin())
-  })
-
-  new = NewRun { grid: Grid { cell_size, columns: side, rows: side }, edge }
-  api.post_json<Run>("/surveys/may/runs", json.encode(new)).id
-}
-
-fn progress(api: web.Client, id: Str) -> Run { api.get_json<Run>("/surveys/may/runs/{id}") }
-
-fn wait_until(api: web.Client, id: Str, is_reached: fn(Run) -> Bool) {
-  for _ in 0..3_000 {
-    run = progress(api, id)
-    if run.status == "failed" { panic("the run failed") }
-    if is_reached(run) { return }
-    _ = tasks.sleep(100ms)
-  }
-
-  panic("the run took over five minutes")
-}
+import ./client { progress, sign_up, start, submit, thickness_at, upload, wait_until }
 
 fn check_grid(sheet: Str) {
   rows = sheet.lines()[1..]

@@ -1,0 +1,81 @@
+// What the scripts share: starting the built server, and calling it as a group.
+//
+// A script starts in an empty folder, with the program's path in PROGRAM and its address in URL.
+import exec
+import json { Json }
+import math { tau }
+import settings
+import tasks
+import web
+
+data Login is Json { name: Text, password: Text }
+data Joined is Json { token: Text }
+data Grid { x: Int, y: Int, cell_size: Int, columns: Int, rows: Int }
+data NewRun is Json { grid: Grid, edge: List<(F64, F64)>, bins: Int = 100 }
+pub data Run is Json { id: Text, status: Text, cells_done: Int }
+
+pub fn start() -> exec.Child {
+  program = settings.program("PROGRAM") else panic("PROGRAM isn't set")
+  options = exec.Start { output: :pipe, error: :inherit, overrides: exec.any_environment() }
+  :started(server) = exec.start(program, options) else panic("the server didn't start")
+  if Exec.stream(server, :output)?.next() is none { panic("the server didn't start") }
+  server
+}
+
+pub fn sign_up(name: Str) -> web.Client {
+  url = settings.url("URL") else panic("URL isn't set")
+  var api = web.Client { site: web.site(url) }
+  login = Login { name, password: "a long password" }
+  api.auth = web.bearer_from_secret(api.post_json<Joined>("/join", json.encode(login)).token, url)
+  api
+}
+
+// The ash thins to nothing at 1.5 km from a vent at (5000, 5000).
+pub fn thickness_at(x: Int, y: Int) -> F64 {
+  max(15.0 - F64(x - 5000).hypot(F64(y - 5000)) / 100.0, 0.0)
+}
+
+// There's a site every `step` meters from west to east, and every 2 * `step` from south to north.
+// `dusting` is added to each one's thickness.
+pub fn upload(api: web.Client, step: Int, dusting: F64 = 0.0) {
+  var file = "x,y,thickness,notes\n"
+  for y in 0..10_000 / (2 * step) {
+    for x in 0..10_000 / step {
+      (east, north) = (x * step, y * 2 * step)
+      file.add("{east},{north},{thickness_at(east, north) + dusting},{"n".repeat(390)}\n")
+    }
+  }
+
+  _ = api.request("/surveys/may", web.Request { method: "PUT", body: :bytes("text/csv", file) })
+  if api.get("/surveys/may/file").text() != file { panic("the file has changed") }
+}
+
+pub fn submit(api: web.Client, cell_size: Int, corners: Size, origin: Int = 0) -> Text {
+  side = 10_000 / cell_size
+  edge = List.filled_by(corners, i => {
+    angle = tau * F64(i) / F64(corners)
+    (5000.0 + 1505.0 * angle.cos(), 5000.0 + 1505.0 * angle.sin())
+  })
+
+  new = NewRun { grid: Grid { x: origin, y: origin, cell_size, columns: side, rows: side }, edge }
+  request = web.Request {
+    method: "POST",
+    body: :bytes("application/json", json.encode(new)),
+    timeout: 5m,
+  }
+
+  json.decode<Run>(api.request("/surveys/may/runs", request).text()).id
+}
+
+pub fn progress(api: web.Client, id: Str) -> Run { api.get_json<Run>("/surveys/may/runs/{id}") }
+
+pub fn wait_until(api: web.Client, id: Str, is_reached: fn(Run) -> Bool) {
+  for _ in 0..30_000 {
+    run = progress(api, id)
+    if run.status == "failed" { panic("the run failed") }
+    if is_reached(run) { return }
+    _ = tasks.sleep(10ms)
+  }
+
+  panic("the run took over five minutes")
+}
