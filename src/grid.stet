@@ -41,9 +41,19 @@ pub fn Grid.center(self, cell: Int) -> Point {
   Point { x: @x + @cell_size * (cell % @columns), y: @y + @cell_size * (cell / @columns) }
 }
 
+// The number of the cell that's centered on `point`, if there is one.
+pub spec fn Grid.number_at(self, point: Point) -> Int {
+  (point.y.units - @y.units) / @cell_size.units * @columns
+    + (point.x.units - @x.units) / @cell_size.units
+}
+
 pub fn Grid.has_center(self, point: Point) -> Bool {
   claim every cell in 0..@cell_count() {
     if @center(cell) == point { result }
+  }
+
+  claim if result {
+    0 <= @number_at(point) < @cell_count() and @center(@number_at(point)) == point
   }
 
   is_step(point.x - @x, @cell_size, @columns) and is_step(point.y - @y, @cell_size, @rows)

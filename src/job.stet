@@ -50,7 +50,44 @@ pub fn Stage.analysis(self) -> Analysis? {
   }
 }
 
+// Each of these cells, which are numbered from `first` on, keeps all of the spec's rules.
+pub spec fn are_right(cells: [Cell], first: Int, grid: Grid, sites: [Site], edge: Edge) -> Bool {
+  0 <= first and first + cells.size <= grid.cell_count() and every i, cell in cells {
+    prediction.keeps_the_rules(cell, grid.center(first + i), edge)
+      and prediction.honors(cell, grid.center(first + i), sites)
+  }
+}
+
+// A turn goes on from where the last one stopped. It does some work, and never much.
+spec fn is_a_step(turn: Turn, stage: Stage, cell_count: Int) -> Bool {
+  if turn.block is some(block) {
+    end = block.first + block.cells.size
+    return stage is :kriging(_, cells_done)
+      and block.first == cells_done
+      and block.cells.size <= 1_000
+      and match turn.next {
+        :kriging(_, next) => cells_done < next and next == end and end < cell_count
+        :done(_) => end == cell_count
+        :binning(_) | :failed(_) => false
+      }
+  }
+
+  match (stage, turn.next) {
+    (:binning(before), :binning(after)) =>
+      before.sites_done < after.sites_done <= before.sites_done + 500
+    (:binning(_), :kriging(_, cells_done)) => cells_done == 0
+    (:binning(_), :failed(:no_pairs)) | (:kriging(_, _), :failed(:unsolvable)) => true
+    (:done(_), :done(_)) | (:failed(_), :failed(_)) => true
+    else => false
+  }
+}
+
 pub fn take_turn(plan: Plan, stage: Stage, sites: [Site], edge: Edge) -> Turn {
+  claim is_a_step(result, stage, plan.grid.cell_count())
+  claim if survey_file.are_apart(sites) and prediction.are_compatible(sites, edge, plan.grid) {
+    if result.block is some(block) { are_right(block.cells, block.first, plan.grid, sites, edge) }
+  }
+
   match stage {
     :binning(tally) => Turn { next: bin_more(plan, tally, sites) }
     :kriging(analysis, cells_done) => krige_more(plan.grid, analysis, cells_done, sites, edge)
@@ -71,12 +108,25 @@ fn bin_more(plan: Plan, take tally: Tally, sites: [Site]) -> Stage {
 }
 
 fn krige_more(cells: Grid, analysis: Analysis, first: Int, sites: [Site], edge: Edge) -> Turn {
+  claim if survey_file.are_apart(sites) and prediction.are_compatible(sites, edge, cells) {
+    if result.block is some(block) { are_right(block.cells, block.first, cells, sites, edge) }
+  }
+
   end = min(first + cells_per_turn, cells.cell_count())
   centers = List.filled_by(end - first, i => cells.center(first + i))
   predicted = prediction.predict(
     sites, analysis.used.model, edge, centers,
   ) catch kriging.Unsolvable(_) {
     return Turn { next: :failed(:unsolvable) }
+  }
+
+  prove every i in 0..centers.size { centers[i] == cells.center(first + i) }
+  prove every i in 0..centers.size {
+    if survey_file.are_apart(sites) and prediction.are_compatible(sites, edge, cells) {
+      prediction.honors(predicted[i], cells.center(first + i), sites)
+    }
+  } by {
+    prediction.honored_anywhere(predicted[i], first + i, sites, edge, cells)
   }
 
   Turn {

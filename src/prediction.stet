@@ -20,25 +20,50 @@ pub data Cell { basis: Basis, thickness: F64, variance: F64, weight_sum: F64? }
 // This rules out NaN too.
 spec fn is_amount(number: F64) -> Bool { number >= 0.0 and number.is_finite() }
 
-// The spec's rules about a cell.
-pub spec fn keeps_the_rules(cell: Cell, center: Point, sites: [Site], edge: Edge) -> Bool {
+// The spec's rules about a cell, apart from the one below.
+pub spec fn keeps_the_rules(cell: Cell, center: Point, edge: Edge) -> Bool {
   if not edge.surrounds(center) { return cell.thickness == 0.0 and cell.variance == 0.0 }
   is_amount(cell.thickness)
     and is_amount(cell.variance)
     and cell.weight_sum is some(sum)
     and sum.is_near(1.0, 1e-9)
-    and if survey_file.are_apart(sites) {
-      every site in sites {
-        if site.at == center { cell.thickness == site.thickness }
-      }
+}
+
+// At a surveyed site, the prediction is the measurement.
+pub spec fn honors(cell: Cell, center: Point, sites: [Site]) -> Bool {
+  every site in sites {
+    if site.at == center { cell.thickness == site.thickness }
+  }
+}
+
+// No cell has to be both a site's measurement and zero.
+pub spec fn are_compatible(sites: [Site], edge: Edge, cells: Grid) -> Bool {
+  every number in 0..cells.cell_count() {
+    every site in sites {
+      if site.at == cells.center(number) and not edge.surrounds(site.at) { site.thickness == 0.0 }
     }
+  }
+}
+
+pub spec fn is_right(cell: Cell, center: Point, sites: [Site], edge: Edge) -> Bool {
+  keeps_the_rules(cell, center, edge)
+    and if survey_file.are_apart(sites) and edge.surrounds(center) { honors(cell, center, sites) }
+}
+
+// Beyond the edge, a site that a cell is centered on found no ash, so zero is its measurement.
+pub proof fn honored_anywhere(cell: Cell, number: Int, sites: [Site], edge: Edge, cells: Grid) {
+  require 0 <= number < cells.cell_count() and is_right(cell, cells.center(number), sites, edge)
+
+  claim if survey_file.are_apart(sites) and are_compatible(sites, edge, cells) {
+    honors(cell, cells.center(number), sites)
+  }
 }
 
 // Returns a cell for each center.
 pub fn predict(sites: [Site], fitted: Model, edge: Edge, centers: [Point]) -> List<Cell> {
   claim if succeeds {
     result.size == centers.size
-      and every i, cell in result { keeps_the_rules(cell, centers[i], sites, edge) }
+      and every i, cell in result { is_right(cell, centers[i], sites, edge) }
   }
 
   index = SiteIndex(sites)
@@ -46,7 +71,7 @@ pub fn predict(sites: [Site], fitted: Model, edge: Edge, centers: [Point]) -> Li
   var cells = List<Cell>()
   for done, center in centers {
     invariant cells.size == done
-      and every i, cell in cells { keeps_the_rules(cell, centers[i], sites, edge) }
+      and every i, cell in cells { is_right(cell, centers[i], sites, edge) }
 
     if not edge.encloses(center) {
       cells.push(Cell { basis: :beyond_edge, thickness: 0.0, variance: 0.0, weight_sum: none })
@@ -91,12 +116,12 @@ pub fn ash_beyond_edge(sites: [Site], edge: Edge) -> List<Site> {
 
 // Finds a site whose cell would have to be both its measurement and zero.
 pub fn contradiction(sites: [Site], edge: Edge, cells: Grid) -> Site? {
-  claim if result is none {
-    every number in 0..cells.cell_count() {
-      every site in sites {
-        if site.at == cells.center(number) and not edge.surrounds(site.at) { site.thickness == 0.0 }
-      }
-    }
+  claim if result is none { are_compatible(sites, edge, cells) }
+  claim if result is some(site) {
+    sites.has(site)
+      and site.thickness > 0.0
+      and not edge.surrounds(site.at)
+      and cells.has_center(site.at)
   }
 
   try sites.first_where(site => {
