@@ -4,8 +4,9 @@ import server/http
 import server/private_rows { Private, Reader }
 import server/saved_state { Operator, Tx }
 import ./edge { Edge }
+import ./job { Inputs }
 import ./prediction { Cell }
-import ./state { Run, RunKey, State, Survey, SurveyKey }
+import ./state { Run, RunKey, State, Survey, SurveyKey, inside }
 import ./survey_file { Rows }
 
 // Who is asking. The field is private, so that other modules can't read a row by themselves.
@@ -50,6 +51,10 @@ pub fn Viewer.survey(self, state: State, name: Str) -> Survey {
 }
 
 pub fn Viewer.survey_rows(self, state: State, name: Str) -> Rows {
+  claim if succeeds {
+    inside(state.survey_rows.row(@survey_key(name))) is some(rows) and identical(rows, result)
+  }
+
   error.found(@open(state.survey_rows.get(@survey_key(name))))
 }
 
@@ -70,6 +75,22 @@ pub fn Viewer.runs(self, state: State, survey: Str) -> List<(Text, Run)> {
 
 pub fn Viewer.edge(self, state: State, survey: Str, id: Str) -> Edge {
   error.found(@open(state.edges.get(@run_key(survey, id))))
+}
+
+pub fn Viewer.inputs(self, state: State, survey: Str, id: Str) -> Inputs {
+  claim if succeeds {
+    inside(state.runs.row(@run_key(survey, id))) is some(run)
+      and inside(state.survey_rows.row(@survey_key(survey))) is some(rows)
+      and inside(state.edges.row(@run_key(survey, id))) is some(outline)
+      and identical(result, Inputs { plan: run.plan, sites: rows.sites, edge: outline })
+  }
+
+  _ = @survey(state, survey)
+  Inputs {
+    plan: @run(state, survey, id).plan,
+    sites: @survey_rows(state, survey).sites,
+    edge: @edge(state, survey, id),
+  }
 }
 
 // Returns the block of a run's cells that begins with the one numbered `first`.

@@ -14,9 +14,10 @@ import server/rules
 import server/saved_state { Operator }
 import server/store
 import server/work_queue
-import ./access
-import ./job { Turn }
-import ./state { RunKey, State, database }
+import ./access { Viewer }
+import ./evidence { Step }
+import ./job { Inputs, Stage }
+import ./state { RunKey, State, database, step_fits_equal_inputs }
 
 // A turn's result is whether its run needs no more.
 pub locked port Turns = work_queue.Queue<RunKey, Bool>
@@ -89,37 +90,52 @@ fn tenant_number(group: Str) -> Int {
 
 fn take_turn(operator: Operator, key: RunKey) -> Bool {
   (group, survey, id) = key
-  inputs = store.read_state(database.state(), state => {
+  found = store.read_state(database.state(), state => {
     viewer = access.worker_for(operator, group)
     run = try viewer.open(state.runs.get(key))
-    some((run, viewer.survey_rows(state, survey).sites, viewer.edge(state, survey, id)))
+    some((run.stage, Frozen.of(viewer.inputs(state, survey, id))))
   })
 
-  (run, sites, edge) = inputs else return true  // It has been deleted.
-  if run.stage.is_finished() { return true }
-  turn = compute_turn(id, () => job.take_turn(run.plan, run.stage, sites, edge))
+  (stage, inputs) = found else return true  // It has been deleted.
+  if stage.is_finished() { return true }
+  step = compute_step(id, inputs, stage, () => Step(inputs, stage))
   database.change(rules.no_caller(), (state, tx) => {
     tx.act_for(operator, group)
-    var saved = access.writer_for(tx).open(state.runs.get(key)) else return true
-
-    // An earlier try whose outcome was unknown may have been saved since this one began.
-    if saved.stage != run.stage { return false }
-    saved.stage = turn.next
-    state.runs.put(key, Private(group, saved))
-    if turn.block is some(block) {
-      state.cells.insert((group, survey, id, block.first), Private(group, block.cells))
-    }
-
-    turn.next.is_finished()
+    save_step(edit state, access.writer_for(tx), survey, id, step)
   })
 }
 
+// Returns whether the run needs no more turns.
+fn save_step(edit state: State, viewer: Viewer, survey: Str, id: Str, step: Step) -> Bool {
+  claim if (old state).is_valid() { state.is_valid() }
+
+  (group, key) = (viewer.group(), viewer.run_key(survey, id))
+  var saved = viewer.open(state.runs.get(key)) else return true
+
+  // An earlier try whose outcome was unknown may have been saved since this one began.
+  if saved.stage != step.from { return false }
+
+  // The proof that saved cells are right rests on this, since it can't see across two changes.
+  inputs = viewer.inputs(state, survey, id)
+  if inputs != step.inputs.value { panic("a run's inputs never change") }
+  prove if state.is_valid() { inputs.can_be_mapped() }
+  proof step_fits_equal_inputs(step, inputs)
+  saved.stage = step.turn.next
+  state.runs.put(key, Private(group, saved))
+  prove if (old state).is_valid() { state.is_valid() }
+  if step.turn.block is some(block) {
+    state.cells.insert((group, survey, id, block.first), Private(group, block.cells))
+  }
+
+  step.turn.next.is_finished()
+}
+
 // A turn that panics would do so at every try, so that fails its run.
-fn compute_turn(id: Str, work: pure fn() -> Turn) -> Turn {
+fn compute_step(id: Str, inputs: Frozen<Inputs>, from: Stage, work: pure fn() -> Step) -> Step {
   computed = tasks.isolated(() => cores.compute(work)) catch stop {
     if stop.reason is not :panic { fail error.unavailable("the turn was stopped") }
     Log.line("run {id} has failed: {stop}")
-    return Turn { next: :failed(:crashed) }
+    return Step.crashed(inputs, from)
   }
 
   computed else fail error.unavailable("the turn was canceled")

@@ -19,6 +19,13 @@ const cells_per_turn = 1_000
 // What a group asked for. With no `shape`, the one that fits better is used.
 pub data Plan { grid: Grid, shape: Shape?, bin_count: BinCount, max_distance: Distance }
 
+// All that a run is worked out from. None of it changes once the run is submitted.
+pub data Inputs { plan: Plan, sites: List<Site>, edge: Edge }
+
+pub spec fn Inputs.can_be_mapped(self) -> Bool {
+  survey_file.are_apart(@sites) and prediction.are_compatible(@sites, @edge, @plan.grid)
+}
+
 // Every shape is fitted, so that they can be compared. `used` is the one that the grid comes from.
 pub data Analysis { bins: List<Bin>, fits: List<Fit>, used: Fit }
 
@@ -52,6 +59,7 @@ pub fn Stage.analysis(self) -> Analysis? {
 
 // Each of these cells, which are numbered from `first` on, keeps all of the spec's rules.
 pub spec fn are_right(cells: [Cell], first: Int, grid: Grid, sites: [Site], edge: Edge) -> Bool {
+  opaque
   0 <= first and first + cells.size <= grid.cell_count() and every i, cell in cells {
     prediction.keeps_the_rules(cell, grid.center(first + i), edge)
       and prediction.honors(cell, grid.center(first + i), sites)

@@ -106,7 +106,8 @@ test "a run is saved with its survey, which can't be deleted before it" with sce
     id = submitted.text_at("id")
     expect etna.get("/surveys/may/runs").text_at("runs.0.id") == id
     expect etna.get("/surveys/may/runs/{id}").json_at("edge.1") == "[150.000,0.000]"
-    expect etna.delete("/surveys/may").status() == 409
+    refused = etna.delete("/surveys/may")
+    expect refused.status() == 409 and refused.text_at("error") == "conflict"
     expect etna.delete("/surveys/may/runs/{id}").status() == 204
     expect etna.get("/surveys/may/runs/{id}").status() == 404
     expect etna.delete("/surveys/may").status() == 204

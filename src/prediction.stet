@@ -38,6 +38,7 @@ pub spec fn honors(cell: Cell, center: Point, sites: [Site]) -> Bool {
 
 // No cell has to be both a site's measurement and zero.
 pub spec fn are_compatible(sites: [Site], edge: Edge, cells: Grid) -> Bool {
+  opaque
   every number in 0..cells.cell_count() {
     every site in sites {
       if site.at == cells.center(number) and not edge.surrounds(site.at) { site.thickness == 0.0 }

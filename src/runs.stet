@@ -4,16 +4,17 @@ import json { Json }
 import server/http { Accepted, Reply, Request, Response, SignedIn }
 import server/private_rows { Private }
 import server/verbs { Verbs }
-import ./access
+import ./access { Viewer }
 import ./edge { Edge }
+import ./evidence { Submission }
 import ./grid { Grid }
-import ./job { Plan }
+import ./job { Inputs, Plan }
 import ./model { Shape }
 import ./plane { Coordinate, Point }
 import ./prediction
 import ./run_view { Detail, Summary }
 import ./shares
-import ./state { Run, database }
+import ./state { Run, State, database, equal_sites_are_compatible }
 import ./survey_file { Site }
 import ./variogram { BinCount, Distance }
 
@@ -65,52 +66,55 @@ fn read_edge(corners: [(Number, Number)]) -> Edge {
   Edge { corners: corners.map(((x, y)) => Point { x: rounded(x), y: rounded(y) }) }
 }
 
-fn plan_run(new: NewRun, cells: Grid, outline: Edge, sites: [Site]) -> Plan {
+fn check_run(new: NewRun, cells: Grid, outline: Edge, sites: [Site]) -> Submission {
   if sites.size < job.min_sites {
     fail error.new(422, "A run needs at least {job.min_sites} sites.", code: "too_few_sites")
   }
 
-  if prediction.contradiction(sites, outline, cells) is some(site) {
+  max_distance = new.max_distance else variogram.default_max_distance(sites)
+  plan = Plan { grid: cells, shape: new.model, bin_count: new.bins, max_distance }
+  Submission(Inputs { plan, sites, edge: outline }) catch e {
     fail error.new(
       422,
-      "Line {site.line} measured ash at a cell's center, but the edge leaves that cell out.",
+      "Line {e.line} measured ash at a cell's center, but the edge leaves that cell out.",
       code: "ash_beyond_edge",
     )
   }
-
-  max_distance = new.max_distance else variogram.default_max_distance(sites)
-  Plan { grid: cells, shape: new.model, bin_count: new.bins, max_distance }
 }
 
 fn submit(caller: SignedIn<Text>, request: Request, survey: Str, new: NewRun) -> Response {
   (cells, outline) = (read_grid(new.grid), read_edge(new.edge))
-  (sha256, plan, sites_beyond_edge) = shares.one_at_a_time(caller.id, () => {
-    (file, sites) = database.read(request, state => {
-      viewer = access.viewer_for(caller)
-      (viewer.survey(state, survey).file, viewer.survey_rows(state, survey).sites)
-    })
-
+  (checked, sites_beyond_edge) = shares.one_at_a_time(caller.id, () => {
+    sites =
+      database.read(request, state => access.viewer_for(caller).survey_rows(state, survey).sites)
     request.compute(() => {
-      (
-        file.sha256,
-        plan_run(new, cells, outline, sites),
-        prediction.ash_beyond_edge(sites, outline).size,
-      )
+      (check_run(new, cells, outline, sites), prediction.ash_beyond_edge(sites, outline).size)
     })
   })
 
   database.write(request, caller, (state, tx) => {
-    viewer = access.writer_for(tx)
-    if viewer.survey(state, survey).file.sha256 != sha256 {
-      fail error.conflict("The survey was replaced just now.", code: "survey_replaced")
-    }
-
-    id = tx.new_id()
+    (id, plan) = (tx.new_id(), checked.inputs.plan)
     run = Run { submitted_at: tx.now, plan, sites_beyond_edge, stage: plan.first_stage() }
-    state.runs.insert(viewer.run_key(survey, id), Private(tx.user_id, run))
-    state.edges.insert(viewer.run_key(survey, id), Private(tx.user_id, outline))
+    add_run(edit state, access.writer_for(tx), survey, id, run, checked)
     Accepted(run_view.summary(id, run)).respond()
   })
+}
+
+fn add_run(edit state: State, viewer: Viewer, survey: Str, id: Str, run: Run, checked: Submission) {
+  require run.plan.grid == checked.inputs.plan.grid
+
+  claim if (old state).is_valid() { state.is_valid() }
+
+  _ = viewer.survey(state, survey)
+  sites = viewer.survey_rows(state, survey).sites
+  if sites != checked.inputs.sites {
+    fail error.conflict("The survey was replaced just now.", code: "survey_replaced")
+  }
+
+  proof equal_sites_are_compatible(checked.inputs.sites, sites, checked.inputs.edge, run.plan.grid)
+  prove prediction.are_compatible(sites, checked.inputs.edge, run.plan.grid)
+  state.runs.insert(viewer.run_key(survey, id), Private(viewer.group(), run))
+  state.edges.insert(viewer.run_key(survey, id), Private(viewer.group(), checked.inputs.edge))
 }
 
 data Runs is Json { runs: List<Summary> }

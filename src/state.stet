@@ -1,12 +1,17 @@
 // The stored data, and the rules that every change to it follows.
+part state_spec
+
 import server/attachments
 import server/private_rows { Private }
 import server/saved_state { Tx }
 import server/store
 import ./edge { Edge }
-import ./job { Plan, Stage }
+import ./evidence { Reading, Step }
+import ./grid { Grid }
+import ./job { Inputs, Plan, Stage }
+import ./plane { Point }
 import ./prediction { Cell }
-import ./survey_file { Rows }
+import ./survey_file { Rows, Site }
 
 // A survey never changes once it's uploaded.
 pub data Survey {
@@ -53,12 +58,23 @@ pub const database = saved_state.Database<State>.new()
 const max_surveys_per_group = 1_000
 const max_runs_per_group = 200
 
+pub fn State.add_survey(edit self, key: SurveyKey, survey: Survey, reading: Reading) {
+  claim if (old self).is_valid() { @is_valid() }
+
+  @surveys.insert(key, Private(key.0, survey))
+  @survey_rows.insert(key, Private(key.0, reading.rows))
+}
+
 pub fn State.remove_survey(edit self, key: SurveyKey) {
+  claim if (old self).is_valid() and @runs.count_in(:under(key)) == 0 { @is_valid() }
+
   @surveys.remove(key)
   @survey_rows.remove(key)
 }
 
 pub fn State.remove_run(edit self, key: RunKey) {
+  claim if (old self).is_valid() { @is_valid() }
+
   @runs.remove(key)
   @edges.remove(key)
   _ = @cells.remove_range(:under(key))
@@ -93,11 +109,13 @@ pub State is saved_state.Stored {
       and runs.all_changes(before.runs, (key, _, row) => is_own(group, key.0, row))
       and edges.all_changes(before.edges, (key, _, row) => is_own(group, key.0, row))
       and cells.all_changes(before.cells, (key, _, row) => is_own(group, key.0, row))
-    tx.guard_rule("a group can change only its own rows", only_own_rows)
+    kept_own_rows = tx.keeps_rule("a group can change only its own rows", only_own_rows)
+    proved require kept_own_rows
 
     runs_have_survey =
       runs.all_changes(before.runs, (key, _, row) => row is none or surveys.has((key.0, key.1)))
-    tx.guard_rule("a run is of a survey that's stored", runs_have_survey)
+    kept_survey = tx.keeps_rule("a run is of a survey that's stored", runs_have_survey)
+    proved require kept_survey
 
     nothing_left_behind = runs.all_changes(
       before.runs,
@@ -107,16 +125,18 @@ pub State is saved_state.Stored {
         before.cells,
         (key, _, row) => row is none or runs.has((key.0, key.1, key.2)),
       )
-    tx.guard_rule("a deleted run leaves nothing behind", nothing_left_behind)
+    kept_nothing_behind = tx.keeps_rule("a deleted run leaves nothing behind", nothing_left_behind)
+    proved require kept_nothing_behind
 
-    tx.guard_rule(
-      "a survey is kept unchanged for as long as it has runs",
-      surveys.all_changes(
-        before.surveys,
-        (key, earlier, _) => earlier is none or runs.count_under(key) == 0,
-      ),
-      message: "A survey is kept with its results. Delete its runs first.",
+    surveys_in_use_are_kept = surveys.all_changes(
+      before.surveys,
+      (key, earlier, _) => earlier is none or runs.count_under(key) == 0,
     )
+    kept_surveys = tx.keeps_rule(
+      "a survey is kept unchanged for as long as it has runs",
+      surveys_in_use_are_kept,
+    )
+    proved require kept_surveys
 
     tx.guard_rule(
       "a group has at most 200 runs",
@@ -129,6 +149,11 @@ pub State is saved_state.Stored {
       surveys.count_under(group) <= max_surveys_per_group,
       message: "A group may keep 1,000 surveys. Delete one first.",
     )
+
+    // Nothing tests this as the server runs. Only tests that break a rule on purpose skip it.
+    if not tx.skips_proof {
+      proved require if before.is_valid() { after.is_valid() }
+    }
   }
 }
 

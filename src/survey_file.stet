@@ -105,6 +105,7 @@ pub spec fn accounts_for(rows: Rows, lines: [Str]) -> Bool {
 
 // No two sites have the same position.
 pub spec fn are_apart(sites: [Site]) -> Bool {
+  opaque
   every i in 0..sites.size {
     every j in 0..i { sites[i].at != sites[j].at }
   }

@@ -4,10 +4,10 @@ import json { Json }
 import streams
 import server/attachments
 import server/http { Request, Response, SignedIn }
-import server/private_rows { Private }
 import server/rules
 import server/verbs { Verbs }
 import ./access
+import ./evidence { Reading }
 import ./plane { Coordinate }
 import ./shares
 import ./state { Survey, database }
@@ -76,10 +76,12 @@ fn report(name: Str, survey: Survey, rows: Rows) -> Report {
   }
 }
 
-fn read_file(bytes: [u8]) -> Rows {
-  claim if succeeds { survey_file.accounts_for(result, bytes.utf8_lossy().lines()) }
+fn read_file(bytes: [u8]) -> Reading {
+  claim if succeeds {
+    survey_file.accounts_for(result.rows, bytes.utf8_lossy().lines())
+  }
 
-  survey_file.read(bytes) catch e {
+  Reading(bytes) catch e {
     fail match e {
       :bad_header => error.new(
         422,
@@ -103,7 +105,7 @@ fn upload(caller: SignedIn<Text>, request: Request, survey: Str, body: http.Body
     code: "bad_name",
   )
 
-  rows = shares.one_at_a_time(caller.id, () => request.compute(() => read_file(body.bytes)))
+  reading = shares.one_at_a_time(caller.id, () => request.compute(() => read_file(body.bytes)))
   var at: Size = 0
   (status, saved) = attachments.create(
     rules.caller(caller),
@@ -126,17 +128,16 @@ fn upload(caller: SignedIn<Text>, request: Request, survey: Str, body: http.Body
       new = Survey {
         file,
         uploaded_at: tx.now,
-        site_count: rows.sites.size,
-        rejection_count: rows.rejections.size,
+        site_count: reading.rows.sites.size,
+        rejection_count: reading.rows.rejections.size,
       }
 
-      state.surveys.insert(key, Private(tx.user_id, new))
-      state.survey_rows.insert(key, Private(tx.user_id, rows))
+      state.add_survey(key, new, reading)
       (u16(201), new)
     },
   )
 
-  http.json_of(status, report(survey, saved, rows))
+  http.json_of(status, report(survey, saved, reading.rows))
 }
 
 data Surveys is Json { surveys: List<Summary> }
@@ -166,6 +167,10 @@ fn delete(caller: SignedIn<Text>, request: Request, survey: Str) -> Response {
   database.write(request, caller, (state, tx) => {
     viewer = access.writer_for(tx)
     _ = viewer.survey(state, survey)
+    if state.runs.count_under(viewer.survey_key(survey)) > 0 {
+      fail error.conflict("A survey is kept with its results. Delete its runs first.")
+    }
+
     state.remove_survey(viewer.survey_key(survey))
     http.empty(204)
   })

@@ -1,0 +1,51 @@
+// Results that carry what's been proved of them. They're worked out on another core and saved in a
+// later change, and a proof can only follow a fact that far if it's part of a value's type. Only
+// this module can make one.
+import ./job { Inputs, Stage, Turn }
+import ./prediction
+import ./survey_file { Rows }
+
+// The rows of a survey file.
+pub type Reading { pub readonly rows: Rows }
+  claim survey_file.are_apart(@rows.sites)
+
+pub fn Reading.new(file: [u8]) -> Reading {
+  claim if succeeds {
+    survey_file.accounts_for(result.rows, file.utf8_lossy().lines())
+  }
+
+  Reading { rows: survey_file.read(file) }
+}
+
+// The inputs of a run that may be saved.
+pub type Submission { pub readonly inputs: Inputs }
+  claim prediction.are_compatible(@inputs.sites, @inputs.edge, @inputs.plan.grid)
+
+// The site on this line is a cell's center, and found ash beyond the edge.
+pub data Contradiction { line: Int }
+
+pub fn Submission.new(take inputs: Inputs) -> Submission {
+  if prediction.contradiction(inputs.sites, inputs.edge, inputs.plan.grid) is some(site) {
+    fail Contradiction { line: site.line }
+  }
+
+  Submission { inputs }
+}
+
+// A turn, and what it was worked out from.
+pub type Step {
+  pub readonly inputs: Frozen<Inputs>,
+  pub readonly from: Stage,
+  pub readonly turn: Turn,
+}
+  claim if @turn.block is some(block) and @inputs.can_be_mapped() {
+    job.are_right(block.cells, block.first, @inputs.plan.grid, @inputs.sites, @inputs.edge)
+  }
+
+pub fn Step.new(inputs: Frozen<Inputs>, from: Stage) -> Step {
+  Step { inputs, from, turn: job.take_turn(inputs.plan, from, inputs.sites, inputs.edge) }
+}
+
+pub fn Step.crashed(inputs: Frozen<Inputs>, from: Stage) -> Step {
+  Step { inputs, from, turn: Turn { next: :failed(:crashed) } }
+}

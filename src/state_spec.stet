@@ -1,0 +1,71 @@
+// What's true of the stored data as a whole. `State.rules` proves that every change keeps it so.
+// Only proofs use this.
+part of state
+
+pub spec fn inside<T: Copy>(stored: Private<T>?) -> T? {
+  row = try stored
+  try row.read(private_rows.read_as(row.owner))
+}
+
+// No two sites of a survey share a position.
+spec fn State.surveys_are_valid(self) -> Bool {
+  every key: SurveyKey {
+    if inside(@survey_rows.row(key)) is some(rows) { survey_file.are_apart(rows.sites) }
+  }
+}
+
+// Each run has its sites and its edge, and they don't contradict each other on its grid.
+spec fn State.runs_are_valid(self) -> Bool {
+  every key: RunKey {
+    if inside(@runs.row(key)) is some(run) {
+      inside(@survey_rows.row((key.0, key.1))) is some(rows)
+        and inside(@edges.row(key)) is some(outline)
+        and prediction.are_compatible(rows.sites, outline, run.plan.grid)
+    }
+  }
+}
+
+// Each saved cell keeps the spec's rules, by the sites, edge and grid that are saved with it.
+spec fn State.cells_are_valid(self) -> Bool {
+  every key: BlockKey {
+    if inside(@cells.row(key)) is some(cells) {
+      inside(@runs.row((key.0, key.1, key.2))) is some(run)
+        and inside(@survey_rows.row((key.0, key.1))) is some(rows)
+        and inside(@edges.row((key.0, key.1, key.2))) is some(outline)
+        and job.are_right(cells, key.3, run.plan.grid, rows.sites, outline)
+    }
+  }
+}
+
+pub spec fn State.is_valid(self) -> Bool {
+  opaque
+  @surveys_are_valid() and @runs_are_valid() and @cells_are_valid()
+}
+
+pub proof fn a_new_store_is_valid() { claim State {}.is_valid() }
+
+// Sites that are equal may still differ in the sign of a zero, so a proof can't just swap them.
+pub proof fn equal_sites_are_compatible(sites: [Site], others: [Site], outline: Edge, cells: Grid) {
+  claim if sites == others and prediction.are_compatible(sites, outline, cells) {
+    prediction.are_compatible(others, outline, cells)
+  }
+}
+
+pub proof fn step_fits_equal_inputs(step: Step, inputs: Inputs) {
+  require inputs == step.inputs.value
+
+  claim if step.turn.block is some(block) and inputs.can_be_mapped() {
+    job.are_right(block.cells, block.first, inputs.plan.grid, inputs.sites, inputs.edge)
+  }
+
+  equal_sites_are_compatible(inputs.sites, step.inputs.sites, inputs.edge, inputs.plan.grid)
+  prove inputs.plan.grid == step.inputs.plan.grid and inputs.edge == step.inputs.edge
+  prove if survey_file.are_apart(inputs.sites) { survey_file.are_apart(step.inputs.sites) }
+  prove every cell: Cell {
+    every center: Point {
+      if prediction.honors(cell, center, step.inputs.sites) {
+        prediction.honors(cell, center, inputs.sites)
+      }
+    }
+  }
+}
