@@ -50,6 +50,14 @@ pub fn Plan.first_stage(self) -> Stage { :binning(Tally(@max_distance, @bin_coun
 
 pub fn Stage.is_finished(self) -> Bool { self is :done(_) | :failed(_) }
 
+pub fn Stage.cells_done(self, cells: Grid) -> Int {
+  match self {
+    :binning(_) | :failed(_) => 0
+    :kriging(_, cells_done) => cells_done
+    :done(_) => cells.cell_count()
+  }
+}
+
 pub fn Stage.analysis(self) -> Analysis? {
   match self {
     :kriging(analysis, _) | :done(analysis) => analysis
@@ -67,7 +75,7 @@ pub spec fn are_right(cells: [Cell], first: Int, grid: Grid, sites: [Site], edge
 }
 
 // A turn goes on from where the last one stopped. It does some work, and never much.
-spec fn is_a_step(turn: Turn, stage: Stage, cell_count: Int) -> Bool {
+pub spec fn is_a_step(turn: Turn, stage: Stage, cell_count: Int) -> Bool {
   if turn.block is some(block) {
     end = block.first + block.cells.size
     return stage is :kriging(_, cells_done)

@@ -62,11 +62,7 @@ pub fn summary(id: Str, run: Run) -> Summary {
     status: status(run.stage),
     failure: if run.stage is :failed(failure) { failure.message } else { none },
     grid: run.plan.grid,
-    cells_done: match run.stage {
-      :binning(_) | :failed(_) => 0
-      :kriging(_, cells_done) => cells_done
-      :done(_) => run.plan.grid.cell_count()
-    },
+    cells_done: run.stage.cells_done(run.plan.grid),
     bins: run.plan.bin_count,
     max_distance: run.plan.max_distance,
     sites_beyond_edge: run.sites_beyond_edge,

@@ -101,7 +101,7 @@ fn submit(caller: SignedIn<Text>, request: Request, survey: Str, new: NewRun) ->
 }
 
 fn add_run(edit state: State, viewer: Viewer, survey: Str, id: Str, run: Run, checked: Submission) {
-  require run.plan.grid == checked.inputs.plan.grid
+  require run.plan.grid == checked.inputs.plan.grid and run.stage is :binning(_)
 
   claim if (old state).is_valid() { state.is_valid() }
 

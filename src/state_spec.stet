@@ -8,14 +8,14 @@ pub spec fn inside<T: Copy>(stored: Private<T>?) -> T? {
 }
 
 // No two sites of a survey share a position.
-spec fn State.surveys_are_valid(self) -> Bool {
+pub spec fn State.surveys_are_valid(self) -> Bool {
   every key: SurveyKey {
     if inside(@survey_rows.row(key)) is some(rows) { survey_file.are_apart(rows.sites) }
   }
 }
 
 // Each run has its sites and its edge, and they don't contradict each other on its grid.
-spec fn State.runs_are_valid(self) -> Bool {
+pub spec fn State.runs_are_valid(self) -> Bool {
   every key: RunKey {
     if inside(@runs.row(key)) is some(run) {
       inside(@survey_rows.row((key.0, key.1))) is some(rows)
@@ -26,7 +26,7 @@ spec fn State.runs_are_valid(self) -> Bool {
 }
 
 // Each saved cell keeps the spec's rules, by the sites, edge and grid that are saved with it.
-spec fn State.cells_are_valid(self) -> Bool {
+pub spec fn State.cells_are_valid(self) -> Bool {
   every key: BlockKey {
     if inside(@cells.row(key)) is some(cells) {
       inside(@runs.row((key.0, key.1, key.2))) is some(run)
@@ -37,9 +37,31 @@ spec fn State.cells_are_valid(self) -> Bool {
   }
 }
 
+// A run's blocks cover just the cells that it says are done. The first begins at 0, and each of the
+// others where one ends, which is how a download finds them.
+pub spec fn State.has_its_cells(self, key: RunKey, run: Run) -> Bool {
+  done = run.stage.cells_done(run.plan.grid)
+  (run.stage is :done(_) or 0 <= done < run.plan.grid.cell_count())
+    and (done == 0 or @cells.row((key.0, key.1, key.2, 0)) is not none)
+    and every first: Int {
+      if inside(@cells.row((key.0, key.1, key.2, first))) is some(cells) {
+        end = first + cells.size
+        first < end <= done and (end == done or @cells.row((key.0, key.1, key.2, end)) is not none)
+      }
+    }
+}
+
+pub spec fn State.runs_have_their_cells(self) -> Bool {
+  every key: RunKey {
+    if inside(@runs.row(key)) is some(run) and run.stage is not :failed(_) {
+      @has_its_cells(key, run)
+    }
+  }
+}
+
 pub spec fn State.is_valid(self) -> Bool {
   opaque
-  @surveys_are_valid() and @runs_are_valid() and @cells_are_valid()
+  @surveys_are_valid() and @runs_are_valid() and @cells_are_valid() and @runs_have_their_cells()
 }
 
 pub proof fn a_new_store_is_valid() { claim State {}.is_valid() }
