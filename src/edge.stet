@@ -26,12 +26,15 @@ pub fn Edge.encloses(self, point: Point) -> Bool {
     invariant (is_inside != (sides_north_of(@corners, point, i) % 2 == 1))
       == (is_northeast(offset(@corners, -1, point)) != is_northeast(offset(@corners, i - 1, point)))
 
-    // edge_spec.stet says why this is so.
-    proof crosses_a_border(offset(@corners, i - 1, point), offset(@corners, i, point))
+    spec a = offset(@corners, i - 1, point)
+    spec b = offset(@corners, i, point)
+    proof crosses_a_border(a, b)  // edge_spec.stet says why this matters.
     (south, north) = if from.y <= to.y { (from, to) } else { (to, from) }
     from = to
     if point.y < south.y or point.y > north.y { continue }
     turn = cross_product(south, north, point)
+    spec area = a.east * b.north - a.north * b.east
+    prove turn == if a.north <= b.north { area } else { -area }
     if turn == 0 and min(south.x, north.x) <= point.x <= max(south.x, north.x) { return true }
 
     // A side doesn't include its northern end, so a line through a corner isn't counted twice.
