@@ -123,7 +123,6 @@ fn save_step(edit state: State, viewer: Viewer, survey: Str, id: Str, step: Step
   prove if state.is_valid() and saved.stage is not :failed(_) { state.has_its_cells(key, saved) }
   spec done = saved.stage.cells_done(saved.plan.grid)
   spec next_done = step.turn.next.cells_done(saved.plan.grid)
-  prove saved.plan.grid == step.inputs.plan.grid
   prove if state.is_valid() and step.turn.next is not :failed(_) {
     saved.stage is not :failed(_)
       and (step.turn.next is :done(_) or 0 <= next_done < saved.plan.grid.cell_count())
@@ -155,7 +154,6 @@ fn save_step(edit state: State, viewer: Viewer, survey: Str, id: Str, step: Step
     }
   }
 
-  prove if (old state).is_valid() { state.runs_have_their_cells() }
   step.turn.next.is_finished()
 }
 

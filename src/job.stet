@@ -136,7 +136,6 @@ fn krige_more(cells: Grid, analysis: Analysis, first: Int, sites: [Site], edge: 
     return Turn { next: :failed(:unsolvable) }
   }
 
-  prove every i in 0..centers.size { centers[i] == cells.center(first + i) }
   prove every i in 0..centers.size {
     if survey_file.are_apart(sites) and prediction.are_compatible(sites, edge, cells) {
       prediction.honors(predicted[i], cells.center(first + i), sites)

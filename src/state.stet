@@ -9,7 +9,6 @@ import ./edge { Edge }
 import ./evidence { Reading, Step }
 import ./grid { Grid }
 import ./job { Inputs, Plan, Stage }
-import ./plane { Point }
 import ./prediction { Cell }
 import ./survey_file { Rows, Site }
 

@@ -81,13 +81,4 @@ pub proof fn step_fits_equal_inputs(step: Step, inputs: Inputs) {
   }
 
   equal_sites_are_compatible(inputs.sites, step.inputs.sites, inputs.edge, inputs.plan.grid)
-  prove inputs.plan.grid == step.inputs.plan.grid and inputs.edge == step.inputs.edge
-  prove if survey_file.are_apart(inputs.sites) { survey_file.are_apart(step.inputs.sites) }
-  prove every cell: Cell {
-    every center: Point {
-      if prediction.honors(cell, center, step.inputs.sites) {
-        prediction.honors(cell, center, inputs.sites)
-      }
-    }
-  }
 }
