@@ -78,12 +78,7 @@ pub fn Viewer.edge(self, state: State, survey: Str, id: Str) -> Edge {
 }
 
 pub fn Viewer.inputs(self, state: State, survey: Str, id: Str) -> Inputs {
-  claim if succeeds {
-    inside(state.runs.row(@run_key(survey, id))) is some(run)
-      and inside(state.survey_rows.row(@survey_key(survey))) is some(rows)
-      and inside(state.edges.row(@run_key(survey, id))) is some(outline)
-      and identical(result, Inputs { plan: run.plan, sites: rows.sites, edge: outline })
-  }
+  claim if succeeds { state.has_inputs(@run_key(survey, id), result) }
 
   _ = @survey(state, survey)
   Inputs {

@@ -17,7 +17,7 @@ import server/work_queue
 import ./access { Viewer }
 import ./evidence { Step }
 import ./job { Inputs, Stage }
-import ./state { RunKey, State, database, inside, step_fits_equal_inputs }
+import ./state { RunKey, State, database, a_step_keeps_it_valid }
 
 // A turn's result is whether its run needs no more.
 pub locked port Turns = work_queue.Queue<RunKey, Bool>
@@ -118,42 +118,13 @@ fn save_step(edit state: State, viewer: Viewer, survey: Str, id: Str, step: Step
   // The proof that saved cells are right rests on this, since it can't see across two changes.
   inputs = viewer.inputs(state, survey, id)
   if inputs != step.inputs.value { panic("a run's inputs never change") }
-  prove if state.is_valid() { inputs.can_be_mapped() }
-  proof step_fits_equal_inputs(step, inputs)
-  prove if state.is_valid() and saved.stage is not :failed(_) { state.has_its_cells(key, saved) }
-  spec done = saved.stage.cells_done(saved.plan.grid)
-  spec next_done = step.turn.next.cells_done(saved.plan.grid)
-  prove if state.is_valid() and step.turn.next is not :failed(_) {
-    saved.stage is not :failed(_)
-      and (step.turn.next is :done(_) or 0 <= next_done < saved.plan.grid.cell_count())
-      and if step.turn.block is some(block) {
-        block.first == done and done < next_done and next_done == done + block.cells.size
-      } else {
-        next_done == done
-      }
-  }
-
   saved.stage = step.turn.next
-  spec now = saved
   state.runs.put(key, Private(group, saved))
-  prove if (old state).is_valid() { state.runs_are_valid() and state.cells_are_valid() }
   if step.turn.block is some(block) {
     state.cells.insert((group, survey, id, block.first), Private(group, block.cells))
   }
 
-  prove if (old state).is_valid() { state.surveys_are_valid() }
-  prove if (old state).is_valid() { state.runs_are_valid() }
-  prove if (old state).is_valid() { state.cells_are_valid() }
-  prove if (old state).is_valid() and now.stage is not :failed(_) { state.has_its_cells(key, now) }
-  prove every other: RunKey {
-    if (old state).is_valid()
-        and other != key
-        and inside(state.runs.row(other)) is some(run)
-        and run.stage is not :failed(_) {
-      state.has_its_cells(other, run)
-    }
-  }
-
+  proof a_step_keeps_it_valid(old state, state, key, step, inputs)
   step.turn.next.is_finished()
 }
 

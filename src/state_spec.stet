@@ -2,20 +2,29 @@
 // Only proofs use this.
 part of state
 
+// A stored row, whoever owns it.
 pub spec fn inside<T: Copy>(stored: Private<T>?) -> T? {
   row = try stored
   try row.read(private_rows.read_as(row.owner))
 }
 
+// These are the inputs that are saved for the run.
+pub spec fn State.has_inputs(self, key: RunKey, inputs: Inputs) -> Bool {
+  inside(@runs.row(key)) is some(run)
+    and inside(@survey_rows.row((key.0, key.1))) is some(rows)
+    and inside(@edges.row(key)) is some(outline)
+    and identical(inputs, Inputs { plan: run.plan, sites: rows.sites, edge: outline })
+}
+
 // No two sites of a survey share a position.
-pub spec fn State.surveys_are_valid(self) -> Bool {
+spec fn State.surveys_are_valid(self) -> Bool {
   every key: SurveyKey {
     if inside(@survey_rows.row(key)) is some(rows) { survey_file.are_apart(rows.sites) }
   }
 }
 
 // Each run has its sites and its edge, and they don't contradict each other on its grid.
-pub spec fn State.runs_are_valid(self) -> Bool {
+spec fn State.runs_are_valid(self) -> Bool {
   every key: RunKey {
     if inside(@runs.row(key)) is some(run) {
       inside(@survey_rows.row((key.0, key.1))) is some(rows)
@@ -26,7 +35,7 @@ pub spec fn State.runs_are_valid(self) -> Bool {
 }
 
 // Each saved cell keeps the spec's rules, by the sites, edge and grid that are saved with it.
-pub spec fn State.cells_are_valid(self) -> Bool {
+spec fn State.cells_are_valid(self) -> Bool {
   every key: BlockKey {
     if inside(@cells.row(key)) is some(cells) {
       inside(@runs.row((key.0, key.1, key.2))) is some(run)
@@ -39,7 +48,7 @@ pub spec fn State.cells_are_valid(self) -> Bool {
 
 // A run's blocks cover just the cells that it says are done. The first begins at 0, and each of the
 // others where one ends, which is how a download finds them.
-pub spec fn State.has_its_cells(self, key: RunKey, run: Run) -> Bool {
+spec fn State.has_its_cells(self, key: RunKey, run: Run) -> Bool {
   done = run.stage.cells_done(run.plan.grid)
   (run.stage is :done(_) or 0 <= done < run.plan.grid.cell_count())
     and (done == 0 or @cells.row((key.0, key.1, key.2, 0)) is not none)
@@ -51,7 +60,7 @@ pub spec fn State.has_its_cells(self, key: RunKey, run: Run) -> Bool {
     }
 }
 
-pub spec fn State.runs_have_their_cells(self) -> Bool {
+spec fn State.runs_have_their_cells(self) -> Bool {
   every key: RunKey {
     if inside(@runs.row(key)) is some(run) and run.stage is not :failed(_) {
       @has_its_cells(key, run)
@@ -73,7 +82,7 @@ pub proof fn equal_sites_are_compatible(sites: [Site], others: [Site], outline: 
   }
 }
 
-pub proof fn step_fits_equal_inputs(step: Step, inputs: Inputs) {
+proof fn step_fits_equal_inputs(step: Step, inputs: Inputs) {
   require inputs == step.inputs.value
 
   claim if step.turn.block is some(block) and inputs.can_be_mapped() {
@@ -81,4 +90,60 @@ pub proof fn step_fits_equal_inputs(step: Step, inputs: Inputs) {
   }
 
   equal_sites_are_compatible(inputs.sites, step.inputs.sites, inputs.edge, inputs.plan.grid)
+}
+
+// `after` is `before` with the step's stage and block saved under `key`.
+pub proof fn a_step_keeps_it_valid(
+  before: State,
+  after: State,
+  key: RunKey,
+  step: Step,
+  inputs: Inputs,
+) {
+  require inputs == step.inputs.value and before.has_inputs(key, inputs)
+  require identical(after.survey_rows, before.survey_rows) and identical(after.edges, before.edges)
+  require after.runs.differs_only_at(before.runs, key)
+  require inside(before.runs.row(key)) is some(was)
+    and was.stage == step.from
+    and inside(after.runs.row(key)) is some(run)
+    and identical(run, Run { ..was, stage: step.turn.next })
+  require if step.turn.block is some(block) {
+    after.cells.differs_only_at(before.cells, (key.0, key.1, key.2, block.first))
+      and inside(after.cells.row((key.0, key.1, key.2, block.first))) is some(cells)
+      and identical(cells, block.cells)
+  } else {
+    identical(after.cells, before.cells)
+  }
+
+  claim if before.is_valid() { after.is_valid() }
+
+  if not before.is_valid() { return }
+  prove inputs.can_be_mapped()
+  step_fits_equal_inputs(step, inputs)
+  prove after.surveys_are_valid()
+  prove after.runs_are_valid()
+  prove after.cells_are_valid()
+
+  // The block, if there is one, is just what the run's count of cells has gone up by.
+  earlier = inside(before.runs.row(key)) else return
+  now = inside(after.runs.row(key)) else return
+  if now.stage is not :failed(_) {
+    done = earlier.stage.cells_done(earlier.plan.grid)
+    now_done = now.stage.cells_done(now.plan.grid)
+    prove earlier.stage is not :failed(_) and before.has_its_cells(key, earlier)
+    prove now.stage is :done(_) or 0 <= now_done < now.plan.grid.cell_count()
+    prove if step.turn.block is some(block) {
+      block.first == done and done < now_done and now_done == done + block.cells.size
+    } else {
+      now_done == done
+    }
+
+    prove after.has_its_cells(key, now)
+  }
+
+  prove every other: RunKey {
+    if other != key and inside(after.runs.row(other)) is some(run) and run.stage is not :failed(_) {
+      after.has_its_cells(other, run)
+    }
+  }
 }
