@@ -17,6 +17,7 @@ import ./access
 import ./accounts
 import ./background
 import ./downloads
+import ./privacy
 import ./runs
 import ./shares
 import ./state { database }

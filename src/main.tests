@@ -404,7 +404,7 @@ fn set_up_customer(name: Str) -> Customer {
   Customer { people: [owner], leavers: [(spare, spare.new_request("POST", "/logout", ""))] }
 }
 
-// The next three tests find each route by themselves.
+// The next four tests find each route by themselves.
 test "each route keeps groups apart" with scenarios {
   set_time_limit(5m)
   access_test.run(with_server, set_up_customer)
@@ -421,6 +421,19 @@ test "nobody else can tell that a group has a survey" with scenarios {
     (etna, hekla) = (set_up_customer("etna").people[0], set_up_customer("hekla").people[0])
     _ = worlds.secretly(owner: etna, outsiders: [hekla, anonymous()], () => upload(etna, "june"))
     _ = hekla.delete("/surveys/june")
+  })
+}
+
+// Both groups have a survey named "may", so a slip that goes by the name alone would show.
+test "nobody else can tell that a group has a run" with scenarios {
+  set_time_limit(5m)
+  two_worlds.run(with_server, worlds => {
+    (etna, hekla) = (group_with_survey("etna"), group_with_survey("hekla"))
+    run = start_run(hekla)
+    _ = worlds.secretly(owner: etna, outsiders: [hekla, anonymous()], () => submit(etna, "may"))
+    wait(1m)
+    worlds.also_get(["{run}/grid.csv", "{run}/variogram.csv", "/surveys/may/fits.csv"])
+    _ = hekla.delete("/surveys/may")
   })
 }
 
