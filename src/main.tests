@@ -9,6 +9,11 @@ import server/scenarios {
   kill, power_loss, set_disk_fault, start, stored_rows, wait,
 }
 import server/two_worlds
+import ./grid { Grid }
+import ./job { Plan }
+import ./prediction
+import ./samples { point, square }
+import ./survey_file
 
 fn with_server(scenario: fn()) { scenarios.run(main, scenario) }
 
@@ -302,6 +307,38 @@ test "the grid's sheet has every cell, and keeps the spec's rules" with scenario
       } else {
         expect row[2..] == ["0", "0", "", "beyond_edge"]
       }
+    }
+  })
+}
+
+// The proofs stop at the saved cells. This follows them into the sheet, across two blocks, with
+// numbers that are awkward to write.
+test "the grid's sheet has exactly the numbers that were predicted" with scenarios {
+  with_server(() => {
+    unit = each(1.0, 1e-9, 1e5)
+    file = "x,y,thickness\n0,0,{unit / 3.0}\n100,0,{0.1 * unit}\n0,100,0\n140,140,{9.9 * unit}\n"
+    etna = group_with_survey("etna", file)
+    run = start_run(
+      etna,
+      `{"x":0,"y":0,"cell_size":5,"columns":35,"rows":30}`,
+      `,"max_distance":200`,
+    )
+    expect reaches(etna, run, "done")
+
+    cells = Grid(point(0.0, 0.0), 5, 35, 30)
+    plan = Plan { grid: cells, shape: none, bin_count: 15, max_distance: 200.0 }
+    sites = survey_file.read(file).sites
+    analysis = job.take_turn(plan, plan.first_stage(), sites, square(150.0)).next.analysis()
+    centers = List.filled_by(cells.cell_count(), number => cells.center(number))
+    fitted = analysis?.used.model else panic("the survey wasn't fitted")
+    predicted = prediction.predict(sites, fitted, square(150.0), centers)
+
+    rows = sheet_at(etna, "{run}/grid.csv")[1..]
+    expect rows.size == predicted.size
+    for number, cell in predicted {
+      row = rows[number]
+      expect row[2].to_float() == cell.thickness and row[3].to_float() == cell.variance
+      expect row[4].to_float() == cell.weight_sum and row[5] == cell.basis.name
     }
   })
 }
