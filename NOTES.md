@@ -12,12 +12,14 @@
 
 ## Rules that must always hold
 1. Each cell's kriging weights add up to one, to within 1e-9.
-2. No predicted thickness is negative, and every cell beyond the deposit's edge is zero.
+2. No predicted thickness or variance is negative or infinite, and every cell beyond the deposit's
+   edge is zero.
 3. At a surveyed site, the prediction is the measurement.
 4. A fitted model's nugget, sill and range are never negative.
 5. Every row of my survey becomes exactly one site, or I'm told its line number and why it didn't.
 6. Another group's dense surveys don't keep my run waiting, and a restart doesn't lose it.
 7. Only my group can see or change its surveys and results, and results never outlive their file.
+8. A run that's done has every cell of its grid, once.
 
 ## Other rules
 Surveys:

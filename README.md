@@ -68,24 +68,47 @@ runs. NOTES.md has the finer rules, and the open questions.
 
 ## What's proved, and what's only tested
 
-Proved, for every input:
-- No predicted thickness is negative, and a cell beyond the edge is zero. Telling which cells are
-  beyond the edge is only tested.
-- A cell that's centered on a site within the edge gets exactly that site's measurement. The check
-  on a new run lets no cell be centered on a site that found ash beyond the edge.
+**Proved of the saved results,** for every route and all background work:
+- No cell's thickness or variance is negative, and both are zero beyond the edge.
+- A cell that's centered on a site has exactly that site's measurement. No two sites of a survey
+  share a position, and no run has a cell centered on a site that found ash beyond the edge.
+- A run that hasn't failed has just the cells that it says are done, with no hole or overlap.
+- A change touches only its own group's rows. It never leaves a run without its survey, or changes
+  a survey that has runs, and a deleted run leaves nothing behind.
+
+These trust the library's store, and go by the sites, edge and grid that are saved with the run.
+That those are the ones a group sent is only tested, and so is writing the cells to a sheet. The
+first three hold for a store that began empty under these proofs. Rows from an earlier release
+aren't checked again.
+
+**Proved of the parts,** for every input on which they don't panic:
+- A point counts as within the edge just when it's on a side, or an odd number of sides pass to its
+  north. So every corner is within it, a point past all of the corners isn't, and a rectangle
+  encloses exactly its area.
+- A kriged value below zero becomes zero and keeps its variance, and any other is left as it is.
 - Each line after a survey's header, unless it's blank, is exactly one site or one rejection with
-  that line's number, and no two sites share a position. Which rows are rejected, and the numbers
-  that are read from the rest, are only tested.
+  that line's number, and the report shows each as it was read. A site has the numbers that were
+  read from its own line. A row is rejected only if it couldn't be read, or an earlier site has its
+  position. A file with a good header and under 20,000 lines is always read. This trusts the library
+  to split the lines. Reading one line's cells and numbers is only tested.
+- Each turn of a run moves it on or ends it, and does at most 500 sites or 1,000 cells.
 - A stored survey or result is read only for its own group once it has signed in, or by the
   background work. This trusts the library's sign-in and store.
+- Looking up one survey, run, edge or block of cells gives the same answer or refusal, whatever
+  other groups have stored. That whole replies and lists give nothing away is only tested, and
+  nothing is said of how long they take.
 
-Checked each time, as the program runs:
-- A kriged cell's weights add up to one, to within **1e-9**. If they didn't, the run would fail.
+**Checked each time,** as the program runs:
+- A kriged cell's weights add up to one, to within **1e-9**, and its thickness and variance are
+  finite. If not, the run fails, and it's proved that no such cell is saved. That ordinary surveys
+  pass this check is only tested.
 - A model's nugget and sill aren't negative, and its range is above zero.
-- A change touches only its own group's rows, and never leaves a run without its survey file.
+- A turn is saved only if its run's sites, edge and plan are still the ones that it worked from.
+- A group keeps no more surveys and runs than it may.
 
-Only tested:
+**Only tested:**
 - The binning, the fits and the kriging, against hand-worked cases and a textbook's example.
-- That cells are saved and written to the sheets unchanged, and in their places.
-- That a small group's run doesn't wait for large groups' runs.
+- That valid uploads and runs are accepted, and that runs finish.
+- That a small group's run doesn't wait for large groups' big grids or dense surveys. On the built
+  server, it also doesn't wait for one group's flood of submissions or of grid downloads.
 - That a run survives a crash, a power failure or a full disk, and gives the same map.
