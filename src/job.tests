@@ -86,3 +86,30 @@ test "any survey's map keeps the spec's rules" (rows: List<(Small, Small, u8)>, 
     expect sites.all(site => site.at != cells.center(number) or site.thickness == cell.thickness)
   }
 }
+
+// Only the first bin is within the spherical model's range, so many ranges fit equally well.
+test "a survey in millimeters gives the same map as in centimeters" {
+  rows = [
+    (790.0, 750.0, 11.0),
+    (130.0, 780.0, 13.0),
+    (20.0, 370.0, 19.0),
+    (380.0, 260.0, 2.0),
+    (900.0, 590.0, 23.0),
+  ]
+
+  cells = [1.0, 10.0].map(unit => {
+    sites = sites_of(rows.map(((x, y, thickness)) => (x, y, unit * thickness)))
+    finish(plan_for(sites, Grid(point(900.0, 600.0), 1, 1, 1)), sites, square(1000.0)).1[0]
+  })
+
+  expect cells[1].thickness.is_near(10.0 * cells[0].thickness, 1e-6)
+  expect cells[1].variance.is_near(100.0 * cells[0].variance, 1e-6)
+}
+
+test "if both shapes fit exactly, the spherical one is used" {
+  sites =
+    sites_of([(200.0, 100.0, 15.0), (0.0, 300.0, 6.0), (300.0, 500.0, 14.0), (0.0, 200.0, 5.0)])
+  plan = Plan { ..plan_for(sites, Grid(point(0.0, 0.0), 1, 1, 1)), bin_count: 2 }
+  :done(analysis) = finish(plan, sites, square(9.0)).0 else panic("the run failed")
+  expect analysis.fits.all(fit => fit.error < 1e-9) and analysis.used.model.shape is :spherical
+}
