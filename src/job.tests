@@ -113,3 +113,35 @@ test "if both shapes fit exactly, the spherical one is used" {
   :done(analysis) = finish(plan, sites, square(9.0)).0 else panic("the run failed")
   expect analysis.fits.all(fit => fit.error < 1e-9) and analysis.used.model.shape is :spherical
 }
+
+// Every one of these sites is a neighbor of every cell, so no tie for the last place is involved.
+type FewRows = List<(u8, u8, u8)> where 3 <= it.size <= 32
+
+test "neither the unit of thickness nor the order of the rows changes the fits or the map" (
+  rows: FewRows,
+  bin_count: BinCount,
+) {
+  lines = rows.map(((x, y, thickness)) => "\n{x},{y},{thickness}")
+  sites = survey_file.read("x,y,thickness{lines.join("")}").sites
+  if sites.size < min_sites { return }
+
+  unit = sim.one_of([1e-3, 0.1, 2.54, 10.0])
+  converted = sites.reversed().map(site => Site { ..site, thickness: unit * site.thickness })
+  plan = Plan { ..plan_for(sites, Grid(point(0.5, 0.5), 100, 3, 3)), bin_count }
+  (:done(first), first_map) = finish(plan, sites, square(255.0)) else panic("the run failed")
+  (:done(second), second_map) = finish(plan, converted, square(255.0)) else panic("the run failed")
+
+  expect second.used.model.shape == first.used.model.shape
+  for i, fit in first.fits {
+    (model, other) = (fit.model, second.fits[i].model)
+    expect other.range.is_near(model.range, 1e-4 * model.range)
+    expect (other.nugget / unit.powi(2)).is_near(model.nugget, 1e-4 * model.sill())
+    expect (other.sill() / unit.powi(2)).is_near(model.sill(), 1e-4 * model.sill())
+  }
+
+  for i, cell in first_map {
+    other = second_map[i]
+    expect (other.thickness / unit).is_near(cell.thickness, 0.01)
+    expect (other.variance / unit.powi(2)).is_near(cell.variance, 1e-4 * first.used.model.sill())
+  }
+}
