@@ -42,11 +42,15 @@ Runs:
 - Bins have equal widths, and empty ones are left out.
 - Fits are by least squares, with each bin weighted by its pairs over the square of its middle
   distance. `error` is the root of that mean square, so compare it only between fits to the same
-  bins. If the errors tie, the spherical model is used.
+  bins.
+- If the two errors differ by under a millionth of the bins' semivariance, the spherical model is
+  used. Where several fits of one model are equally good, the one with the shortest range is taken,
+  and then the one with the smallest nugget. So the unit of thickness doesn't change the map.
 - The sill includes the nugget. An exponential model's range is where it has risen 95% of the way.
   A range is between the first bin's mean distance and ten times the last bin's.
 - A cell is predicted at its center, by ordinary kriging from the 32 nearest sites. So one that
-  contains a site gets its exact measurement only if the site is at the center.
+  contains a site gets its exact measurement only if the site is at the center. Of sites that are
+  equally near, the earlier rows come first.
 - A value below zero becomes zero wherever it is, and keeps its variance.
 - A center that's on the edge is inside it. A cell beyond it isn't kriged, so it has no weights, and
   its variance is zero too. Where an edge crosses itself, a part that it circles twice is outside.

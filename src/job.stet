@@ -119,8 +119,7 @@ fn bin_more(plan: Plan, take tally: Tally, sites: [Site]) -> Stage {
 
   fits = Shape.all.map(shape => model.fit(shape, bins))
   allowed = fits.filter(fit => plan.shape is none or plan.shape == fit.model.shape)
-  used = allowed.min_by(fit => fit.error) else panic("every shape is fitted")
-  :kriging(Analysis { bins, fits, used }, 0)
+  :kriging(Analysis { bins, fits, used: model.best_shape(allowed, bins) }, 0)
 }
 
 fn krige_more(cells: Grid, analysis: Analysis, first: Int, sites: [Site], edge: Edge) -> Turn {

@@ -29,6 +29,29 @@ fn Shape.rise(self, ranges: F64) -> F64 {
 // `error` is the root of the weighted mean squared gap between the model and the bins.
 pub data Fit { model: Model, error: F64 }
 
+// Several fits are often equally good, as when only one bin is within the range, and yet give
+// different maps. Rounding mustn't choose among them, so errors that differ by less than these
+// fractions of the bins' semivariance are a tie. The one for shapes also allows for each search
+// stopping just short of its best range.
+const tie_within_a_shape = 1e-12
+const tie_between_shapes = 1e-6
+
+// Returns the fit with the smallest error, or the first of those that tie for it.
+pub fn best_shape(fits: [Fit], bins: [Bin]) -> Fit {
+  first_of_the_best(fits, tie_between_shapes * typical_semivariance(bins))
+}
+
+fn first_of_the_best(fits: [Fit], margin: F64) -> Fit {
+  claim any each_fit in fits { identical(each_fit, result) }
+
+  least = fits.min_by(each_fit => each_fit.error)?.error else panic("there's no fit")
+  fits.first_where(each_fit => each_fit.error <= least + margin) else panic("an error is NaN")
+}
+
+fn typical_semivariance(bins: [Bin]) -> F64 {
+  weighted_mean(bins, bin => bin.semivariance.powi(2)).sqrt()
+}
+
 // Ash thins steadily, so its variogram often never levels off, and the range needs a limit. This
 // one is a multiple of the farthest bin's distance.
 const max_range_factor = 10.0
@@ -37,22 +60,21 @@ const search_steps = 100
 const search_rounds = 4
 
 // Fits by weighted least squares. The error may have several dips along the range, so this tries
-// ranges that are evenly spaced on a log scale, and then narrows in on the best of them.
+// ranges that are evenly spaced on a log scale, and then narrows in on the best of them. A tie goes
+// to the shortest range, and then to the smallest nugget.
 pub fn fit(shape: Shape, bins: [Bin]) -> Fit {
   require bins.size > 0
 
   claim result.model.nugget >= 0.0 and result.model.sill() >= 0.0 and result.model.range > 0.0
   claim result.model.shape == shape
 
+  margin = tie_within_a_shape * typical_semivariance(bins)
   var low = bins[0].mean_distance, high = max_range_factor * bins[bins.size - 1].mean_distance
-  var best = fit_at_range(shape, low, bins)
+  var best = fit_at_range(shape, low, bins, margin)
   for _ in 0..search_rounds {
     ratio = (high / low).pow(1.0 / F64(search_steps))
-    for step in 0..=search_steps {
-      candidate = fit_at_range(shape, low * ratio.powi(step), bins)
-      if candidate.error < best.error { best = candidate }
-    }
-
+    ranges = List.filled_by(search_steps + 1, step => min(low * ratio.powi(step), high))
+    best = first_of_the_best(ranges.map(range => fit_at_range(shape, range, bins, margin)), margin)
     (low, high) = (max(low, best.model.range / ratio), min(high, best.model.range * ratio))
   }
 
@@ -61,7 +83,9 @@ pub fn fit(shape: Shape, bins: [Bin]) -> Fit {
 
 // With the range fixed, the model is a straight line in `rise`. If the best line has a negative
 // nugget or slope, then the best one that's allowed has a zero for one of the two.
-fn fit_at_range(shape: Shape, range: Range, bins: [Bin]) -> Fit {
+fn fit_at_range(shape: Shape, range: Range, bins: [Bin], margin: F64) -> Fit {
+  claim result.model.shape == shape
+
   mean_rise = weighted_mean(bins, bin => shape.rise(bin.mean_distance / range))
   mean_semivariance = weighted_mean(bins, bin => bin.semivariance)
   spread = weighted_mean(bins, bin => (shape.rise(bin.mean_distance / range) - mean_rise).powi(2))
@@ -89,7 +113,7 @@ fn fit_at_range(shape: Shape, range: Range, bins: [Bin]) -> Fit {
     Fit { model, error: error_of(model, bins) }
   })
 
-  allowed.min_by(each_fit => each_fit.error) else panic("a mean of squares isn't negative")
+  first_of_the_best(allowed, margin)
 }
 
 fn error_of(model: Model, bins: [Bin]) -> F64 {

@@ -65,3 +65,17 @@ test "no parameter is negative, and no other nugget or sill fits better" (
   other = Model { ..found.model, nugget: F64(nugget), partial_sill: F64(partial_sill) }
   expect found.error <= error_of(other, bins) + 1e-9
 }
+
+// Any range from 100 to 150 fits these exactly, with a nugget that grows with it.
+test "of fits that tie, the one with the shortest range is taken" {
+  model = fit(:spherical, bins_of([11.0, 16.0, 16.0])).model
+  expect model.range.is_near(100.0, 1e-3) and model.nugget < 1e-4
+}
+
+test "a flat variogram has the shortest range, and no nugget if its shape allows that" {
+  level = each(0.1, 3.0, 57.3)
+  bins = bins_of([level, level, level])
+  (spherical, exponential) = (fit(:spherical, bins).model, fit(:exponential, bins).model)
+  expect spherical.range == 50.0 and spherical.nugget == 0.0
+  expect exponential.range == 50.0 and exponential.nugget.is_near(level, 1e-9)
+}
