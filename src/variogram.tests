@@ -38,3 +38,11 @@ test "the default distance always takes in a pair" {
   sites = deposit(each(2, 3, 29, 30, 100), each(1, 2, 3))
   expect not bins_of(sites, default_max_distance(sites), 15).is_empty()
 }
+
+// The pairs that are two steps apart each way are exactly twelve bins apart.
+test "a lattice's bins hold the same pairs, whatever its spacing" {
+  spacing = each(25.0, 10.0)
+  sites = sites_of(List.filled_by(36, i => (spacing * F64(i % 6), spacing * F64(i / 6), 1.0)))
+  bins = bins_of(sites, default_max_distance(sites), 15)
+  expect bins.map(bin => bin.pairs) == [60, 50, 48, 80, 68, 60]
+}
