@@ -46,3 +46,32 @@ test "a lattice's bins hold the same pairs, whatever its spacing" {
   bins = bins_of(sites, default_max_distance(sites), 15)
   expect bins.map(bin => bin.pairs) == [60, 50, 48, 80, 68, 60]
 }
+
+// On a small lattice, pairs are often exactly on a border, or exactly `max_distance` apart.
+type Steps = Int where 0 <= it <= 8
+type Millimeters = Int where 1 <= it <= 1_000_000_000
+
+test "each pair is in the bin that exact arithmetic gives it" (
+  places: List<(Steps, Steps)>,
+  spacing: Millimeters,
+  reach: (Steps, Steps),
+  bin_count: BinCount,
+) {
+  reach_squared = reach.0.pow(2) + reach.1.pow(2)
+  if reach_squared == 0 { return }
+
+  var expected = List.filled(bin_count, 0)
+  for i, (x, y) in places {
+    for (other_x, other_y) in places[..i] {
+      squared = (x - other_x).pow(2) + (y - other_y).pow(2)
+      if squared > reach_squared { continue }
+      expected[min((squared * bin_count.pow(2) / reach_squared).isqrt(), bin_count - 1)] += 1
+    }
+  }
+
+  step = F64(spacing) / 1000.0
+  sites = sites_of(places.map(((x, y)) => (step * F64(x), step * F64(y), 1.0)))
+  var tally = Tally.new(step * F64(reach_squared).sqrt(), bin_count)
+  tally.add_sites(sites, sites.size)
+  expect tally.sums.map(sums => sums.pairs) == expected
+}
