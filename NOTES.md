@@ -39,7 +39,8 @@ Surveys:
 Runs:
 - A run needs three sites. It fails if no pair is within `max_distance`.
 - A repeated submission makes a second run, unless it repeats an `idempotency-key` header.
-- Bins have equal widths, and empty ones are left out.
+- Bins have equal widths, and empty ones are left out. A pair on the border of two goes in the
+  farther one, and a pair at `max_distance` goes in the last.
 - Fits are by least squares, with each bin weighted by its pairs over the square of its middle
   distance. `error` is the root of that mean square, so compare it only between fits to the same
   bins.

@@ -34,20 +34,25 @@ pub fn Tally.new(max_distance: Distance, bin_count: BinCount) -> Tally {
   Tally { max_distance, sums: List.filled(bin_count, Sums {}) }
 }
 
+// On a lattice, many pairs are exactly on a bin's border, and rounding mustn't choose their side.
+// So a distance that's within this fraction of a border is on it.
+const border_margin = 1e-12
+
 // Pairs each of the next `count` sites with every site before it.
 pub fn Tally.add_sites(edit self, sites: [Site], count: Size) {
   end = min(@sites_done + count, sites.size)
   bin_count = @sums.size
+  reach = @max_distance * (1.0 + border_margin)
+  bins_per_meter = F64(bin_count) / @max_distance * (1.0 + border_margin)
   for i in @sites_done..end {
     site = sites[i]
     for earlier in sites[..i] {
       distance = site.at.distance_to(earlier.at)
-      if distance > @max_distance { continue }
+      if distance > reach { continue }
       difference = site.thickness - earlier.thickness
 
       // A pair that's exactly `max_distance` apart goes in the last bin.
-      edit sums =
-        @sums[(distance * F64(bin_count) / @max_distance).to_int_clamped(0, bin_count - 1)]
+      edit sums = @sums[(distance * bins_per_meter).to_int_clamped(0, bin_count - 1)]
       sums.pairs += 1
       sums.distance += distance
       sums.squared_difference += difference * difference
