@@ -75,7 +75,7 @@ pub spec fn are_right(cells: [Cell], first: Int, grid: Grid, sites: [Site], edge
 }
 
 // A turn goes on from where the last one stopped. It does some work, and never much.
-pub spec fn is_a_step(turn: Turn, stage: Stage, cell_count: Int) -> Bool {
+pub spec fn is_a_step(turn: Turn, stage: Stage, site_count: Int, cell_count: Int) -> Bool {
   if turn.block is some(block) {
     end = block.first + block.cells.size
     return stage is :kriging(_, cells_done)
@@ -91,15 +91,15 @@ pub spec fn is_a_step(turn: Turn, stage: Stage, cell_count: Int) -> Bool {
   match (stage, turn.next) {
     (:binning(before), :binning(after)) =>
       before.sites_done < after.sites_done <= before.sites_done + 500
-    (:binning(_), :kriging(_, cells_done)) => cells_done == 0
-    (:binning(_), :failed(:no_pairs)) | (:kriging(_, _), :failed(:unsolvable)) => true
+    (:binning(before), :kriging(_, 0) | :failed(:no_pairs)) => site_count <= before.sites_done + 500
+    (:kriging(_, _), :failed(:unsolvable)) => true
     (:done(_), :done(_)) | (:failed(_), :failed(_)) => true
     else => false
   }
 }
 
 pub fn take_turn(plan: Plan, stage: Stage, sites: [Site], edge: Edge) -> Turn {
-  claim is_a_step(result, stage, plan.grid.cell_count())
+  claim is_a_step(result, stage, sites.size, plan.grid.cell_count())
   claim if survey_file.are_apart(sites) and prediction.are_compatible(sites, edge, plan.grid) {
     if result.block is some(block) { are_right(block.cells, block.first, plan.grid, sites, edge) }
   }
