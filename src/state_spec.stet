@@ -46,8 +46,8 @@ spec fn State.cells_are_valid(self) -> Bool {
   }
 }
 
-// A run's blocks cover just the cells that it says are done. The first begins at 0, and each of the
-// others where one ends, which is how a download finds them.
+// A run's blocks cover just the cells that it says are done. The first begins at 0, and the next
+// begins where each ends, which is how a download finds them. None begins inside another.
 spec fn State.has_its_cells(self, key: RunKey, run: Run) -> Bool {
   done = run.stage.cells_done(run.plan.grid)
   (run.stage is :done(_) or 0 <= done < run.plan.grid.cell_count())
@@ -55,7 +55,9 @@ spec fn State.has_its_cells(self, key: RunKey, run: Run) -> Bool {
     and every first: Int {
       if inside(@cells.row((key.0, key.1, key.2, first))) is some(cells) {
         end = first + cells.size
-        first < end <= done and (end == done or @cells.row((key.0, key.1, key.2, end)) is not none)
+        first < end <= done
+          and (end == done or @cells.row((key.0, key.1, key.2, end)) is not none)
+          and every within in first + 1..end { @cells.row((key.0, key.1, key.2, within)) is none }
       }
     }
 }
