@@ -131,6 +131,10 @@ pub State is saved_state.Stored {
       before.surveys,
       (key, earlier, _) => earlier is none or runs.count_under(key) == 0,
     )
+      and survey_rows.all_changes(
+        before.survey_rows,
+        (key, earlier, _) => earlier is none or runs.count_under(key) == 0,
+      )
     kept_surveys = tx.keeps_rule(
       "a survey is kept unchanged for as long as it has runs",
       surveys_in_use_are_kept,

@@ -1,7 +1,7 @@
 // These tests break each rule in `State.rules` on purpose. The routes never do, so nothing else
 // would notice if a rule were weakened or removed.
 import ./grid { Grid }
-import ./samples { point, square }
+import ./samples { point, sites_of, square }
 
 // Returns whether the rules let `group` make this edit, when Etna has a survey "0" with no runs,
 // and a survey "mapped" with one.
@@ -72,6 +72,9 @@ test "a run is never without the file that it came from" {
 
   other_file = Private("etna", Survey { ..a_survey(), file: attachments.fake_file("other") })
   expect not is_allowed("etna", state => state.surveys.put(("etna", "mapped"), other_file))
+
+  other_rows = Private("etna", Rows { sites: sites_of([(0.0, 0.0, 1.0)]), rejections: [] })
+  expect not is_allowed("etna", state => state.survey_rows.put(("etna", "mapped"), other_rows))
 }
 
 test "a deleted run leaves nothing behind" {
