@@ -53,7 +53,8 @@ api $URL/surveys/may/fits.csv
 
 **A survey** is CSV with one row on each line. Its first line names the columns `x`, `y` and
 `thickness`, and other columns are ignored. Coordinates are meters on a flat projection such as UTM,
-and not degrees. Thickness may be in any unit, and the results are in the same one.
+and not degrees. Thickness may be in any unit. Predictions are in the same one, and variances,
+nuggets and sills are in its square.
 
 **A run** has a `grid`, whose `x` and `y` are the center of its southwest cell, and an `edge`, which
 is a polygon's corners. It may also have:
@@ -74,24 +75,24 @@ runs. NOTES.md has the finer rules, and the open questions.
   share a position, and no run has a cell centered on a site that found ash beyond the edge.
 - A run that hasn't failed has just the cells that it says are done, with no hole or overlap.
 - A change touches only its own group's rows. It never leaves a run without its survey, or changes
-  a survey that has runs, and a deleted run leaves nothing behind.
+  a survey that has runs. Deleting a run deletes its edge and all of its cells.
 
 These trust the library's store, and go by the sites, edge and grid that are saved with the run.
-That those are the ones a group sent is only tested, and so is writing the cells to a sheet. The
-first three hold for a store that began empty under these proofs. Rows from an earlier release
-aren't checked again.
+That those are the ones a group sent is only tested, and so is writing the cells to a sheet. No
+proof says that a thickness between the sites is the right estimate, or that a fit is the best one.
+Results that an earlier release saved aren't checked again.
 
 **Proved of the parts,** for every input on which they don't panic:
 - A point counts as within the edge just when it's on a side, or an odd number of sides pass to its
   north. So every corner is within it, a point past all of the corners isn't, and a rectangle
   encloses exactly its area.
 - A kriged value below zero becomes zero and keeps its variance, and any other is left as it is.
-- Each line after a survey's header, unless it's blank, is exactly one site or one rejection with
-  that line's number, and the report shows each as it was read. A site has the numbers that were
-  read from its own line. A row is rejected only if it couldn't be read, or an earlier site has its
-  position. A file with a good header and under 20,000 lines is always read. This trusts the library
-  to split the lines. Reading one line's cells and numbers is only tested.
-- Each turn of a run moves it on or ends it, and does at most 500 sites or 1,000 cells.
+- Each line after a survey's header, unless it's blank, is exactly one site or one rejection, and is
+  reported with its line number. A site has the numbers from its own line.
+- A row is rejected only if it couldn't be read, or an earlier site has its position, and a bad row
+  never gets the whole file refused. Both rules about rows trust the library to split the lines.
+  Reading the header, and each line's cells and numbers, is only tested.
+- Each turn of a run moves it on by at most 500 sites or 1,000 cells, or fails it.
 - A stored survey or result is read only for its own group once it has signed in, or by the
   background work. This trusts the library's sign-in and store.
 - Looking up one survey, run, edge or block of cells gives the same answer or refusal, whatever
@@ -100,14 +101,15 @@ aren't checked again.
 
 **Checked each time,** as the program runs:
 - A kriged cell's weights add up to one, to within **1e-9**, and its thickness and variance are
-  finite. If not, the run fails, and it's proved that no such cell is saved. That ordinary surveys
-  pass this check is only tested.
+  finite. If not, the run fails. It's proved that every saved `weight_sum` is that close to one.
+  That it's the sum of the weights used, and that ordinary surveys pass this check, is only tested.
 - A model's nugget and sill aren't negative, and its range is above zero.
 - A turn is saved only if its run's sites, edge and plan are still the ones that it worked from.
 - A group keeps no more surveys and runs than it may.
 
 **Only tested:**
 - The binning, the fits and the kriging, against hand-worked cases and a textbook's example.
+- That a survey in another unit gives the same fits and the same map, in that unit.
 - That valid uploads and runs are accepted, and that runs finish.
 - That a small group's run doesn't wait for large groups' big grids or dense surveys. On the built
   server, it also doesn't wait for one group's flood of submissions or of grid downloads.

@@ -13,6 +13,7 @@
   four cores, and beside floods of seven routes. It took 0.3 to 0.9 s, against 0.25 s alone.
 
 ### Bugs
+Both are fixed now. A run from before the fix keeps its results, so submit it again to get new ones.
 1. **The unit of thickness changes the map.** Upload the sites (790, 750, 11), (130, 780, 13),
    (20, 370, 19), (380, 260, 2) and (900, 590, 23), in centimeters and again in millimeters, and
    predict at (900, 600). README.md allows any unit, so the second thickness should be 10 times the
@@ -28,8 +29,10 @@
    192.8. 17 of 220 lattices had some such pairs in the wrong bin.
 
 ### Claims that say less than README.md did
+All three now say it in full.
 - "A turn does at most 500 sites" was still proved when one turn binned the whole survey.
 - "No hole or overlap" was proved of a run whose two blocks both had its second cell.
+- "A survey that has runs never changes" allowed a change that replaced its sites.
 
 ### For the owner to decide
 Each of these was tried, and is as README.md or NOTES.md says, or is left open by them.
