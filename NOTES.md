@@ -9,6 +9,10 @@
   logged in many times. Anyone who can reach the service may create one.
 - **Do groups compare fits with each other?** It's taken to mean that a group compares its own.
   Nothing is shared between groups.
+- **Is a cell "at" a site that it only contains?** It's taken not to be. If the fit has a nugget, a
+  center that's a millimeter from a site can get a very different thickness.
+- **Should a run that says little be refused?** One whose pairs all fall in one bin, or whose edge
+  misses its grid, is done like any other. REVIEWS.md has examples of these last two questions.
 
 ## Rules that must always hold
 1. Each cell's kriging weights add up to one, to within 1e-9.

@@ -47,7 +47,8 @@ Each of these was tried, and is as README.md or NOTES.md says, or is left open b
    stretched the default `max_distance` until every pair was in one bin. Both fits then had an error
    of 0, and the range fell from 67 km to 5 km. A run with under three bins could fail, or warn.
 4. **An edge that misses the grid gives a map of zeros, with the status "done".** So does one that's
-   listed twice. Only `sites_beyond_edge` hints at it. Such a run could be refused.
+   listed twice. Only `sites_beyond_edge` hints at it, since ash beyond the edge is mapped as zero
+   unless a center is exactly on its site. Such a run could be refused.
 5. **A quoted note that spans lines costs its row,** though spreadsheets write those. The row is
    reported, but a middle line such as `10,20,30,cm` becomes a site. A file whose lines end in a
    carriage return alone is refused, with a message that blames its header.
