@@ -200,6 +200,63 @@ test "a run that fails says why, and doesn't hold up the next" with scenarios {
   })
 }
 
+// Line 4 is a missing GPS fix.
+const stray_survey = """
+  x,y,thickness
+  500000,4170000,12
+  500100,4170000,7.5
+  0,0,0
+  500000,4170100,6
+  500100,4170100,2
+  500200,4170200,0
+  """
+
+// A grid of 5 by 5 cells of 50 m.
+fn grid_at(x: Int, y: Int) -> Text {
+  json.object()
+    .put("x", x)
+    .put("y", y)
+    .put("cell_size", 50)
+    .put("columns", 5)
+    .put("rows", 5)
+    .finish()
+}
+
+fn start_stray_run(client: TestClient, more: Str) -> Text {
+  edge = "[[499980,4169980],[500180,4169980],[500180,4170180],[499980,4170180]]"
+  submitted = submit(client, "may", grid_at(500_000, 4_170_000), edge, more)
+  expect submitted.status() == 202
+  "/surveys/may/runs/{submitted.text_at("id")}"
+}
+
+test "a stray site fails a run, which names its line" with scenarios {
+  with_server(() => {
+    etna = group_with_survey("etna", stray_survey)
+    run = start_stray_run(etna, each("", `,"bins":3`))
+    expect reaches(etna, run, "failed")
+
+    kill()
+    start([])
+    expect etna.get(run).text_at("failure")
+      == "Fewer than three bins hold pairs. The site on line 4 is the farthest from the sites' "
+        + "mean position, so check that row, or give max_distance."
+    expect etna.get("{run}/grid.csv").status() == 409
+  })
+}
+
+test "a stray site doesn't fail a run that has two bins, or gives max_distance" with scenarios {
+  with_server(() => {
+    etna = group_with_survey("etna", stray_survey)
+    for (more, pairs) in [(`,"bins":2`, [10, 5]), (`,"max_distance":150`, [4, 3])] {
+      run = start_stray_run(etna, more)
+      expect reaches(etna, run, "done")
+      shown = etna.get(run)
+      expect shown.int_at("variogram.size") == 2
+      expect [0, 1].map(i => shown.int_at("variogram.{i}.pairs")) == pairs
+    }
+  })
+}
+
 // How many turns of kriging the runs of the survey "may" have had.
 fn turns_done(client: TestClient) -> Int {
   listed = client.get("/surveys/may/runs")
