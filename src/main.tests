@@ -257,6 +257,52 @@ test "a stray site doesn't fail a run that has two bins, or gives max_distance" 
   })
 }
 
+// Shows a run of the survey "may" once it's done or has failed. Its edge is around every site.
+fn finished_run(client: TestClient, more: Str) -> Reply {
+  edge = "[[0,0],[1e6,0],[0,1e6]]"
+  run = "/surveys/may/runs/{submit(client, "may", grid_at(0, 0), edge, more).text_at("id")}"
+  expect becomes_true(1m, () => client.get(run).text_at("status") is "done" | "failed")
+  client.get(run)
+}
+
+// A site is some meters east and north of one of two places, which are 100 km apart.
+type Positions = List<(u8, u8, Bool)> where 3 <= it.size <= 40
+type FewBins = Int where 1 <= it <= 6
+
+// The same run with its max_distance spelled out shows which bins hold pairs.
+test "the default max_distance never gives a map from too few bins, and fails no other run" (
+  positions: Positions,
+  bins: FewBins,
+) with scenarios {
+  rows = positions.map(((x, y, is_far)) => "\n{Int(x) + 100_000 * Int(is_far)},{y},{x}")
+  file = "x,y,thickness{rows.join("")}"
+  sites = survey_file.read(file).sites
+  if sites.size < 3 { return }
+
+  with_server(() => {
+    etna = group_with_survey("etna", file)
+    by_default = finished_run(etna, ",\"bins\":{bins}")
+    given =
+      finished_run(etna, ",\"bins\":{bins},\"max_distance\":{by_default.json_at("max_distance")}")
+    expect given.text_at("status") == "done"
+    if bins < 3 or given.int_at("variogram.size") >= 3 {
+      expect by_default.text_at("status") == "done"
+      expect by_default.json_at("fits") == given.json_at("fits")
+      return
+    }
+
+    expect by_default.text_at("status") == "failed"
+    count = F64(sites.size)
+    mean =
+      point(sites.sum(site => F64(site.at.x)) / count, sites.sum(site => F64(site.at.y)) / count)
+    named = sites.first_where(site => by_default.contains("line {site.line} "))
+      else panic("no site is named")
+
+    // The mean was rounded to the millimeter.
+    expect sites.all(site => site.at.distance_to(mean) < named.at.distance_to(mean) + 0.002)
+  })
+}
+
 // How many turns of kriging the runs of the survey "may" have had.
 fn turns_done(client: TestClient) -> Int {
   listed = client.get("/surveys/may/runs")
