@@ -11,8 +11,8 @@
   Nothing is shared between groups.
 - **Is a cell "at" a site that it only contains?** It's taken not to be. If the fit has a nugget, a
   center that's a millimeter from a site can get a very different thickness.
-- **Should a run that says little be refused?** One whose pairs all fall in one bin, or whose edge
-  misses its grid, is done like any other. REVIEWS.md has examples of these last two questions.
+- **Should a run that says little be refused?** One whose edge misses its grid is done like any
+  other. REVIEWS.md has examples of these last two questions.
 
 ## Rules that must always hold
 1. Each cell's kriging weights add up to one, to within 1e-9.
@@ -42,6 +42,8 @@ Surveys:
 
 Runs:
 - A run needs three sites. It fails if no pair is within `max_distance`.
+- A small survey with no stray can also fail for too few bins, as the corners of a square do. If
+  several sites are equally far from the mean position, any one of them is named.
 - A repeated submission makes a second run, unless it repeats an `idempotency-key` header.
 - Bins have equal widths, and empty ones are left out. A pair on the border of two goes in the
   farther one, and a pair at `max_distance` goes in the last.

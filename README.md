@@ -63,6 +63,12 @@ is a polygon's corners. It may also have:
 - `max_distance`: how far apart a binned pair may be. By default it's half of the survey's diagonal,
   or all of it if there are fewer than 30 sites.
 
+One stray site, such as `0,0` for a missing GPS fix, can stretch that default until the other pairs
+share a bin. So a run that leaves out `max_distance`, and has `bins` of three or more, fails if
+fewer than three bins hold pairs. Its `failure` names the line of the site that's farthest from the
+sites' mean position. Check that row, or give `max_distance`. **A nearer stray isn't caught,** and
+can still spoil the fit.
+
 A survey may have 8 MiB and 20,000 rows, a grid 1,000,000 cells, and an edge 10,000 corners. A run
 at all of those limits takes about a minute. A group may keep 1,000 surveys, 1 GiB of files and 200
 runs. NOTES.md has the finer rules, and the open questions.
@@ -93,6 +99,9 @@ Results that an earlier release saved aren't checked again.
   never gets the whole file refused. Both rules about rows trust the library to split the lines.
   Reading the header, and each line's cells and numbers, is only tested.
 - Each turn of a run moves it on by at most 500 sites or 1,000 cells, or fails it.
+- If a run's plan has the default `max_distance` and `bins` of three or more, no model is fitted to
+  fewer than three bins. That the plan says so when it should, that no other run fails for this,
+  and which line is named, are only tested.
 - A stored survey or result is read only for its own group once it has signed in, or by the
   background work. This trusts the library's sign-in and store.
 - Looking up one survey, run, edge or block of cells gives the same answer or refusal, whatever

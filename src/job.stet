@@ -12,12 +12,21 @@ import ./variogram { Bin, BinCount, Distance, Tally }
 
 pub const min_sites = 3
 
+// A model has three parameters, so it can fit fewer bins than this exactly, however wrong it is.
+const min_bins = 3
+
 // On the largest survey, each of these takes some tens of milliseconds.
 const sites_per_turn = 500
 const cells_per_turn = 1_000
 
 // What a group asked for. With no `shape`, the one that fits better is used.
-pub data Plan { grid: Grid, shape: Shape?, bin_count: BinCount, max_distance: Distance }
+pub data Plan {
+  grid: Grid,
+  shape: Shape?,
+  bin_count: BinCount,
+  max_distance: Distance,
+  is_distance_default: Bool = false,
+}
 
 // All that a run is worked out from. None of it changes once the run is submitted.
 pub data Inputs { plan: Plan, sites: List<Site>, edge: Edge }
@@ -29,10 +38,17 @@ pub spec fn Inputs.can_be_mapped(self) -> Bool {
 // Every shape is fitted, so that they can be compared. `used` is the one that the grid comes from.
 pub data Analysis { bins: List<Bin>, fits: List<Fit>, used: Fit }
 
-pub table Failure | message: Str {
-  no_pairs        | "No two sites are within max_distance of each other."
-  unsolvable      | "A cell's weights couldn't be made to add up to one."
-  crashed         | "The server has a bug, which it has logged."
+pub type Failure = no_pairs | unsolvable | crashed | too_few_bins(farthest_line: Int)
+
+pub fn Failure.message(self) -> Text {
+  match self {
+    :no_pairs => "No two sites are within max_distance of each other."
+    :unsolvable => "A cell's weights couldn't be made to add up to one."
+    :crashed => "The server has a bug, which it has logged."
+    :too_few_bins(line) =>
+      "Fewer than three bins hold pairs. The site on line {line} is the farthest from the sites' "
+        + "mean position, so check that row, or give max_distance."
+  }
 }
 
 pub type Stage =
@@ -91,7 +107,8 @@ pub spec fn is_a_step(turn: Turn, stage: Stage, site_count: Int, cell_count: Int
   match (stage, turn.next) {
     (:binning(before), :binning(after)) =>
       before.sites_done < after.sites_done <= before.sites_done + 500
-    (:binning(before), :kriging(_, 0) | :failed(:no_pairs)) => site_count <= before.sites_done + 500
+    (:binning(before), :kriging(_, 0) | :failed(:no_pairs | :too_few_bins(_))) =>
+      site_count <= before.sites_done + 500
     (:kriging(_, _), :failed(:unsolvable)) => true
     (:done(_), :done(_)) | (:failed(_), :failed(_)) => true
     else => false
@@ -102,6 +119,11 @@ pub fn take_turn(plan: Plan, stage: Stage, sites: [Site], edge: Edge) -> Turn {
   claim is_a_step(result, stage, sites.size, plan.grid.cell_count())
   claim if survey_file.are_apart(sites) and prediction.are_compatible(sites, edge, plan.grid) {
     if result.block is some(block) { are_right(block.cells, block.first, plan.grid, sites, edge) }
+  }
+
+  // By default, no model is fitted to fewer than three bins, unless that few were asked for.
+  claim if plan.is_distance_default and plan.bin_count >= 3 and stage is :binning(_) {
+    if result.next.analysis() is some(analysis) { analysis.bins.size >= 3 }
   }
 
   match stage {
@@ -115,6 +137,12 @@ fn bin_more(plan: Plan, take tally: Tally, sites: [Site]) -> Stage {
   tally.add_sites(sites, sites_per_turn)
   if tally.sites_done < sites.size { return :binning(tally) }
   bins = tally.bins()
+
+  // One stray site can stretch the default distance until all the others' pairs share a bin.
+  if plan.is_distance_default and plan.bin_count >= min_bins and bins.size < min_bins {
+    return :failed(:too_few_bins(variogram.farthest_from_mean(sites).line))
+  }
+
   if bins.is_empty() { return :failed(:no_pairs) }
 
   fits = Shape.all.map(shape => model.fit(shape, bins))

@@ -60,7 +60,7 @@ pub fn summary(id: Str, run: Run) -> Summary {
     id,
     submitted_at: run.submitted_at,
     status: status(run.stage),
-    failure: if run.stage is :failed(failure) { failure.message } else { none },
+    failure: if run.stage is :failed(failure) { failure.message() } else { none },
     grid: run.plan.grid,
     cells_done: run.stage.cells_done(run.plan.grid),
     bins: run.plan.bin_count,

@@ -71,8 +71,14 @@ fn check_run(new: NewRun, cells: Grid, outline: Edge, sites: [Site]) -> Submissi
     fail error.new(422, "A run needs at least {job.min_sites} sites.", code: "too_few_sites")
   }
 
-  max_distance = new.max_distance else variogram.default_max_distance(sites)
-  plan = Plan { grid: cells, shape: new.model, bin_count: new.bins, max_distance }
+  plan = Plan {
+    grid: cells,
+    shape: new.model,
+    bin_count: new.bins,
+    max_distance: new.max_distance else variogram.default_max_distance(sites),
+    is_distance_default: new.max_distance is none,
+  }
+
   Submission(Inputs { plan, sites, edge: outline }) catch e {
     fail error.new(
       422,

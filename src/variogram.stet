@@ -25,6 +25,14 @@ pub fn default_max_distance(sites: [Site]) -> Distance {
   if sites.size < 30 { diagonal } else { diagonal / 2.0 }
 }
 
+pub fn farthest_from_mean(sites: [Site]) -> Site {
+  require sites.size > 0
+
+  x = sites.sum(site => F64(site.at.x)) / F64(sites.size)
+  y = sites.sum(site => F64(site.at.y)) / F64(sites.size)
+  sites.max_by(site => (F64(site.at.x) - x).hypot(F64(site.at.y) - y)) else panic("there's a site")
+}
+
 pub data Sums { pairs: Int = 0, distance: F64 = 0.0, squared_difference: F64 = 0.0 }
 
 // A dense survey has hundreds of millions of pairs, so they're added up a part at a time.
