@@ -84,6 +84,17 @@ test "when two files race for one name, only one is saved" with scenarios {
 const small_grid = `{"x":0,"y":0,"cell_size":50,"columns":5,"rows":4}`
 const square_edge = "[[0,0],[150,0],[150,150],[0,150]]"
 
+// A grid of 5 by 5 cells of 50 m.
+fn grid_at(x: Int, y: Int) -> Text {
+  json.object()
+    .put("x", x)
+    .put("y", y)
+    .put("cell_size", 50)
+    .put("columns", 5)
+    .put("rows", 5)
+    .finish()
+}
+
 // `more` is any other fields, each after a comma.
 fn submit(
   client: TestClient,
@@ -211,17 +222,6 @@ const stray_survey = """
   500200,4170200,0
   """
 
-// A grid of 5 by 5 cells of 50 m.
-fn grid_at(x: Int, y: Int) -> Text {
-  json.object()
-    .put("x", x)
-    .put("y", y)
-    .put("cell_size", 50)
-    .put("columns", 5)
-    .put("rows", 5)
-    .finish()
-}
-
 fn start_stray_run(client: TestClient, more: Str) -> Text {
   edge = "[[499980,4169980],[500180,4169980],[500180,4170180],[499980,4170180]]"
   submitted = submit(client, "may", grid_at(500_000, 4_170_000), edge, more)
@@ -300,6 +300,42 @@ test "the default max_distance never gives a map from too few bins, and fails no
 
     // The mean was rounded to the millimeter.
     expect sites.all(site => site.at.distance_to(mean) < named.at.distance_to(mean) + 0.002)
+  })
+}
+
+// Of `small_survey`, this holds only the site that found no ash.
+const bare_edge = "[[190,190],[300,190],[300,300],[190,300]]"
+
+test "a run is refused if its edge misses every site that found ash" with scenarios {
+  with_server(() => {
+    etna = group_with_survey("etna")
+    corners = "[-20,-20],[180,-20],[180,180],[-20,180]"
+    refused = submit(etna, "may", grid_at(25, 25), each(bare_edge, "[{corners},{corners}]"))
+    expect refused.status() == 422 and refused.text_at("error") == "edge_misses_sites"
+    expect submit(etna, "may", grid_at(0, 0), bare_edge).text_at("error") == "ash_beyond_edge"
+    expect etna.get("/surveys/may/runs").int_at("runs.size") == 0
+  })
+}
+
+test "one site with ash is enough for an edge, even if the grid is beyond it" with scenarios {
+  with_server(() => {
+    etna = group_with_survey("etna")
+    runs = [25, 1000].map(corner => {
+      submitted = submit(etna, "may", grid_at(corner, corner), "[[0,0],[60,0],[60,60],[0,60]]")
+      "/surveys/may/runs/{submitted.text_at("id")}"
+    })
+
+    expect runs.all(run => reaches(etna, run, "done"))
+    expect etna.get(runs[0]).int_at("sites_beyond_edge") == 3
+    expect sheet_at(etna, "{runs[1]}/grid.csv").count(row => row[5] == "beyond_edge") == 25
+  })
+}
+
+test "a survey that found no ash may have any edge" with scenarios {
+  with_server(() => {
+    etna = group_with_survey("etna", "x,y,thickness\n0,0,0\n100,0,0\n0,100,0\n100,100,0\n200,200,0")
+    id = submit(etna, "may", grid_at(25, 25), bare_edge).text_at("id")
+    expect reaches(etna, "/surveys/may/runs/{id}", "done")
   })
 }
 
