@@ -46,6 +46,14 @@ pub spec fn are_compatible(sites: [Site], edge: Edge, cells: Grid) -> Bool {
   }
 }
 
+// Some site found ash, and none of those that did is within the edge.
+pub spec fn misses_the_ash(sites: [Site], edge: Edge) -> Bool {
+  opaque
+  (any site in sites { site.thickness > 0.0 }) and every site in sites {
+    if site.thickness > 0.0 { not edge.surrounds(site.at) }
+  }
+}
+
 pub spec fn is_right(cell: Cell, center: Point, sites: [Site], edge: Edge) -> Bool {
   keeps_the_rules(cell, center, edge)
     and if survey_file.are_apart(sites) and edge.surrounds(center) { honors(cell, center, sites) }

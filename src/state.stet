@@ -153,9 +153,10 @@ pub State is saved_state.Stored {
       message: "A group may keep 1,000 surveys. Delete one first.",
     )
 
-    // Nothing tests this as the server runs. Only tests that break a rule on purpose skip it.
+    // Nothing tests these as the server runs. Only tests that break a rule on purpose skip them.
     if not tx.skips_proof {
       proved require if before.is_valid() { after.is_valid() }
+      proved require after.new_edges_hold_ash(before)
     }
   }
 }

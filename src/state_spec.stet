@@ -75,6 +75,18 @@ pub spec fn State.is_valid(self) -> Bool {
   @surveys_are_valid() and @runs_are_valid() and @cells_are_valid() and @runs_have_their_cells()
 }
 
+// If its survey found ash, a run that's been added since `before` has some of it within its edge.
+// This isn't part of `is_valid`, since a run that an earlier release saved may not.
+pub spec fn State.new_edges_hold_ash(self, before: State) -> Bool {
+  every key: RunKey {
+    if before.runs.row(key) is none and @runs.row(key) is not none {
+      inside(@survey_rows.row((key.0, key.1))) is some(rows)
+        and inside(@edges.row(key)) is some(outline)
+        and not prediction.misses_the_ash(rows.sites, outline)
+    }
+  }
+}
+
 pub proof fn a_new_store_is_valid() { claim State {}.is_valid() }
 
 // Sites that are equal may still differ in the sign of a zero, so a proof can't just swap them.
