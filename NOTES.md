@@ -11,8 +11,6 @@
   Nothing is shared between groups.
 - **Is a cell "at" a site that it only contains?** It's taken not to be. If the fit has a nugget, a
   center that's a millimeter from a site can get a very different thickness.
-- **Should a run that says little be refused?** One whose edge misses its grid is done like any
-  other. REVIEWS.md has examples of these last two questions.
 
 ## Rules that must always hold
 1. Each cell's kriging weights add up to one, to within 1e-9.
@@ -24,6 +22,7 @@
 6. Another group's dense surveys don't keep my run waiting, and a restart doesn't lose it.
 7. Only my group can see or change its surveys and results, and results never outlive their file.
 8. A run that's done has every cell of its grid, once.
+9. If my survey found ash, a new run's edge holds at least one site that found it.
 
 ## Other rules
 Surveys:
@@ -44,6 +43,7 @@ Runs:
 - A run needs three sites. It fails if no pair is within `max_distance`.
 - A small survey with no stray can also fail for too few bins, as the corners of a square do. If
   several sites are equally far from the mean position, any one of them is named.
+- `edge_misses_sites` comes after every other refusal, even that of a group's 201st run.
 - A repeated submission makes a second run, unless it repeats an `idempotency-key` header.
 - Bins have equal widths, and empty ones are left out. A pair on the border of two goes in the
   farther one, and a pair at `max_distance` goes in the last.

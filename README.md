@@ -69,6 +69,10 @@ fewer than three bins hold pairs. Its `failure` names the line of the site that'
 sites' mean position. Check that row, or give `max_distance`. **A nearer stray isn't caught,** and
 can still spoil the fit.
 
+If some site found ash, and every such site is beyond the edge, the run is refused with 422
+`edge_misses_sites`. That happens when the edge is in other coordinates, or is pasted in twice. A
+grid may be wholly beyond a good edge, since it may be one tile of a larger map.
+
 A survey may have 8 MiB and 20,000 rows, a grid 1,000,000 cells, and an edge 10,000 corners. A run
 at all of those limits takes about a minute. A group may keep 1,000 surveys, 1 GiB of files and 200
 runs. NOTES.md has the finer rules, and the open questions.
@@ -79,6 +83,7 @@ runs. NOTES.md has the finer rules, and the open questions.
 - No cell's thickness or variance is negative, and both are zero beyond the edge.
 - A cell that's centered on a site has exactly that site's measurement. No two sites of a survey
   share a position, and no run has a cell centered on a site that found ash beyond the edge.
+- If a survey found ash, each new run's edge holds at least one site that found it.
 - A run that hasn't failed has just the cells that it says are done, with no hole or overlap.
 - A change touches only its own group's rows. It never leaves a run without its survey, or changes
   a survey that has runs. Deleting a run deletes its edge and all of its cells.

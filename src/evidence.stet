@@ -17,9 +17,14 @@ pub fn Reading.new(file: [u8]) -> Reading {
   Reading { rows: survey_file.read(file) }
 }
 
-// The inputs of a run that may be saved.
-pub type Submission { pub readonly inputs: Inputs }
+// The inputs of a run that may be saved, unless its edge misses the sites that found ash.
+pub type Submission {
+  pub readonly inputs: Inputs,
+  pub readonly sites_beyond_edge: Int,
+  pub readonly edge_misses_sites: Bool,
+}
   claim prediction.are_compatible(@inputs.sites, @inputs.edge, @inputs.plan.grid)
+  claim @edge_misses_sites == prediction.misses_the_ash(@inputs.sites, @inputs.edge)
 
 // The site on this line is a cell's center, and found ash beyond the edge.
 pub data Contradiction { line: Int }
@@ -29,7 +34,13 @@ pub fn Submission.new(take inputs: Inputs) -> Submission {
     fail Contradiction { line: site.line }
   }
 
-  Submission { inputs }
+  sites_beyond_edge = prediction.ash_beyond_edge(inputs.sites, inputs.edge).size
+  with_ash = inputs.sites.count(site => site.thickness > 0.0)
+  Submission {
+    inputs,
+    sites_beyond_edge,
+    edge_misses_sites: with_ash > 0 and sites_beyond_edge == with_ash,
+  }
 }
 
 // A turn, and what it was worked out from.

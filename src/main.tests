@@ -317,6 +317,19 @@ test "a run is refused if its edge misses every site that found ash" with scenar
   })
 }
 
+test "a reused key or a full quota is refused before an edge that misses" with scenarios {
+  with_server(() => {
+    etna = group_with_survey("etna")
+    once = etna.with_header("idempotency-key", "k")
+    expect submit(once, "may").status() == 202
+    expect submit(once, "may", grid_at(25, 25), bare_edge).text_at("error") == "key_reused"
+
+    for _ in 1..200 { _ = start_run(etna, more: `,"max_distance":1`) }
+    (good, bad) = (submit(etna, "may"), submit(etna, "may", grid_at(25, 25), bare_edge))
+    expect good.status() == 409 and bad.status() == 409 and bad.body == good.body
+  })
+}
+
 test "one site with ash is enough for an edge, even if the grid is beyond it" with scenarios {
   with_server(() => {
     etna = group_with_survey("etna")

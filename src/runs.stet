@@ -90,16 +90,14 @@ fn check_run(new: NewRun, cells: Grid, outline: Edge, sites: [Site]) -> Submissi
 
 fn submit(caller: SignedIn<Text>, request: Request, survey: Str, new: NewRun) -> Response {
   (cells, outline) = (read_grid(new.grid), read_edge(new.edge))
-  (checked, sites_beyond_edge) = shares.one_at_a_time(caller.id, () => {
+  checked = shares.one_at_a_time(caller.id, () => {
     sites =
       database.read(request, state => access.viewer_for(caller).survey_rows(state, survey).sites)
-    request.compute(() => {
-      (check_run(new, cells, outline, sites), prediction.ash_beyond_edge(sites, outline).size)
-    })
+    request.compute(() => check_run(new, cells, outline, sites))
   })
 
   database.write(request, caller, (state, tx) => {
-    (id, plan) = (tx.new_id(), checked.inputs.plan)
+    (id, plan, sites_beyond_edge) = (tx.new_id(), checked.inputs.plan, checked.sites_beyond_edge)
     run = Run { submitted_at: tx.now, plan, sites_beyond_edge, stage: plan.first_stage() }
     add_run(edit state, access.writer_for(tx), survey, id, run, checked)
     Accepted(run_view.summary(id, run)).respond()
@@ -110,11 +108,22 @@ fn add_run(edit state: State, viewer: Viewer, survey: Str, id: Str, run: Run, ch
   require run.plan.grid == checked.inputs.plan.grid and run.stage is :binning(_)
 
   claim if (old state).is_valid() { state.is_valid() }
+  claim state.new_edges_hold_ash(old state)
 
   _ = viewer.survey(state, survey)
   sites = viewer.survey_rows(state, survey).sites
   if sites != checked.inputs.sites {
     fail error.conflict("The survey was replaced just now.", code: "survey_replaced")
+  }
+
+  // This comes after every other refusal, and after a repeated request has got its first reply.
+  if checked.edge_misses_sites {
+    state.check_room_for_run(viewer.group())
+    fail error.new(
+      422,
+      "Every site that found ash is beyond the edge. Is it in other coordinates, or listed twice?",
+      code: "edge_misses_sites",
+    )
   }
 
   proof equal_sites_are_compatible(checked.inputs.sites, sites, checked.inputs.edge, run.plan.grid)

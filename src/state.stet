@@ -1,6 +1,7 @@
 // The stored data, and the rules that every change to it follows.
 part state_spec
 
+import error
 import server/attachments
 import server/private_rows { Private }
 import server/saved_state { Tx }
@@ -56,6 +57,12 @@ pub const database = saved_state.Database<State>.new()
 
 const max_surveys_per_group = 1_000
 const max_runs_per_group = 200
+const too_many_runs: Literal = "A group may keep 200 runs. Delete one first."
+
+// Gives the refusal that `State.rules` would, which only runs once a change has succeeded.
+pub fn State.check_room_for_run(self, group: Str) {
+  if @runs.count_under(group) >= max_runs_per_group { fail error.conflict("{too_many_runs}") }
+}
 
 pub fn State.add_survey(edit self, key: SurveyKey, survey: Survey, reading: Reading) {
   claim if (old self).is_valid() { @is_valid() }
@@ -144,7 +151,7 @@ pub State is saved_state.Stored {
     tx.guard_rule(
       "a group has at most 200 runs",
       runs.count_under(group) <= max_runs_per_group,
-      message: "A group may keep 200 runs. Delete one first.",
+      message: too_many_runs,
     )
 
     tx.guard_rule(
