@@ -60,6 +60,66 @@ test "an upload reports what became of each row" with scenarios {
   })
 }
 
+fn lines_of_sites(report: Reply) -> List<Int> {
+  List.filled_by(report.int_at("sites.size"), i => report.int_at("sites.{i}.line"))
+}
+
+const survey_with_notes = """
+  x,y,thickness,note
+  7,8,9,"say
+  1,1,1,x
+  end"
+  7,8,5,again
+  3,4,trace,"a
+
+  b"
+  5,6,7,ok
+  """
+
+test "a row whose note spans lines is one site or one rejection" with scenarios {
+  with_server(() => {
+    etna = sign_up("etna")
+    uploaded = upload(etna, "may", survey_with_notes.replace("\n", each("\n", "\r\n")))
+    expect uploaded.json_at("sites")
+      == `[{"line":2,"last_line":4,"x":7.000,"y":8.000,"thickness":9},`
+        + `{"line":9,"x":5.000,"y":6.000,"thickness":7}]`
+    expect uploaded.json_at("rejections")
+      == `[{"line":5,"reason":"it has the same position as line 2"},`
+        + `{"line":6,"last_line":8,"reason":"thickness isn't a number"}]`
+
+    kill()
+    start([])
+    expect etna.get("/surveys/may").body == uploaded.body
+  })
+}
+
+test "a note that isn't closed costs only its own line" with scenarios {
+  with_server(() => {
+    file = """
+      x,y,thickness,note
+      0,0,12,"open
+      100,0,7.5,b
+      0,100,6,"c"
+      5,5,1,"never closed
+      6,6,2,d
+      """
+
+    uploaded = upload(sign_up("etna"), "may", file)
+    expect lines_of_sites(uploaded) == [3, 4, 6] and not uploaded.contains("last_line")
+    expect uploaded.json_at("rejections")
+      == `[{"line":2,"reason":"it has a stray quote or carriage return"},`
+        + `{"line":5,"reason":"it has a stray quote or carriage return"}]`
+  })
+}
+
+test "the name of a column of notes may span lines" with scenarios {
+  with_server(() => {
+    uploaded = upload(sign_up("etna"), "may", "x,y,thickness,\"field\nnote\"\n1,2,3,a\n")
+    expect uploaded.status() == 201
+    expect lines_of_sites(uploaded) == [3] and uploaded.int_at("rejections.size") == 0
+  })
+}
+
 test "a deleted survey is gone, and its name is free" with scenarios {
   with_server(() => {
     etna = sign_up("etna")
