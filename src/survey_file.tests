@@ -1,3 +1,5 @@
+import sim
+
 fn report(rows: Rows) -> List<Text> {
   rows.rejections.map(rejection => "{rejection.line}: {rejection.reason.message()}")
 }
@@ -92,6 +94,38 @@ test "each row is one site with its own numbers, or is rejected" (lines: List<Li
   rows = read(file)
   expect rows.sites == sites
   expect rows.rejections.map(rejection => rejection.line) == rejected_lines
+}
+
+// A bar stands for the file's separator.
+table NotePart   | text: Str {
+  line_feed      | "\n"
+  carriage       | "\r"
+  quote          | "\""
+  separator      | "|"
+  word           | "ash"
+  looks_like_row | "\na|-1|-1|1|b\n"
+}
+
+fn quoted(note: [NotePart]) -> Text {
+  "\"{note.map(part => part.text).join("").replace("\"", "\"\"")}\""
+}
+
+// One comes before a row's numbers, and one after them.
+type Notes = (List<NotePart>, List<NotePart>)
+
+test "valid CSV gives just the sites that were written, whatever its notes hold" (
+  names: Notes,
+  rows: List<(Notes, u8)>,
+) {
+  (separator, ending) = (sim.one_of([",", ";", "\t"]), sim.one_of(["\n", "\r\n"]))
+  var file = "{quoted(names.0)}|x|y|thickness|{quoted(names.1)}{ending}", sites = List<Site>()
+  for x, (notes, thickness) in rows {
+    line = file.count("\n") + 1
+    file.add("{quoted(notes.0)}|{x}|0|{thickness}|{quoted(notes.1)}{ending}")
+    sites.push(Site { line, at: Point { x: plane.Meters(x), y: 0 }, thickness: F64(thickness) })
+  }
+
+  expect read(file.replace("|", separator)) == Rows { sites, rejections: [] }
 }
 
 // The claims go by the decoded text. This goes by the bytes, where a broken character could swallow
