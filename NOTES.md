@@ -27,7 +27,7 @@
 ## Other rules
 Surveys:
 - A name has 1 to 100 ASCII letters, digits, hyphens or underscores. Sending the same file under it
-  again changes nothing, and a different file gets 409.
+  again changes nothing and gets the report that was saved, and a different file gets 409.
 - Cells may be separated by commas, semicolons or tabs, and column names may be in any case and
   order. Numbers have a decimal point, and not a comma.
 - The header is line 1. A line that has only white space, in any script, is blank. It isn't a row,

@@ -5,12 +5,13 @@ import streams
 import server/attachments
 import server/http { Request, Response, SignedIn }
 import server/rules
+import server/saved_state { Tx }
 import server/verbs { Verbs }
 import ./access
 import ./evidence { Reading }
 import ./plane { Coordinate }
 import ./shares
-import ./state { Survey, database }
+import ./state { State, Survey, database }
 import ./survey_file { FileError, Rows }
 
 const max_file_bytes = 8 << 20
@@ -107,37 +108,47 @@ fn upload(caller: SignedIn<Text>, request: Request, survey: Str, body: http.Body
 
   reading = shares.one_at_a_time(caller.id, () => request.compute(() => read_file(body.bytes)))
   var at: Size = 0
-  (status, saved) = attachments.create(
+  (status, saved, rows) = attachments.create(
     rules.caller(caller),
     caller.id,
     database.upload_folder(),
     max_file_bytes,
     () => streams.next_from(body.bytes, edit at),
     database,
-    (state, tx, file) => {
-      viewer = access.writer_for(tx)
-      key = viewer.survey_key(survey)
-      if viewer.open(state.surveys.get(key)) is some(earlier) {
-        if earlier.file.sha256 != file.sha256 {
-          fail error.conflict("A different file has that name.", code: "name_taken")
-        }
-
-        return (u16(200), earlier)
-      }
-
-      new = Survey {
-        file,
-        uploaded_at: tx.now,
-        site_count: reading.rows.sites.size,
-        rejection_count: reading.rows.rejections.size,
-      }
-
-      state.add_survey(key, new, reading)
-      (u16(201), new)
-    },
+    (state, tx, file) => save(edit state, tx, survey, file, reading),
   )
 
-  http.json_of(status, report(survey, saved, reading.rows))
+  http.json_of(status, report(survey, saved, rows))
+}
+
+// A file that's saved already keeps its rows, though an earlier release may have read it another
+// way.
+fn save(
+  edit state: State,
+  tx: Tx,
+  name: Str,
+  file: attachments.File,
+  reading: Reading,
+) -> (u16, Survey, Rows) {
+  viewer = access.writer_for(tx)
+  key = viewer.survey_key(name)
+  if viewer.open(state.surveys.get(key)) is some(earlier) {
+    if earlier.file.sha256 != file.sha256 {
+      fail error.conflict("A different file has that name.", code: "name_taken")
+    }
+
+    return (200, earlier, viewer.survey_rows(state, name))
+  }
+
+  new = Survey {
+    file,
+    uploaded_at: tx.now,
+    site_count: reading.rows.sites.size,
+    rejection_count: reading.rows.rejections.size,
+  }
+
+  state.add_survey(key, new, reading)
+  (201, new, reading.rows)
 }
 
 data Surveys is Json { surveys: List<Summary> }
