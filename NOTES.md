@@ -18,11 +18,14 @@
    edge is zero.
 3. At a surveyed site, the prediction is the measurement.
 4. A fitted model's nugget, sill and range are never negative.
-5. Every row of my survey becomes exactly one site, or I'm told its line number and why it didn't.
+5. Every line after my header is blank, or belongs to exactly one site or one rejection, whose line
+   numbers I'm told, along with a rejection's reason.
 6. Another group's dense surveys don't keep my run waiting, and a restart doesn't lose it.
 7. Only my group can see or change its surveys and results, and results never outlive their file.
 8. A run that's done has every cell of its grid, once.
 9. If my survey found ash, a new run's edge holds at least one site that found it.
+10. In valid CSV whose rows all have the header's number of cells, no text inside a note becomes a
+    site.
 
 ## Other rules
 Surveys:
@@ -30,8 +33,11 @@ Surveys:
   again changes nothing and gets the report that was saved, and a different file gets 409.
 - Cells may be separated by commas, semicolons or tabs, and column names may be in any case and
   order. Numbers have a decimal point, and not a comma.
-- The header is line 1. A line that has only white space, in any script, is blank. It isn't a row,
-  but it's numbered, and counts toward the 20,000.
+- The header begins on line 1. A line that has only white space, in any script, is blank, and isn't
+  a row. Every line is numbered, and each after the first counts toward the 20,000, even if it's
+  blank, or is part of a note or of the header.
+- Lines are one row if all its quoting is valid CSV and, after the header, it has the header's
+  number of cells. Otherwise its first line alone is rejected, and reading goes on from the next.
 - A row is rejected for a stray quote, a wrong number of cells (1,000 at most), a value that's
   missing or isn't a number, a coordinate beyond 100,000 km, or a thickness outside 0 to 1,000,000.
 - Coordinates and cell sizes are rounded to the millimeter. If two rows then share a position, the

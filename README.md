@@ -51,10 +51,14 @@ api $URL/surveys/may/fits.csv
 | `DELETE /surveys/:name/runs/:id`, `DELETE /surveys/:name` | Cancel or delete a run, or delete a survey that has none |
 | `GET /healthz` | Says whether the service is ready |
 
-**A survey** is CSV with one row on each line. Its first line names the columns `x`, `y` and
-`thickness`, and other columns are ignored. Coordinates are meters on a flat projection such as UTM,
-and not degrees. Thickness may be in any unit. Predictions are in the same one, and variances,
-nuggets and sills are in its square.
+**A survey** is CSV. Its header names the columns `x`, `y` and `thickness`, and other columns are
+ignored. Coordinates are meters on a flat projection such as UTM, and not degrees. Thickness may be
+in any unit. Predictions are in the same one, and variances, nuggets and sills are in its square.
+
+A cell that begins with a quote may span lines, in the header too. Its row is one site or one
+rejection, whose `line` is its first, and which also has a `last_line`. **Two ditto marks (`"`) can
+join rows** in this way, making the rows between them part of a note. `last_line` shows where that
+has happened.
 
 **A run** has a `grid`, whose `x` and `y` are the center of its southwest cell, and an `edge`, which
 is a polygon's corners. It may also have:
@@ -73,9 +77,9 @@ If some site found ash, and every such site is beyond the edge, the run is refus
 `edge_misses_sites`. That happens when the edge is in other coordinates, or is pasted in twice. A
 grid may be wholly beyond a good edge, since it may be one tile of a larger map.
 
-A survey may have 8 MiB and 20,000 rows, a grid 1,000,000 cells, and an edge 10,000 corners. A run
-at all of those limits takes about a minute. A group may keep 1,000 surveys, 1 GiB of files and 200
-runs. NOTES.md has the finer rules, and the open questions.
+A survey may have 8 MiB and 20,000 lines after its first, a grid 1,000,000 cells, and an edge 10,000
+corners. A run at all of those limits takes about a minute. A group may keep 1,000 surveys, 1 GiB of
+files and 200 runs. NOTES.md has the finer rules, and the open questions.
 
 ## What's proved, and what's only tested
 
@@ -98,11 +102,13 @@ Results that an earlier release saved aren't checked again.
   north. So every corner is within it, a point past all of the corners isn't, and a rectangle
   encloses exactly its area.
 - A kriged value below zero becomes zero and keeps its variance, and any other is left as it is.
-- Each line after a survey's header, unless it's blank, is exactly one site or one rejection, and is
-  reported with its line number. A site has the numbers from its own line.
-- A row is rejected only if it couldn't be read, or an earlier site has its position, and a bad row
-  never gets the whole file refused. Both rules about rows trust the library to split the lines.
-  Reading the header, and each line's cells and numbers, is only tested.
+- Each line after a survey's header is blank, or belongs to exactly one site or one rejection, which
+  is reported with its line numbers. A site has the numbers from its own lines. A row spans lines
+  only if they're read as CSV with the header's number of cells.
+- A row is rejected only if its lines couldn't be read, or an earlier site has its position, and a
+  bad row never gets the whole file refused. Both rules about rows trust the library to split the
+  lines. Finding where the header and each row end, and reading their cells and numbers, is only
+  tested.
 - Each turn of a run moves it on by at most 500 sites or 1,000 cells, or fails it.
 - If a run's plan has the default `max_distance` and `bins` of three or more, no model is fitted to
   fewer than three bins. That the plan says so when it should, that no other run fails for this,
@@ -124,6 +130,8 @@ Results that an earlier release saved aren't checked again.
 **Only tested:**
 - The binning, the fits and the kriging, against hand-worked cases and a textbook's example.
 - That a survey in another unit gives the same fits and the same map, in that unit.
+- That in valid CSV whose rows all have the header's number of cells, no text inside a note becomes
+  a site.
 - That valid uploads and runs are accepted, and that runs finish.
 - That a small group's run doesn't wait for large groups' big grids or dense surveys. On the built
   server, it also doesn't wait for one group's flood of submissions or of grid downloads.

@@ -1,7 +1,7 @@
 // Reads a survey file: CSV whose header names the columns x, y and thickness.
 //
-// Each line is one row. If a quoted cell could span lines, a stray quote would swallow the rows
-// after it, and they'd be neither accepted nor reported.
+// A quoted cell may span lines, but only if they make a whole, valid row. Otherwise a stray quote
+// would swallow the rows after it.
 import csv
 import ./plane { Coordinate, Point }
 
@@ -11,7 +11,8 @@ const max_columns = 1_000
 // This is in whichever unit the survey uses.
 pub type Thickness = F64 where 0.0 <= it <= 1e6
 
-pub data Site { line: Int, at: Point, thickness: Thickness }
+// Only a row that spans lines has a `last_line`.
+pub data Site { line: Int, last_line: Int? = none, at: Point, thickness: Thickness }
 
 pub type Column = x | y | thickness
 
@@ -24,7 +25,7 @@ pub type Reason =
   | negative_thickness
   | same_position(line: Int)
 
-pub data Rejection { line: Int, reason: Reason }
+pub data Rejection { line: Int, last_line: Int? = none, reason: Reason }
 
 // Both lists are in the order of the file.
 pub data Rows { sites: List<Site>, rejections: List<Rejection> }
@@ -50,9 +51,7 @@ pub fn read(bytes: [u8]) -> Rows {
 
   // No bad row can get the whole file refused.
   claim if bytes.count(byte => byte == '\n') <= 20_000 {
-    if bytes.utf8_lossy().lines().first() is some(first) and read_header(first) returns _ {
-      succeeds
-    }
+    if begins_with_header(bytes.utf8_lossy().lines()) { succeeds }
   }
 
   // A last line ending doesn't start a row.
@@ -64,41 +63,61 @@ pub fn read(bytes: [u8]) -> Rows {
   read_lines(text.lines())
 }
 
-spec fn is_row(lines: [Str], line: Int) -> Bool {
-  2 <= line <= lines.size and not lines[line - 1].is_blank()
+spec fn begins_with_header(lines: [Str]) -> Bool {
+  lines.size > 0
+    and (read_header(lines[..1]) returns _
+      or (closing_line(lines, 1) is some(last) and read_header(lines[..last]) returns _))
 }
 
+// How many sites and rejections the line is part of.
 spec fn times_listed(sites: [Site], rejections: [Rejection], line: Int) -> Int {
-  sites.count(site => site.line == line) + rejections.count(row => row.line == line)
+  sites.count(site => site.line <= line <= (site.last_line else site.line))
+    + rejections.count(row => row.line <= line <= (row.last_line else row.line))
 }
 
-// The site has the numbers that are on its line.
+// A row comes after the header, and doesn't begin with a blank line. If it spans lines, they're
+// valid CSV with the header's number of cells.
+spec fn is_row(header: Header, lines: [Str], line: Int, last_line: Int?) -> Bool {
+  header.line_count < line <= lines.size
+    and not lines[line - 1].is_blank()
+    and if last_line is some(last) {
+      line < last <= lines.size
+        and split_cells(lines[line - 1..last], header.separator) returns cells
+        and cells.size == header.cell_count
+    } else {
+      true
+    }
+}
+
+// The site has the numbers that are on its lines.
 spec fn is_read_from(site: Site, header: Header, lines: [Str]) -> Bool {
-  is_row(lines, site.line)
-    and header.measurement(lines[site.line - 1]) returns found
+  is_row(header, lines, site.line, site.last_line)
+    and header.measurement(lines[site.line - 1..(site.last_line else site.line)]) returns found
     and found.0 == site.at
     and found.1 == site.thickness
 }
 
-// Its line has that fault, or else an earlier line, which it names, is a site at the same position.
+// Its lines have that fault, or else an earlier row, which it names, is a site at the same
+// position.
 spec fn is_deserved(row: Rejection, header: Header, lines: [Str], sites: [Site]) -> Bool {
-  if not is_row(lines, row.line) { return false }
-  if header.measurement(lines[row.line - 1]) returns found {
+  if not is_row(header, lines, row.line, row.last_line) { return false }
+  own = lines[row.line - 1..(row.last_line else row.line)]
+  if header.measurement(own) returns found {
     row.reason is :same_position(first)
       and first < row.line
       and any site in sites { site.line == first and site.at == found.0 }
   } else {
-    header.measurement(lines[row.line - 1]) fails reason and reason == row.reason
+    header.measurement(own) fails reason and reason == row.reason
   }
 }
 
-// Each row is exactly one site or one rejection, and no other line is either.
+// Each line after the header is blank or is part of a site or a rejection, and none is part of two.
 pub spec fn accounts_for(rows: Rows, lines: [Str]) -> Bool {
-  (every line: Int {
-    times_listed(rows.sites, rows.rejections, line) == Int(is_row(lines, line))
-  })
-    and lines.size > 0
-    and read_header(lines[0]) returns header
+  find_header(lines) returns header
+    and (every line in header.line_count + 1..=lines.size {
+      times = times_listed(rows.sites, rows.rejections, line)
+      times == 1 or (times == 0 and lines[line - 1].is_blank())
+    })
     and (every site in rows.sites { is_read_from(site, header, lines) })
     and every row in rows.rejections { is_deserved(row, header, lines, rows.sites) }
 }
@@ -111,56 +130,99 @@ pub spec fn are_apart(sites: [Site]) -> Bool {
   }
 }
 
-// Line numbers count from 1, which is the header.
+// Line numbers count from 1, which is where the header begins.
 fn read_lines(lines: [Str]) -> Rows {
   claim if succeeds { accounts_for(result, lines) }
   claim if succeeds { are_apart(result.sites) }
 
-  header = read_header(lines.first() else fail FileError.bad_header)
+  header = find_header(lines)
   var sites = List<Site>(), rejections = List<Rejection>(), line_at = Map<Point, Int>()
-  for index in 1..lines.size {
+  var done = header.line_count
+  while done < lines.size {
+    invariant header.line_count <= done <= lines.size
     invariant every number: Int {
-      times_listed(sites, rejections, number) == Int(number <= index and is_row(lines, number))
+      times = times_listed(sites, rejections, number)
+      if header.line_count < number <= done {
+        times == 1 or (times == 0 and lines[number - 1].is_blank())
+      } else {
+        times == 0
+      }
     }
 
     invariant are_apart(sites) and every site in sites { line_at.has(site.at) }
     invariant every site in sites { is_read_from(site, header, lines) }
     invariant every row in rejections { is_deserved(row, header, lines, sites) }
     invariant every at, first in line_at {
-      first <= index and any site in sites { site.line == first and site.at == at }
+      first <= done and any site in sites { site.line == first and site.at == at }
     }
 
-    if lines[index].is_blank() { continue }
-    line = index + 1
-    (at, thickness) = header.measurement(lines[index]) catch reason {
-      rejections.push(Rejection { line, reason })
+    line = done + 1
+    if lines[done].is_blank() {
+      done = line
+      continue
+    }
+
+    last_line = header.last_line_of_row(lines, line)
+    done = last_line else line
+    (at, thickness) = header.measurement(lines[line - 1..done]) catch reason {
+      rejections.push(Rejection { line, last_line, reason })
       continue
     }
 
     // Two measurements at one place can't both be its prediction.
     if line_at.get(at) is some(first) {
-      rejections.push(Rejection { line, reason: :same_position(first) })
+      rejections.push(Rejection { line, last_line, reason: :same_position(first) })
     } else {
       line_at[at] = line
-      sites.push(Site { line, at, thickness })
+      sites.push(Site { line, last_line, at, thickness })
     }
   }
 
   Rows { sites, rejections }
 }
 
-// Says which cell of a row has each column.
-data Header { separator: csv.Separator, cell_count: Int, x: Int, y: Int, thickness: Int }
+// If this line leaves a quote open, returns the number of the line that closes it, if one does.
+//
+// Valid CSV is inside a quoted cell just when it has had an odd number of quotes. No line that's
+// passed over can start a search of its own, so reading a file takes linear time.
+fn closing_line(lines: [Str], line: Int) -> Int? {
+  if not has_odd_quotes(lines[line - 1]) { return none }
+  line + 1 + (try lines[line..].find_where(has_odd_quotes))
+}
 
-fn read_header(line: Str) -> Header {
+fn has_odd_quotes(line: Str) -> Bool { line.bytes.count(byte => byte == '"') % 2 == 1 }
+
+// Returns none if the row that begins on this line is that line alone.
+fn Header.last_line_of_row(self, lines: [Str], line: Int) -> Int? {
+  last = try closing_line(lines, line)
+  cells = split_cells(lines[line - 1..last], @separator) catch _ { return none }
+  if cells.size == @cell_count { last } else { none }
+}
+
+// Says which cell of a row has each column.
+data Header {
+  line_count: Int,
+  separator: csv.Separator,
+  cell_count: Int,
+  x: Int,
+  y: Int,
+  thickness: Int,
+}
+
+fn find_header(lines: [Str]) -> Header {
+  if lines.is_empty() { fail FileError.bad_header }
+  read_header(lines[..1]) catch e { read_header(lines[..(closing_line(lines, 1) else fail e)]) }
+}
+
+fn read_header(row: [Str]) -> Header {
   separators: [csv.Separator; 3] = [',', ';', '\t']
   for separator in separators {
-    cells = split_cells(line, separator) catch _ { continue }
+    cells = split_cells(row, separator) catch _ { continue }
     names = cells.map(cell => cell.trim().lower_ascii())
     x = only_position(names, :x) else continue
     y = only_position(names, :y) else continue
     thickness = only_position(names, :thickness) else continue
-    return Header { separator, cell_count: names.size, x, y, thickness }
+    return Header { line_count: row.size, separator, cell_count: names.size, x, y, thickness }
   }
 
   fail FileError.bad_header
@@ -171,8 +233,9 @@ fn only_position(names: [Text], column: Column) -> Int? {
   try names.find_where(name => name == column.name)
 }
 
-fn split_cells(line: Str, separator: csv.Separator) -> List<Text> {
-  var reader = csv.reader(line, separator)
+fn split_cells(row: [Str], separator: csv.Separator) -> List<Text> {
+  text = row.join("\n")
+  var reader = csv.reader(text, separator)
   reader.max_cells = max_columns
   _ = reader.next() catch e {
     fail if e.kind is :too_many_cells { Reason.wrong_cell_count } else { Reason.bad_quotes }
@@ -181,8 +244,8 @@ fn split_cells(line: Str, separator: csv.Separator) -> List<Text> {
   reader.row
 }
 
-fn Header.measurement(self, line: Str) -> (Point, Thickness) {
-  cells = split_cells(line, @separator)
+fn Header.measurement(self, row: [Str]) -> (Point, Thickness) {
+  cells = split_cells(row, @separator)
 
   // An extra cell is often half of a number with a decimal comma, so it can't be ignored.
   if cells.size != @cell_count { fail Reason.wrong_cell_count }

@@ -71,11 +71,22 @@ type Small = Int where 0 <= it <= 2
 type Line = good(x: Small, y: Small, thickness: u8) | blank | junk(Text)
 
 test "each row is one site with its own numbers, or is rejected" (lines: List<Line>) {
-  var file = "x,y,thickness\n", sites = List<Site>(), rejected_lines = List<Int>()
+  written = lines.map(line => match line {
+    :good(x, y, thickness) => "{x},{y},{thickness}\n"
+    :blank => " \r\n"
+    :junk(text) => "?{text.replace("\n", "")}\n"
+  })
+
+  rows = read("x,y,thickness\n{written.join("")}")
+  var sites = List<Site>(), rejected_lines = List<Int>()
   for index, line in lines {
+    // Two lines of junk may have quotes that make one row. Another test says when they do.
+    if rows.rejections.any(row => row.line < index + 2 <= (row.last_line else row.line)) {
+      continue
+    }
+
     match line {
       :good(x, y, thickness) => {
-        file.add("{x},{y},{thickness}\n")
         at = Point { x: plane.Meters(x), y: plane.Meters(y) }
         if sites.any(site => site.at == at) {
           rejected_lines.push(index + 2)
@@ -83,15 +94,11 @@ test "each row is one site with its own numbers, or is rejected" (lines: List<Li
           sites.push(Site { line: index + 2, at, thickness: F64(thickness) })
         }
       }
-      :blank => file.add(" \r\n")
-      :junk(text) => {
-        file.add("?{text.replace("\n", "")}\n")
-        rejected_lines.push(index + 2)
-      }
+      :blank => {}
+      :junk(_) => rejected_lines.push(index + 2)
     }
   }
 
-  rows = read(file)
   expect rows.sites == sites
   expect rows.rejections.map(rejection => rejection.line) == rejected_lines
 }
@@ -122,10 +129,72 @@ test "valid CSV gives just the sites that were written, whatever its notes hold"
   for x, (notes, thickness) in rows {
     line = file.count("\n") + 1
     file.add("{quoted(notes.0)}|{x}|0|{thickness}|{quoted(notes.1)}{ending}")
-    sites.push(Site { line, at: Point { x: plane.Meters(x), y: 0 }, thickness: F64(thickness) })
+    last_line = if file.count("\n") > line { some(file.count("\n")) } else { none }
+    at = Point { x: plane.Meters(x), y: 0 }
+    sites.push(Site { line, last_line, at, thickness: F64(thickness) })
   }
 
   expect read(file.replace("|", separator)) == Rows { sites, rejections: [] }
+}
+
+test "two ditto marks join their rows, which last_line shows" {
+  rows = read("x,y,thickness,note\n1,1,1,\"\n2,2,2,\"\n3,3,3,\"\n")
+  expect rows.sites.map(site => (site.line, site.last_line)) == [(2, some(3))]
+  expect report(rows) == ["4: it has a stray quote or carriage return"]
+}
+
+test "a header whose quote isn't closed as valid CSV is bad" {
+  expect read("x,y,thickness,\"note\n{each("1,2,3,a", "1,2,3,\"a")}") fails FileError.bad_header
+}
+
+test "every line of a note counts toward the 20,000, in the header too" {
+  note = "\"{"\n".repeat(10_000)}\""
+  expect read("x,y,thickness,{note}\n1,2,3,{note.replace("\"\n", "\"")}").sites.size == 1
+  expect read("x,y,thickness,{note}\n1,2,3,{note}") fails FileError.too_many_rows
+}
+
+// A slow model, which doesn't count quotes. From each line, it tries every later one as the last.
+fn rows_by_trial(lines: [Str]) -> List<(Int, Int?)> {
+  var rows = List<(Int, Int?)>(), line = 2
+  while line <= lines.size {
+    var last_line: Int? = none
+    if not lines[line - 1].is_blank() {
+      for last in line + 1..=lines.size {
+        parsed = csv.rows(lines[line - 1..last].join("\n"), ',') catch _ { continue }
+
+        // The library skips an empty line, which isn't part of the row before it.
+        if parsed is [cells] and cells.size == 4 and not lines[last - 1].is_empty() {
+          last_line = last
+        }
+      }
+
+      rows.push((line, last_line))
+    }
+
+    line = (last_line else line) + 1
+  }
+
+  rows
+}
+
+table Fragment  | text: Str {
+  opens_a_note  | "\n1,2,3,\""
+  closes_a_note | "\nend\""
+  whole_row     | "\n4,5,6,a"
+  line_feed     | "\n"
+  quote         | "\""
+  comma         | ","
+  word          | "a"
+}
+
+test "lines are one row just when they're valid CSV with the header's cells" (
+  fragments: List<Fragment>,
+) {
+  file = "x,y,thickness,note\n{fragments.map(fragment => fragment.text).join("")}"
+  rows = read(file)
+  listed = rows.sites.map(site => (site.line, site.last_line))
+    + rows.rejections.map(row => (row.line, row.last_line))
+  expect listed.sorted_by(row => row.0) == rows_by_trial(file.lines())
 }
 
 // The claims go by the decoded text. This goes by the bytes, where a broken character could swallow

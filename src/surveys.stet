@@ -45,8 +45,8 @@ fn summary(name: Str, survey: Survey) -> Summary {
   Summary { name, uploaded_at, sha256: file.sha256, site_count, rejection_count }
 }
 
-data SiteView { line: Int, x: Coordinate, y: Coordinate, thickness: F64 }
-data RejectionView { line: Int, reason: Text }
+data SiteView { line: Int, last_line: Int?, x: Coordinate, y: Coordinate, thickness: F64 }
+data RejectionView { line: Int, last_line: Int?, reason: Text }
 
 // What became of each row.
 data Report is Json { survey: Summary, rejections: List<RejectionView>, sites: List<SiteView> }
@@ -54,22 +54,31 @@ data Report is Json { survey: Summary, rejections: List<RejectionView>, sites: L
 fn report(name: Str, survey: Survey, rows: Rows) -> Report {
   claim result.rejections.size == rows.rejections.size and result.sites.size == rows.sites.size
   claim every i, row in rows.rejections {
-    result.rejections[i].line == row.line and result.rejections[i].reason == row.reason.message()
+    result.rejections[i].line == row.line
+      and result.rejections[i].last_line == row.last_line
+      and result.rejections[i].reason == row.reason.message()
   }
 
   claim every i, site in rows.sites {
-    result.sites[i]
-      == SiteView { line: site.line, x: site.at.x, y: site.at.y, thickness: site.thickness }
+    result.sites[i] == SiteView {
+      line: site.line,
+      last_line: site.last_line,
+      x: site.at.x,
+      y: site.at.y,
+      thickness: site.thickness,
+    }
   }
 
   Report {
     survey: summary(name, survey),
     rejections: rows.rejections.map(row => RejectionView {
       line: row.line,
+      last_line: row.last_line,
       reason: row.reason.message(),
     }),
     sites: rows.sites.map(site => SiteView {
       line: site.line,
+      last_line: site.last_line,
       x: site.at.x,
       y: site.at.y,
       thickness: site.thickness,
