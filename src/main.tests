@@ -120,6 +120,21 @@ test "the name of a column of notes may span lines" with scenarios {
   })
 }
 
+test "a file's lines may end in carriage returns" with scenarios {
+  with_server(() => {
+    etna = sign_up("etna")
+    file = "x,y,thickness\r0,0,12\r100,0,7.5\r\r0,100,6\r"
+    uploaded = upload(etna, "may", file)
+    expect uploaded.status() == 201 and lines_of_sites(uploaded) == [2, 3, 5]
+    expect etna.get("/surveys/may/file").body == file
+
+    too_long = "x,y,thickness\r{"1,2,3\r".repeat(20_001)}"
+    refused = upload(etna, "june", too_long)
+    expect refused.status() == 422 and refused.text_at("error") == "too_many_rows"
+    expect refused.body == upload(etna, "june", too_long.replace("\r", "\n")).body
+  })
+}
+
 test "a deleted survey is gone, and its name is free" with scenarios {
   with_server(() => {
     etna = sign_up("etna")
