@@ -197,6 +197,12 @@ test "lines are one row just when they're valid CSV with the header's cells" (
   expect listed.sorted_by(row => row.0) == rows_by_trial(file.lines())
 }
 
+test "a file is read the same, whichever way its lines end" (fragments: List<Fragment>) {
+  header = "x,y,thickness,{sim.one_of(["note", "\"field\nnote\""])}"
+  file = "{header}\n{fragments.map(fragment => fragment.text).join("")}"
+  for ending in ["\r\n", "\r"] { expect read(file.replace("\n", ending)) == read(file) }
+}
+
 // The claims go by the decoded text. This goes by the bytes, where a broken character could swallow
 // a line ending.
 table Piece | bytes: [u8] {
