@@ -33,6 +33,7 @@ Surveys:
   again changes nothing and gets the report that was saved, and a different file gets 409.
 - Cells may be separated by commas, semicolons or tabs, and column names may be in any case and
   order. Numbers have a decimal point, and not a comma.
+- A line ends in LF or CR LF. In a file with no line feed at all, a carriage return ends one.
 - The header begins on line 1. A line that has only white space, in any script, is blank, and isn't
   a row. Every line is numbered, and each after the first counts toward the 20,000, even if it's
   blank, or is part of a note or of the header.

@@ -107,8 +107,8 @@ Results that an earlier release saved aren't checked again.
   only if they're read as CSV with the header's number of cells.
 - A row is rejected only if its lines couldn't be read, or an earlier site has its position, and a
   bad row never gets the whole file refused. Both rules about rows trust the library to split the
-  lines. Finding where the header and each row end, and reading their cells and numbers, is only
-  tested.
+  lines. Lines that end in a carriage return alone, finding where the header and each row end, and
+  reading their cells and numbers, are only tested.
 - Each turn of a run moves it on by at most 500 sites or 1,000 cells, or fails it.
 - If a run's plan has the default `max_distance` and `bins` of three or more, no model is fitted to
   fewer than three bins. That the plan says so when it should, that no other run fails for this,

@@ -11,7 +11,7 @@ pub type Reading { pub readonly rows: Rows }
 
 pub fn Reading.new(file: [u8]) -> Reading {
   claim if succeeds {
-    survey_file.accounts_for(result.rows, file.utf8_lossy().lines())
+    survey_file.accounts_for(result.rows, survey_file.decode(file).lines())
   }
 
   Reading { rows: survey_file.read(file) }

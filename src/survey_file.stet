@@ -46,21 +46,34 @@ pub fn Reason.message(self) -> Text {
 }
 
 pub fn read(bytes: [u8]) -> Rows {
-  claim if succeeds { accounts_for(result, bytes.utf8_lossy().lines()) }
+  claim if succeeds { accounts_for(result, decode(bytes).lines()) }
   claim if succeeds { are_apart(result.sites) }
 
   // No bad row can get the whole file refused.
-  claim if bytes.count(byte => byte == '\n') <= 20_000 {
-    if begins_with_header(bytes.utf8_lossy().lines()) { succeeds }
+  claim if bytes.count(byte => byte == line_ending(bytes)) <= 20_000 {
+    if begins_with_header(decode(bytes).lines()) { succeeds }
   }
 
   // A last line ending doesn't start a row.
-  line_endings = bytes.count(byte => byte == '\n') - Int(bytes.ends_with("\n"))
+  ending = line_ending(bytes)
+  line_endings = bytes.count(byte => byte == ending) - Int(bytes.last() == ending)
   if line_endings > max_rows { fail FileError.too_many_rows }
+
+  text = decode(bytes)
+  read_lines(text.lines())
+}
+
+fn line_ending(bytes: [u8]) -> u8 {
+  if bytes.has('\n') { '\n' } else { '\r' }
+}
+
+// Returns the file as text whose lines end in line feeds.
+pub fn decode(bytes: [u8]) -> Text {
+  claim if bytes.has('\n') { result == bytes.utf8_lossy() }
 
   // The columns that matter are ASCII, so a site's name may be in any encoding that extends it.
   text = bytes.utf8_lossy()
-  read_lines(text.lines())
+  if line_ending(bytes) == '\r' { text.replace("\r", "\n") } else { text }
 }
 
 spec fn begins_with_header(lines: [Str]) -> Bool {

@@ -61,9 +61,10 @@ test "a file needs a header that names each column once" {
 }
 
 test "a file may have 20,000 rows" {
-  file = "x,y,thickness" + "\n,,".repeat(20_000)
-  expect read(file + each("", "\n")).rejections.size == 20_000
-  expect read(file + "\n,,") fails FileError.too_many_rows
+  ending = each("\n", "\r\n", "\r")
+  file = "x,y,thickness" + "{ending},,".repeat(20_000)
+  expect read(file + each("", ending)).rejections.size == 20_000
+  expect read("{file}{ending},,") fails FileError.too_many_rows
 }
 
 // There are few positions, so that rows often share one.

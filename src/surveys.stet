@@ -88,7 +88,7 @@ fn report(name: Str, survey: Survey, rows: Rows) -> Report {
 
 fn read_file(bytes: [u8]) -> Reading {
   claim if succeeds {
-    survey_file.accounts_for(result.rows, bytes.utf8_lossy().lines())
+    survey_file.accounts_for(result.rows, survey_file.decode(bytes).lines())
   }
 
   Reading(bytes) catch e {
