@@ -1,17 +1,5 @@
 # Notes
 
-## Open questions
-- **What if ash was measured beyond the mapped edge?** The spec wants the measurement at a site, and
-  zero beyond the edge. If a cell's center is exactly on such a site, no value keeps both rules, so
-  the run is refused with the site's line number. Otherwise the run goes ahead, the site still
-  informs the cells inside the edge, and the run says how many such sites there are.
-- **Who is a group?** The spec names no people or roles, so a group is one account, which may be
-  logged in many times. Anyone who can reach the service may create one.
-- **Do groups compare fits with each other?** It's taken to mean that a group compares its own.
-  Nothing is shared between groups.
-- **Is a cell "at" a site that it only contains?** It's taken not to be. If the fit has a nugget, a
-  center that's a millimeter from a site can get a very different thickness.
-
 ## Rules that must always hold
 1. Each cell's kriging weights add up to one, to within 1e-9.
 2. No predicted thickness or variance is negative or infinite, and every cell beyond the deposit's
@@ -28,6 +16,11 @@
     site.
 
 ## Other rules
+Groups:
+- A group is one account, which may be logged in many times. It shares nothing with other groups,
+  and compares only its own fits.
+- Sign-up is open to anyone who can reach the service.
+
 Surveys:
 - A name has 1 to 100 ASCII letters, digits, hyphens or underscores. Sending the same file under it
   again changes nothing and gets the report that was saved, and a different file gets 409.
@@ -50,8 +43,11 @@ Runs:
 - A run needs three sites. It fails if no pair is within `max_distance`.
 - A small survey with no stray can also fail for too few bins, as the corners of a square do. If
   several sites are equally far from the mean position, any one of them is named.
+- A run is refused, with the site's line number, when ash was measured at a cell's center beyond the
+  edge. Any other site beyond the edge still informs the cells inside it.
 - `edge_misses_sites` comes after every other refusal, even that of a group's 201st run.
-- A repeated submission makes a second run, unless it repeats an `idempotency-key` header.
+- A repeated submission makes a second run, unless it repeats an `idempotency-key` header. Then it
+  gets its first reply, even after the run is deleted.
 - Bins have equal widths, and empty ones are left out. A pair on the border of two goes in the
   farther one, and a pair at `max_distance` goes in the last.
 - Fits are by least squares, with each bin weighted by its pairs over the square of its middle
@@ -62,9 +58,9 @@ Runs:
   and then the one with the smallest nugget. So the unit of thickness doesn't change the map.
 - The sill includes the nugget. An exponential model's range is where it has risen 95% of the way.
   A range is between the first bin's mean distance and ten times the last bin's.
-- A cell is predicted at its center, by ordinary kriging from the 32 nearest sites. So one that
-  contains a site gets its exact measurement only if the site is at the center. Of sites that are
-  equally near, the earlier rows come first.
+- A cell is predicted at its center, by ordinary kriging from the 32 nearest sites. Of sites that
+  are equally near, the earlier rows come first.
+- A cell is at a site only if its center is. One that only contains a site is kriged like any other.
 - A value below zero becomes zero wherever it is, and keeps its variance.
 - A center that's on the edge is inside it. A cell beyond it isn't kriged, so it has no weights, and
   its variance is zero too. Where an edge crosses itself, a part that it circles twice is outside.

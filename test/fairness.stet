@@ -46,7 +46,7 @@ fn main() {
   // Each of these checks 20,000 sites against 10,000 corners, and then adds a dense run to the
   // backlog.
   during_submissions =
-    is_served_during(small, 50, () => _ = submit(large, 10, corners: 10_000, origin: 1))
+    is_served_during(small, 100, () => _ = submit(large, 10, corners: 10_000, origin: 1))
   _ = exec.stop(server, :kill, 0s)
   if not (during_downloads and during_submissions) { panic("the small group waited") }
 }

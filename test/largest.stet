@@ -2,6 +2,7 @@
 // checks that a small group is served meanwhile. The largest edge goes with a small grid, since
 // all three at once would take about a minute.
 import exec
+import json { Json }
 import unix
 import web
 import ./client { progress, sign_up, start, submit, thickness_at, upload, wait_until }
@@ -21,11 +22,28 @@ fn check_grid(sheet: Str) {
   }
 }
 
+data Counts { site_count: Int, rejection_count: Int }
+data Report is Json { survey: Counts }
+
+// Half of the lines are one note. Each of the rest opens a quote that no later line validly closes.
+fn check_quotes(api: web.Client) {
+  words = "n".repeat(400)
+  file =
+    "x,y,thickness,note\r1,2,3,\"{"\r{words}".repeat(9_999)}\"{"\r4,5,6,\"{words}".repeat(10_000)}"
+  reply =
+    api.request("/surveys/notes", web.Request { method: "PUT", body: :bytes("text/csv", file) })
+  if json.decode<Report>(reply.text()).survey
+      != (Counts { site_count: 1, rejection_count: 10_000 }) {
+    panic("the notes were misread")
+  }
+}
+
 fn main() {
   var server = start()
   (large, small) = (sign_up("large"), sign_up("small"))
   upload(large, 50)
   upload(small, 1000)
+  check_quotes(large)
 
   // There are more of the large group's runs than there are workers.
   backlog = List.filled_by(20, _ => submit(large, 10, corners: 500))
