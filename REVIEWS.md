@@ -35,7 +35,8 @@ All three now say it in full.
 - "A survey that has runs never changes" allowed a change that replaced its sites.
 
 ### For the owner to decide
-Each of these was tried, and is as README.md or NOTES.md says, or is left open by them.
+Each of these was tried, and has since been decided. 3 and 5 are fixed, and so is 4 where the edge
+misses every site with ash. The rest stay as they are, and README.md and NOTES.md have the rules.
 1. **Many accounts get many shares.** Anyone may sign up. 40 accounts, made in 5 s and with one
    dense run each, took a small run from 0.25 s to 9 to 15 s. Each may also keep 200 grids of about
    40 MB, and nothing limits the total. Sign-up by invitation would stop both.

@@ -205,6 +205,19 @@ test "a run is saved with its survey, which can't be deleted before it" with sce
   })
 }
 
+test "a repeated key gets its first reply, even after the run is deleted" with scenarios {
+  with_server(() => {
+    etna = group_with_survey("etna")
+    once = etna.with_header("idempotency-key", "k")
+    first = submit(once, "may")
+    expect etna.delete("/surveys/may/runs/{first.text_at("id")}").status() == 204
+
+    repeated = submit(once, "may")
+    expect repeated.status() == 202 and repeated.body == first.body
+    expect etna.get("/surveys/may/runs").int_at("runs.size") == 0
+  })
+}
+
 test "a run that can't be done is refused, with the reason" with scenarios {
   with_server(() => {
     etna = group_with_survey("etna")
