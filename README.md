@@ -70,10 +70,6 @@ is a polygon's corners. It may also have:
 - `max_distance`: how far apart a binned pair may be. By default it's half of the survey's diagonal,
   or all of it if there are fewer than 30 sites.
 
-A cell gets a site's measurement only if its center is on that site. A cell size is rounded to the
-millimeter, which can move centers off sites, as 33.3333 does. If the fit has a nugget, a center
-that's a millimeter from a site can get a very different thickness.
-
 One stray site, such as `0,0` for a missing GPS fix, can stretch that default until the other pairs
 share a bin. So a run that leaves out `max_distance`, and has `bins` of three or more, fails if
 fewer than three bins hold pairs. Its `failure` names the line of the site that's farthest from the
@@ -83,6 +79,10 @@ can still spoil the fit.
 If some site found ash, and every such site is beyond the edge, the run is refused with 422
 `edge_misses_sites`. That happens when the edge is in other coordinates, or is pasted in twice. A
 grid may be wholly beyond a good edge, since it may be one tile of a larger map.
+
+A cell gets a site's measurement only if its center is on that site. A cell size is rounded to the
+millimeter, which can move centers off sites, as 33.3333 does. If the fit has a nugget, a center
+that's a millimeter from a site can get a very different thickness.
 
 A survey may have 8 MiB and 20,000 lines after its first, a grid 1,000,000 cells, and an edge 10,000
 corners. A run at all of those limits takes about a minute. A group may keep 1,000 surveys, 1 GiB of
