@@ -14,6 +14,11 @@
 9. If my survey found ash, a new run's edge holds at least one site that found it.
 10. In valid CSV whose rows all have the header's number of cells, no text inside a note becomes a
     site.
+11. A done run's totals are those of its grid.csv, to one part in a billion, with every cell counted
+    once, even across a restart.
+12. On either scale, every cell has 0 ≤ `low` ≤ `thickness` ≤ `high`, all finite. At a surveyed
+    site, all three are exactly the measurement.
+13. The check has every site once, and never predicts a site from its own row.
 
 ## Other rules
 Groups:
@@ -67,6 +72,18 @@ Runs:
 - `sites_beyond_edge` counts only the sites that found ash.
 - The grid's sheet goes from west to east, and then from south to north. It gets 409 until the run
   is done, and the variogram's does until the models are fitted, or if the run has failed.
-- Work is shared by group, in turns of 500 sites or 1,000 cells. One group's runs advance together.
-- A group's uploads, submissions and grid downloads are worked on one at a time, so many that are
-  sent at once wait for each other. One that waits for ten minutes gets 503, or breaks off.
+- A log run's `offset` comes from all of its survey's sites, even those beyond the edge, and is
+  shown from the moment that it's submitted.
+- A run fails for overflow if any step of a formula passes about 1.8e308, as thickness / c or e^z
+  can, even if the answer would have fitted. The check has no bounds, so it can't fail for those.
+- The check comes after the grid. Meanwhile `cells_done` is the whole grid, but the status is
+  `kriging`, and neither the grid's sheet nor the totals are shown.
+- The check counts sites beyond the edge like any other. If a site's weights can't be made to add up
+  to one, the run fails, as it does for a cell's.
+- A cell counts toward the totals with its whole area, even if the edge cuts through it.
+- A null `scale` or `isopachs` gets 400.
+- Work is shared by group, in turns that bin or check 500 sites, or krige 1,000 cells. One group's
+  runs advance together.
+- A group's uploads, submissions and downloads of grids and checks are worked on one at a time, so
+  many that are sent at once wait for each other. One that waits for ten minutes gets 503, or breaks
+  off.
