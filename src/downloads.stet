@@ -29,6 +29,7 @@ fn fits_sheet(caller: SignedIn<Text>, request: Request, survey: Str) -> Response
     var sheet = csv.Writer.for_people(',')
     sheet.write_row([
       "run", "bins", "max_distance", "model", "nugget", "sill", "range", "error", "is_used",
+      "scale",
     ])
     for (id, run) in access.viewer_for(caller).runs(state, survey) {
       for fit in run_view.fits(run.stage.analysis() else continue) {
@@ -42,6 +43,7 @@ fn fits_sheet(caller: SignedIn<Text>, request: Request, survey: Str) -> Response
           "{fit.range}",
           "{fit.error}",
           "{fit.is_used}",
+          run.plan.scale.name().name,
         ])
       }
     }

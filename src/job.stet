@@ -7,6 +7,7 @@ import ./grid { Grid }
 import ./kriging
 import ./model { Fit, Shape }
 import ./prediction { Cell }
+import ./scale { Overflow, Scale }
 import ./survey_file { Site }
 import ./variogram { Bin, BinCount, Distance, Tally }
 
@@ -26,6 +27,7 @@ pub data Plan {
   bin_count: BinCount,
   max_distance: Distance,
   is_distance_default: Bool = false,
+  scale: Scale = :linear,
 }
 
 // All that a run is worked out from. None of it changes once the run is submitted.
@@ -38,7 +40,7 @@ pub spec fn Inputs.can_be_mapped(self) -> Bool {
 // Every shape is fitted, so that they can be compared. `used` is the one that the grid comes from.
 pub data Analysis { bins: List<Bin>, fits: List<Fit>, used: Fit }
 
-pub type Failure = no_pairs | unsolvable | crashed | too_few_bins(farthest_line: Int)
+pub type Failure = no_pairs | unsolvable | crashed | too_few_bins(farthest_line: Int) | overflow
 
 pub fn Failure.message(self) -> Text {
   match self {
@@ -48,6 +50,8 @@ pub fn Failure.message(self) -> Text {
     :too_few_bins(line) =>
       "Fewer than three bins hold pairs. The site on line {line} is the farthest from the sites' "
         + "mean position, so check that row, or give max_distance."
+    :overflow =>
+      "A number would overflow. The thicknesses span too many powers of ten for the log scale."
   }
 }
 
@@ -109,7 +113,8 @@ pub spec fn is_a_step(turn: Turn, stage: Stage, site_count: Int, cell_count: Int
       before.sites_done < after.sites_done <= before.sites_done + 500
     (:binning(before), :kriging(_, 0) | :failed(:no_pairs | :too_few_bins(_))) =>
       site_count <= before.sites_done + 500
-    (:kriging(_, _), :failed(:unsolvable)) => true
+    (:binning(_), :failed(:overflow)) => true
+    (:kriging(_, _), :failed(:unsolvable | :overflow)) => true
     (:done(_), :done(_)) | (:failed(_), :failed(_)) => true
     else => false
   }
@@ -128,13 +133,18 @@ pub fn take_turn(plan: Plan, stage: Stage, sites: [Site], edge: Edge) -> Turn {
 
   match stage {
     :binning(tally) => Turn { next: bin_more(plan, tally, sites) }
-    :kriging(analysis, cells_done) => krige_more(plan.grid, analysis, cells_done, sites, edge)
+    :kriging(analysis, cells_done) => krige_more(plan, analysis, cells_done, sites, edge)
     :done(_) | :failed(_) => Turn { next: stage }
+  } catch e {
+    match e {
+      kriging.Unsolvable(_) => Turn { next: :failed(:unsolvable) }
+      Overflow(_) => Turn { next: :failed(:overflow) }
+    }
   }
 }
 
 fn bin_more(plan: Plan, take tally: Tally, sites: [Site]) -> Stage {
-  tally.add_sites(sites, sites_per_turn)
+  tally.add_sites(plan.scale.applied_to(sites), sites_per_turn)
   if tally.sites_done < sites.size { return :binning(tally) }
   bins = tally.bins()
 
@@ -150,18 +160,17 @@ fn bin_more(plan: Plan, take tally: Tally, sites: [Site]) -> Stage {
   :kriging(Analysis { bins, fits, used: model.best_shape(allowed, bins) }, 0)
 }
 
-fn krige_more(cells: Grid, analysis: Analysis, first: Int, sites: [Site], edge: Edge) -> Turn {
-  claim if survey_file.are_apart(sites) and prediction.are_compatible(sites, edge, cells) {
-    if result.block is some(block) { are_right(block.cells, block.first, cells, sites, edge) }
+fn krige_more(plan: Plan, analysis: Analysis, first: Int, sites: [Site], edge: Edge) -> Turn {
+  claim if succeeds
+      and survey_file.are_apart(sites)
+      and prediction.are_compatible(sites, edge, plan.grid) {
+    if result.block is some(block) { are_right(block.cells, block.first, plan.grid, sites, edge) }
   }
 
+  cells = plan.grid
   end = min(first + cells_per_turn, cells.cell_count())
   centers = List.filled_by(end - first, i => cells.center(first + i))
-  predicted = prediction.predict(
-    sites, analysis.used.model, edge, centers,
-  ) catch kriging.Unsolvable(_) {
-    return Turn { next: :failed(:unsolvable) }
-  }
+  predicted = prediction.predict(sites, plan.scale, analysis.used.model, edge, centers)
 
   prove every i in 0..centers.size {
     if survey_file.are_apart(sites) and prediction.are_compatible(sites, edge, cells) {

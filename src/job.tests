@@ -1,8 +1,15 @@
 import sim
 import ./samples { deposit, point, sites_of, square }
+import ./scale { ScaleName }
 
-fn plan_for(sites: [Site], cells: Grid, shape: Shape? = none) -> Plan {
-  Plan { grid: cells, shape, bin_count: 15, max_distance: variogram.default_max_distance(sites) }
+fn plan_for(sites: [Site], cells: Grid, shape: Shape? = none, scale: ScaleName = :linear) -> Plan {
+  Plan {
+    grid: cells,
+    shape,
+    bin_count: 15,
+    max_distance: variogram.default_max_distance(sites),
+    scale: Scale(scale, sites),
+  }
 }
 
 // Returns the last stage, and all the cells.
@@ -24,7 +31,8 @@ fn finish(plan: Plan, sites: [Site], edge: Edge) -> (Stage, List<Cell>) {
 test "the map of a noisy survey is close to the deposit that it came from" {
   sites = deposit(600)
   cells = Grid(point(50.0, 50.0), 100, 10, 10)
-  (stage, predicted) = finish(plan_for(sites, cells), sites, square(1000.0))
+  (stage, predicted) =
+    finish(plan_for(sites, cells, scale: each(ScaleName.all)), sites, square(1000.0))
   expect stage is :done(_) and predicted.size == 100
   for number, cell in predicted {
     center = cells.center(number)
@@ -39,7 +47,8 @@ test "a grid that takes several turns has each cell once, in its place" {
   (stage, predicted) = finish(plan_for(sites, cells), sites, square(1000.0))
   :done(analysis) = stage else panic("the run failed")
   centers = List.filled_by(cells.cell_count(), number => cells.center(number))
-  expect predicted == prediction.predict(sites, analysis.used.model, square(1000.0), centers)
+  expect predicted
+    == prediction.predict(sites, :linear, analysis.used.model, square(1000.0), centers)
 }
 
 test "the shape that's asked for is used, and otherwise the better fit" {
@@ -143,5 +152,19 @@ test "neither the unit of thickness nor the order of the rows changes the fits o
     other = second_map[i]
     expect (other.thickness / unit).is_near(cell.thickness, 0.01)
     expect (other.variance / unit.powi(2)).is_near(cell.variance, 1e-4 * first.used.model.sill())
+  }
+}
+
+test "a log run is a linear run of the logarithms, turned back into thicknesses" {
+  sites = deposit(each(5, 501))
+  offset = sites.map(site => site.thickness).min() else panic("there's no site")
+  logarithms = sites.map(site => Site { ..site, thickness: (1.0 + site.thickness / offset).ln() })
+  cells = Grid(point(50.0, 50.0), 300, 4, 4)
+  (_, on_log_scale) = finish(plan_for(sites, cells, scale: :log), sites, square(1000.0))
+  (_, of_logarithms) = finish(plan_for(sites, cells), logarithms, square(1000.0))
+  expect on_log_scale.size == 16
+  for i, cell in on_log_scale {
+    expect cell.thickness.is_near(offset * (of_logarithms[i].thickness.exp() - 1.0), 1e-4)
+    expect cell.variance.is_near(of_logarithms[i].variance, 1e-6)
   }
 }

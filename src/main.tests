@@ -571,7 +571,7 @@ test "the grid's sheet has exactly the numbers that were predicted" with scenari
     analysis = job.take_turn(plan, plan.first_stage(), sites, square(150.0)).next.analysis()
     centers = List.filled_by(cells.cell_count(), number => cells.center(number))
     fitted = analysis?.used.model else panic("the survey wasn't fitted")
-    predicted = prediction.predict(sites, fitted, square(150.0), centers)
+    predicted = prediction.predict(sites, :linear, fitted, square(150.0), centers)
 
     rows = sheet_at(etna, "{run}/grid.csv")[1..]
     expect rows.size == predicted.size
@@ -621,6 +621,89 @@ test "the fit tables compare the models of a survey's runs" with scenarios {
     expect bins[0][4..] == ["semivariance", "spherical", "exponential"]
     expect bins.size == 3 and bins[1][..5] == ["0", "110", "4", "100", "12.8125"]
     expect etna.get("{failing}/variogram.csv").text_at("error") == "not_ready"
+  })
+}
+
+// The square's corners have 0, 2, 6 and 14, times `unit`.
+fn square_survey(unit: F64 = 1.0) -> Text {
+  "x,y,thickness\n0,0,0\n100,0,{2.0 * unit}\n0,100,{6.0 * unit}\n100,100,{14.0 * unit}\n"
+}
+
+const around_square = "[[-25,-25],[125,-25],[125,125],[-25,125]]"
+const on_log_scale = `,"scale":"log"`
+
+fn submit_square(client: TestClient, more: Str, edge: Str = around_square) -> Reply {
+  cells = `{"x":0,"y":0,"cell_size":50,"columns":3,"rows":3}`
+  submit(client, "may", cells, edge, `,"bins":1,"max_distance":150` + more)
+}
+
+// Waits for a run of the survey "may" to have this status, and returns its path.
+fn once_it_is(status: Str, client: TestClient, submitted: Reply) -> Text {
+  run = "/surveys/may/runs/{submitted.text_at("id")}"
+  expect reaches(client, run, status)
+  run
+}
+
+// Whether these are the expected numbers to four decimals, in multiples of `unit`.
+fn are_about(numbers: [Text], expected: [F64], unit: F64 = 1.0) -> Bool {
+  numbers.size == expected.size and every i, text in numbers {
+    text.to_float() is some(number) and (number / unit).is_near(expected[i], 0.00005)
+  }
+}
+
+fn shows(reply: Reply, path: Str, expected: F64, unit: F64 = 1.0) -> Bool {
+  are_about([reply.json_at(path)], [expected], unit)
+}
+
+test "a log run of the square has the same fits and variances in any unit" with scenarios {
+  with_server(() => {
+    unit = each(1.0, 10.0)
+    etna = group_with_survey("etna", square_survey(unit))
+    run = once_it_is("done", etna, submit_square(etna, on_log_scale))
+    shown = etna.get(run)
+    expect shown.text_at("scale") == "log" and shows(shown, "offset", 2.0, unit)
+    expect shown.int_at("variogram.0.pairs") == 6
+      and shows(shown, "variogram.0.semivariance", 0.8008)
+    expect shown.text_at("fits.0.model") == "spherical"
+      and shown.json_at("fits.0.is_used") == "true"
+    fit = ["nugget", "sill", "range"].map(name => shown.json_at("fits.0.{name}"))
+    expect are_about(fit, [0.0, 0.8008, 113.8071])
+
+    cells = sheet_at(etna, "{run}/grid.csv")[1..]
+    expect are_about([cells[4][2], cells[7][2]], [3.6569, 7.6188], unit)
+    expect are_about([cells[4][3], cells[7][3]], [0.7084, 0.5846])
+    expect cells[6][2] == "{6.0 * unit}"
+  })
+}
+
+test "a run is linear by default, and the fit table says which scale each is on" with scenarios {
+  with_server(() => {
+    etna = group_with_survey("etna", square_survey())
+    _ = once_it_is("done", etna, submit_square(etna, on_log_scale))
+    run = once_it_is("done", etna, submit_square(etna, each("", `,"scale":"linear"`)))
+    expect etna.get(run).text_at("scale") == "linear" and not etna.get(run).contains("offset")
+    expect are_about(sheet_at(etna, "{run}/grid.csv")[8][2..4], [8.9464, 27.9874])
+    expect sheet_at(etna, "/surveys/may/fits.csv").map(row => row[9..].join(","))
+      == ["scale", "log", "log", "linear", "linear"]
+  })
+}
+
+test "any other scale is refused" with scenarios {
+  with_server(() => {
+    etna = group_with_survey("etna", square_survey())
+    for scale in [`"sqrt"`, `"LOG"`, "1", "null", `{"log":2}`] {
+      expect submit_square(etna, `,"scale":` + scale).status() == 400
+    }
+
+    expect etna.get("/surveys/may/runs").int_at("runs.size") == 0
+  })
+}
+
+test "a log run whose thicknesses are too far apart fails, and says so" with scenarios {
+  with_server(() => {
+    etna = group_with_survey("etna", "{square_survey()}50,50,1e-320\n")
+    run = once_it_is("failed", etna, submit_square(etna, on_log_scale))
+    expect etna.get(run).text_at("failure").contains("overflow")
   })
 }
 
@@ -674,7 +757,7 @@ fn set_up_customer(name: Str) -> Customer {
   (owner, spare) = (sign_up(name), log_in(name))
   file = "x,y,thickness,site\n0,0,12,{name}\n100,0,7.5,b\n0,100,6,c\n0,10,11,d\n0,0,1,again\n"
   expect upload(owner, "{name}-may", file).status() == 201
-  options = `,"model":"spherical","bins":4,"max_distance":200`
+  options = `,"model":"spherical","bins":4,"max_distance":200,"scale":"log"`
   expect submit(owner, "{name}-may", more: options).status() == 202
   expect submit(owner, "{name}-may", more: `,"model":"exponential"`).status() == 202
   expect upload(owner, "{name}-spare", file).status() == 201

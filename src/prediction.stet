@@ -5,6 +5,7 @@ import ./kriging
 import ./model { Model }
 import ./nearest { SiteIndex }
 import ./plane { Point }
+import ./scale { Overflow, Scale }
 import ./survey_file { Site }
 
 // Kriging from every site would take time that's cubic in their number, and far ones get almost no
@@ -14,7 +15,8 @@ const neighbor_count = 32
 // How a cell got its thickness. `clipped` means that kriging gave a value below zero.
 pub type Basis = kriged | clipped | measured | beyond_edge
 
-// Nothing is weighted beyond the edge, so there `weight_sum` is none.
+// `variance` is on the run's scale. Nothing is weighted beyond the edge, so there `weight_sum` is
+// none.
 pub data Cell { basis: Basis, thickness: F64, variance: F64, weight_sum: F64? }
 
 // This rules out NaN too.
@@ -69,13 +71,19 @@ pub proof fn honored_anywhere(cell: Cell, number: Int, sites: [Site], edge: Edge
 }
 
 // Returns a cell for each center.
-pub fn predict(sites: [Site], fitted: Model, edge: Edge, centers: [Point]) -> List<Cell> {
+pub fn predict(
+  sites: [Site],
+  scale: Scale,
+  fitted: Model,
+  edge: Edge,
+  centers: [Point],
+) -> List<Cell> {
   claim if succeeds {
     result.size == centers.size
       and every i, cell in result { is_right(cell, centers[i], sites, edge) }
   }
 
-  index = SiteIndex(sites)
+  index = SiteIndex(scale.applied_to(sites))
   measurements = Map.of(sites, site => (site.at, site.thickness))
   var cells = List<Cell>()
   for done, center in centers {
@@ -88,14 +96,15 @@ pub fn predict(sites: [Site], fitted: Model, edge: Edge, centers: [Point]) -> Li
       // Kriging would give this site all of the weight, but only to within rounding.
       cells.push(Cell { basis: :measured, thickness, variance: 0.0, weight_sum: 1.0 })
     } else {
-      cells.push(krige(index.nearest(center, neighbor_count), fitted, center))
+      cells.push(krige(index.nearest(center, neighbor_count), scale, fitted, center))
     }
   }
 
   cells
 }
 
-fn krige(neighbors: [Site], fitted: Model, center: Point) -> Cell {
+// The neighbors have their values on the scale in place of their thicknesses.
+fn krige(neighbors: [Site], scale: Scale, fitted: Model, center: Point) -> Cell {
   claim if succeeds {
     is_amount(result.thickness)
       and is_amount(result.variance)
@@ -103,19 +112,25 @@ fn krige(neighbors: [Site], fitted: Model, center: Point) -> Cell {
       and sum.is_near(1.0, 1e-9)
   }
 
-  // A value below zero becomes zero, and nothing else is changed.
+  // A value below zero becomes zero, and any other is only turned back into a thickness.
   claim if kriging.estimate(neighbors, fitted, center) returns raw {
-    succeeds
-      and result.thickness == (if raw.thickness < 0.0 { 0.0 } else { raw.thickness })
-      and result.variance == raw.variance
+    expected = if raw.thickness < 0.0 { 0.0 } else { scale.thickness_of(raw.thickness) }
+    if succeeds {
+      result.thickness == expected and result.variance == raw.variance
+    } else {
+      scale is :log(_) and not is_amount(expected)
+    }
   }
 
-  kriging.Estimate { thickness, variance, weight_sum } = kriging.estimate(neighbors, fitted, center)
-  if thickness < 0.0 {
-    Cell { basis: :clipped, thickness: 0.0, variance, weight_sum }
-  } else {
-    Cell { basis: :kriged, thickness, variance, weight_sum }
+  kriging.Estimate { thickness: value, variance, weight_sum } =
+    kriging.estimate(neighbors, fitted, center)
+  if value < 0.0 {
+    return Cell { basis: :clipped, thickness: 0.0, variance, weight_sum }
   }
+
+  thickness = scale.thickness_of(value)
+  if not (thickness >= 0.0 and thickness.is_finite()) { fail Overflow {} }
+  Cell { basis: :kriged, thickness, variance, weight_sum }
 }
 
 // The sites that found ash where the edge says that there's none.

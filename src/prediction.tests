@@ -5,7 +5,8 @@ const no_nugget = Model { shape: :spherical, nugget: 0.0, partial_sill: 100.0, r
 test "a cell is measured at a site, zero beyond the edge, and otherwise kriged" {
   sites = sites_of([(0.0, 0.0, 10.0), (100.0, 0.0, 0.1), (500.0, 0.0, 3.0)])
   fitted = Model { ..no_nugget, nugget: each(0.0, 50.0) }
-  cells = predict(sites, fitted, square(100.0), [50.0, 100.0, 100.001].map(x => point(x, 0.0)))
+  cells =
+    predict(sites, :linear, fitted, square(100.0), [50.0, 100.0, 100.001].map(x => point(x, 0.0)))
   expect cells[0].basis is :kriged and 0.1 < cells[0].thickness < 10.0 and cells[0].variance > 0.0
   expect cells[1] == Cell { basis: :measured, thickness: 0.1, variance: 0.0, weight_sum: 1.0 }
   expect cells[2] == Cell { basis: :beyond_edge, thickness: 0.0, variance: 0.0, weight_sum: none }
@@ -17,16 +18,23 @@ test "behind a row of bare sites, a value below zero becomes zero and keeps its 
   raw = kriging.estimate(sites, no_nugget, center)
   expect raw.thickness < -1.0
 
-  cell = predict(sites, no_nugget, square(100.0), [center])[0]
+  cell = predict(sites, :linear, no_nugget, square(100.0), [center])[0]
   expect cell.basis is :clipped and cell.thickness == 0.0
   expect cell.variance.is_near(raw.variance, 1e-9)
+}
+
+test "a thickness that overflows as it's turned back is refused" {
+  sites = sites_of([(0.0, 50.0, 0.0), (20.0, 40.0, 1e6), (20.0, 50.0, 1e6), (20.0, 60.0, 1e6)])
+  expect predict(sites, :log(1e-302), no_nugget, square(100.0), [
+    point(30.0, 50.0),
+  ]) fails Overflow {}
 }
 
 test "a cell is kriged from its 32 nearest sites" {
   sites = deposit(each(5, 32, 80))
   center = point(each(210.0, 480.0), each(333.0, 505.0))
   fitted = Model { ..no_nugget, shape: :exponential, range: 900.0 }
-  cell = predict(sites, fitted, square(1000.0), [center])[0]
+  cell = predict(sites, :linear, fitted, square(1000.0), [center])[0]
   by_distance = sites.sorted_by(site => site.at.distance_to(center))
   expected = kriging.estimate(by_distance.first_items(32), fitted, center)
   expect cell.thickness == expected.thickness and cell.variance == expected.variance

@@ -6,6 +6,7 @@ import ./grid { Grid }
 import ./job { Analysis, Stage }
 import ./model { Shape }
 import ./plane { Coordinate }
+import ./scale { ScaleName }
 import ./state { Run }
 import ./variogram { Bin }
 
@@ -22,6 +23,8 @@ pub data Summary is Json {
   cells_done: Int,
   bins: Int,
   max_distance: F64,
+  scale: ScaleName,
+  offset: F64?,
   sites_beyond_edge: Int,
   fits: List<FitView>,
 }
@@ -65,6 +68,8 @@ pub fn summary(id: Str, run: Run) -> Summary {
     cells_done: run.stage.cells_done(run.plan.grid),
     bins: run.plan.bin_count,
     max_distance: run.plan.max_distance,
+    scale: run.plan.scale.name(),
+    offset: if run.plan.scale is :log(offset) { offset } else { none },
     sites_beyond_edge: run.sites_beyond_edge,
     fits: if run.stage.analysis() is some(analysis) { fits(analysis) } else { [] },
   }

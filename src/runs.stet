@@ -13,6 +13,7 @@ import ./model { Shape }
 import ./plane { Coordinate, Point }
 import ./prediction
 import ./run_view { Detail, Summary }
+import ./scale { Scale, ScaleName }
 import ./shares
 import ./state { Run, State, database, equal_sites_are_compatible }
 import ./survey_file { Site }
@@ -40,6 +41,7 @@ data NewRun is Json {
   model: Shape? = none,
   bins: BinCount = 15,
   max_distance: Distance? = none,
+  scale: ScaleName = :linear,
 }
 
 fn rounded(number: Number) -> Coordinate {
@@ -77,6 +79,7 @@ fn check_run(new: NewRun, cells: Grid, outline: Edge, sites: [Site]) -> Submissi
     bin_count: new.bins,
     max_distance: new.max_distance else variogram.default_max_distance(sites),
     is_distance_default: new.max_distance is none,
+    scale: Scale(new.scale, sites),
   }
 
   Submission(Inputs { plan, sites, edge: outline }) catch e {

@@ -1,0 +1,54 @@
+// The scale that a run bins, fits and kriges on.
+import json { Json }
+import ./survey_file { Site, Thickness }
+
+pub type ScaleName = linear | log
+pub ScaleName is Json
+
+pub type Offset = F64 where it > 0.0
+
+// On the log scale, a thickness has the value ln(1 + thickness / offset).
+pub type Scale = linear | log(offset: Offset)
+
+// A number was too large for a float.
+pub data Overflow {}
+
+// The offset is the smallest thickness above zero, so the values don't depend on the survey's unit.
+pub fn Scale.new(name: ScaleName, sites: [Site]) -> Scale {
+  match name {
+    :linear => :linear
+    :log => :log(sites.filter_map(site => Offset.of(site.thickness)).min() else 1.0)
+  }
+}
+
+pub fn Scale.name(self) -> ScaleName {
+  match self {
+    :linear => :linear
+    :log(_) => :log
+  }
+}
+
+pub fn Scale.value_of(self, thickness: F64) -> F64 {
+  match self {
+    :linear => thickness
+    :log(offset) => (thickness / offset).log1p()
+  }
+}
+
+pub fn Scale.thickness_of(self, value: F64) -> F64 {
+  match self {
+    :linear => value
+    :log(offset) => offset * value.expm1()
+  }
+}
+
+// Returns the sites with each one's value in place of its thickness.
+pub fn Scale.applied_to(self, sites: [Site]) -> List<Site> {
+  claim if self is :linear { succeeds }
+
+  // No finite logarithm is too large for a Thickness.
+  sites.map(site => Site {
+    ..site,
+    thickness: Thickness.of(@value_of(site.thickness)) else fail Overflow {},
+  })
+}
