@@ -8,6 +8,7 @@ import ./access
 import ./plane { Point }
 import ./prediction { Cell }
 import ./run_view
+import ./scale { Scale }
 import ./shares
 import ./state { database }
 
@@ -80,7 +81,7 @@ fn variogram_sheet(caller: SignedIn<Text>, request: Request, survey: Str, run: S
 // A row for each cell. Part of a grid could pass for a whole one, so the run has to be done, and
 // the response breaks off if it's deleted meanwhile.
 //
-// This may be 75 MB, so it's read and sent a block at a time.
+// This may be 115 MB, so it's read and sent a block at a time.
 fn grid_sheet(
   caller: SignedIn<Text>,
   edit out: http.Stream,
@@ -95,7 +96,7 @@ fn grid_sheet(
   out.send_with(head, body => {
     var sheet = csv.Writer.for_people(','), number = 0
     body.add("\u{feff}")  // Every sheet begins with this mark, for Excel.
-    sheet.write_row(["x", "y", "thickness", "variance", "weight_sum", "basis"])
+    sheet.write_row(["x", "y", "thickness", "variance", "weight_sum", "basis", "low", "high"])
     while number < found.plan.grid.cell_count() {
       shares.one_at_a_time(caller.id, () => {
         block = database.read(
@@ -103,7 +104,7 @@ fn grid_sheet(
           state => access.viewer_for(caller).block(state, survey, run, number),
         )
         for cell in block {
-          sheet.write_row(grid_row(found.plan.grid.center(number), cell))
+          sheet.write_row(grid_row(found.plan.grid.center(number), cell, found.plan.scale))
           number += 1
         }
       })
@@ -115,7 +116,17 @@ fn grid_sheet(
 }
 
 // Floats are written in full, so a measurement comes back exactly as it was read.
-fn grid_row(center: Point, cell: Cell) -> [Text; 6] {
+fn grid_row(center: Point, cell: Cell, scale: Scale) -> [Text; 8] {
   weight_sum = if cell.weight_sum is some(sum) { "{sum}" } else { "" }
-  ["{center.x}", "{center.y}", "{cell.thickness}", "{cell.variance}", weight_sum, cell.basis.name]
+  bounds = scale.interval(cell.thickness, cell.variance)
+  [
+    "{center.x}",
+    "{center.y}",
+    "{cell.thickness}",
+    "{cell.variance}",
+    weight_sum,
+    cell.basis.name,
+    "{bounds.low}",
+    "{bounds.high}",
+  ]
 }

@@ -52,7 +52,7 @@ pub type Step {
   claim @turn == Turn { next: :failed(:crashed) }
     or job.is_a_step(@turn, @from, @inputs.sites.size, @inputs.plan.grid.cell_count())
   claim if @turn.block is some(block) and @inputs.can_be_mapped() {
-    job.are_right(block.cells, block.first, @inputs.plan.grid, @inputs.sites, @inputs.edge)
+    job.are_right(block.cells, block.first, @inputs.plan, @inputs.sites, @inputs.edge)
   }
 
 pub fn Step.new(inputs: Frozen<Inputs>, from: Stage) -> Step {

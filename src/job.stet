@@ -86,10 +86,11 @@ pub fn Stage.analysis(self) -> Analysis? {
 }
 
 // Each of these cells, which are numbered from `first` on, keeps all of the spec's rules.
-pub spec fn are_right(cells: [Cell], first: Int, grid: Grid, sites: [Site], edge: Edge) -> Bool {
+pub spec fn are_right(cells: [Cell], first: Int, plan: Plan, sites: [Site], edge: Edge) -> Bool {
   opaque
+  grid = plan.grid
   0 <= first and first + cells.size <= grid.cell_count() and every i, cell in cells {
-    prediction.keeps_the_rules(cell, grid.center(first + i), edge)
+    prediction.keeps_the_rules(cell, plan.scale, grid.center(first + i), edge)
       and prediction.honors(cell, grid.center(first + i), sites)
   }
 }
@@ -123,7 +124,7 @@ pub spec fn is_a_step(turn: Turn, stage: Stage, site_count: Int, cell_count: Int
 pub fn take_turn(plan: Plan, stage: Stage, sites: [Site], edge: Edge) -> Turn {
   claim is_a_step(result, stage, sites.size, plan.grid.cell_count())
   claim if survey_file.are_apart(sites) and prediction.are_compatible(sites, edge, plan.grid) {
-    if result.block is some(block) { are_right(block.cells, block.first, plan.grid, sites, edge) }
+    if result.block is some(block) { are_right(block.cells, block.first, plan, sites, edge) }
   }
 
   // By default, no model is fitted to fewer than three bins, unless that few were asked for.
@@ -164,7 +165,7 @@ fn krige_more(plan: Plan, analysis: Analysis, first: Int, sites: [Site], edge: E
   claim if succeeds
       and survey_file.are_apart(sites)
       and prediction.are_compatible(sites, edge, plan.grid) {
-    if result.block is some(block) { are_right(block.cells, block.first, plan.grid, sites, edge) }
+    if result.block is some(block) { are_right(block.cells, block.first, plan, sites, edge) }
   }
 
   cells = plan.grid
@@ -177,7 +178,7 @@ fn krige_more(plan: Plan, analysis: Analysis, first: Int, sites: [Site], edge: E
       prediction.honors(predicted[i], cells.center(first + i), sites)
     }
   } by {
-    prediction.honored_anywhere(predicted[i], first + i, sites, edge, cells)
+    prediction.honored_anywhere(predicted[i], plan.scale, first + i, sites, edge, cells)
   }
 
   Turn {

@@ -155,6 +155,26 @@ test "neither the unit of thickness nor the order of the rows changes the fits o
   }
 }
 
+test "on either scale, a cell is between its bounds, which at a site are its measurement" (
+  rows: List<(Small, Small, u8)>,
+  name: ScaleName,
+) {
+  unit = sim.one_of([0.0, 1e-320, 1e-160, 1.0, 3000.0])
+  lines = rows.map(((x, y, thickness)) => "\n{x},{y},{F64(thickness) * unit}")
+  sites = survey_file.read("x,y,thickness{lines.join("")}").sites
+  if sites.size < min_sites { return }
+
+  plan = plan_for(sites, Grid(point(0.0, 0.0), 1, 7, 7), scale: name)
+  (:done(_), cells) = finish(plan, sites, square(5.0)) else panic("the run failed")
+  for number, cell in cells {
+    bounds = plan.scale.interval(cell.thickness, cell.variance)
+    expect 0.0 <= bounds.low <= cell.thickness <= bounds.high and bounds.high.is_finite()
+    if sites.first_where(site => site.at == plan.grid.center(number)) is some(site) {
+      expect [bounds.low, cell.thickness, bounds.high].all(value => value == site.thickness)
+    }
+  }
+}
+
 test "a log run is a linear run of the logarithms, turned back into thicknesses" {
   sites = deposit(each(5, 501))
   offset = sites.map(site => site.thickness).min() else panic("there's no site")

@@ -529,13 +529,13 @@ test "the grid's sheet has every cell, and keeps the spec's rules" with scenario
     expect reaches(etna, run, "done")
 
     sheet = sheet_at(etna, "{run}/grid.csv")
-    expect sheet[0] == ["x", "y", "thickness", "variance", "weight_sum", "basis"]
+    expect sheet[0] == ["x", "y", "thickness", "variance", "weight_sum", "basis", "low", "high"]
     expect sheet.size == 1 + 45 * 50
     expect sheet.filter(row => row[5] == "measured").map(row => row.join(" ")) == [
-      "0.000 0.000 12 0 1 measured",
-      "100.000 0.000 7.5 0 1 measured",
-      "0.000 100.000 6 0 1 measured",
-      "100.000 100.000 2 0 1 measured",
+      "0.000 0.000 12 0 1 measured 12 12",
+      "100.000 0.000 7.5 0 1 measured 7.5 7.5",
+      "0.000 100.000 6 0 1 measured 6 6",
+      "100.000 100.000 2 0 1 measured 2 2",
     ]
 
     for number, row in sheet[1..] {
@@ -545,7 +545,7 @@ test "the grid's sheet has every cell, and keeps the spec's rules" with scenario
         expect row[2..4].all(text => text.to_float() is some(value) and value >= 0.0)
         expect row[4].to_float() is some(sum) and sum.is_near(1.0, 1e-9)
       } else {
-        expect row[2..] == ["0", "0", "", "beyond_edge"]
+        expect row[2..] == ["0", "0", "", "beyond_edge", "0", "0"]
       }
     }
   })
@@ -672,7 +672,9 @@ test "a log run of the square has the same fits and variances in any unit" with 
     cells = sheet_at(etna, "{run}/grid.csv")[1..]
     expect are_about([cells[4][2], cells[7][2]], [3.6569, 7.6188], unit)
     expect are_about([cells[4][3], cells[7][3]], [0.7084, 0.5846])
-    expect cells[6][2] == "{6.0 * unit}"
+    expect are_about(cells[4][6..], [0.0, 20.5883], unit)
+    expect are_about(cells[7][6..], [0.7344, 31.8355], unit)
+    expect [2, 6, 7].all(column => cells[6][column] == "{6.0 * unit}")
   })
 }
 
@@ -682,9 +684,56 @@ test "a run is linear by default, and the fit table says which scale each is on"
     _ = once_it_is("done", etna, submit_square(etna, on_log_scale))
     run = once_it_is("done", etna, submit_square(etna, each("", `,"scale":"linear"`)))
     expect etna.get(run).text_at("scale") == "linear" and not etna.get(run).contains("offset")
-    expect are_about(sheet_at(etna, "{run}/grid.csv")[8][2..4], [8.9464, 27.9874])
+    cell = sheet_at(etna, "{run}/grid.csv")[8]
+    expect are_about(cell[2..4], [8.9464, 27.9874]) and are_about(cell[6..], [0.2438, 17.6489])
     expect sheet_at(etna, "/surveys/may/fits.csv").map(row => row[9..].join(","))
       == ["scale", "log", "log", "linear", "linear"]
+  })
+}
+
+const transect =
+  "x,y,thickness\n0,0,40\n100,0,10\n200,0,2.5\n300,0,0\n400,0,0\n100,100,4\n300,100,0"
+
+fn submit_transect(client: TestClient, more: Str = "") -> Reply {
+  cells = `{"x":50,"y":0,"cell_size":100,"columns":5,"rows":1}`
+  submit(client, "may", cells, "[[-20,-50],[420,-50],[420,120],[-20,120]]", on_log_scale + more)
+}
+
+test "a clipped cell's bounds are around zero, and beyond the edge both are zero" with scenarios {
+  with_server(() => {
+    etna = group_with_survey("etna", transect)
+    run = once_it_is("done", etna, submit_transect(etna))
+    expect etna.get(run).json_at("offset") == "2.5"
+    cells = sheet_at(etna, "{run}/grid.csv")[1..]
+    expect are_about(cells.map(cell => cell[2]), [19.7490, 5.1211, 0.9810, 0.0, 0.0])
+    expect cells[3][5] == "clipped" and are_about([cells[3][3]], [0.2406])
+    expect cells[3][6] == "0" and are_about([cells[3][7]], [3.1026])
+    expect cells[4][5..] == ["beyond_edge", "0", "0"]
+  })
+}
+
+test "a log run of a survey that found no ash is all zeros" with scenarios {
+  with_server(() => {
+    etna = group_with_survey("etna", square_survey(0.0))
+    run = once_it_is("done", etna, submit_square(etna, on_log_scale))
+    shown = etna.get(run)
+    expect shown.json_at("offset") == "1"
+    expect sheet_at(etna, "{run}/grid.csv")[1..].map(row => [row[2], row[6], row[7]].join(" "))
+      == List.filled(9, "0 0 0")
+  })
+}
+
+test "a run fails if a bound would overflow, and says so" with scenarios {
+  with_server(() => {
+    file = "x,y,thickness\n0,0,1e-300\n100,0,1e-200\n200,0,1e-100\n300,0,1"
+    etna = group_with_survey("etna", file)
+    far_cell = `{"x":10000,"y":0,"cell_size":50,"columns":1,"rows":1}`
+    edge = "[[-50,-50],[10050,-50],[10050,50],[-50,50]]"
+    _ = once_it_is("done", etna, submit(etna, "may", far_cell, edge))
+    run = once_it_is("failed", etna, submit(etna, "may", far_cell, edge, on_log_scale))
+    shown = etna.get(run)
+    expect shown.text_at("failure").contains("overflow")
+    expect etna.get("{run}/grid.csv").status() == 409
   })
 }
 

@@ -22,8 +22,15 @@ pub data Cell { basis: Basis, thickness: F64, variance: F64, weight_sum: F64? }
 // This rules out NaN too.
 spec fn is_amount(number: F64) -> Bool { number >= 0.0 and number.is_finite() }
 
+// The bounds are finite, and on either side of the thickness.
+spec fn has_bounds(cell: Cell, scale: Scale) -> Bool {
+  bounds = scale.interval(cell.thickness, cell.variance)
+  0.0 <= bounds.low <= cell.thickness <= bounds.high and bounds.high.is_finite()
+}
+
 // The spec's rules about a cell, apart from the one below.
-pub spec fn keeps_the_rules(cell: Cell, center: Point, edge: Edge) -> Bool {
+pub spec fn keeps_the_rules(cell: Cell, scale: Scale, center: Point, edge: Edge) -> Bool {
+  if not has_bounds(cell, scale) { return false }
   if not edge.surrounds(center) { return cell.thickness == 0.0 and cell.variance == 0.0 }
   is_amount(cell.thickness)
     and is_amount(cell.variance)
@@ -31,10 +38,10 @@ pub spec fn keeps_the_rules(cell: Cell, center: Point, edge: Edge) -> Bool {
     and sum.is_near(1.0, 1e-9)
 }
 
-// At a surveyed site, the prediction is the measurement.
+// At a surveyed site, the prediction is the measurement. With no variance, so are its bounds.
 pub spec fn honors(cell: Cell, center: Point, sites: [Site]) -> Bool {
   every site in sites {
-    if site.at == center { cell.thickness == site.thickness }
+    if site.at == center { cell.thickness == site.thickness and cell.variance == 0.0 }
   }
 }
 
@@ -56,14 +63,22 @@ pub spec fn misses_the_ash(sites: [Site], edge: Edge) -> Bool {
   }
 }
 
-pub spec fn is_right(cell: Cell, center: Point, sites: [Site], edge: Edge) -> Bool {
-  keeps_the_rules(cell, center, edge)
+pub spec fn is_right(cell: Cell, scale: Scale, center: Point, sites: [Site], edge: Edge) -> Bool {
+  keeps_the_rules(cell, scale, center, edge)
     and if survey_file.are_apart(sites) and edge.surrounds(center) { honors(cell, center, sites) }
 }
 
 // Beyond the edge, a site that a cell is centered on found no ash, so zero is its measurement.
-pub proof fn honored_anywhere(cell: Cell, number: Int, sites: [Site], edge: Edge, cells: Grid) {
-  require 0 <= number < cells.cell_count() and is_right(cell, cells.center(number), sites, edge)
+pub proof fn honored_anywhere(
+  cell: Cell,
+  scale: Scale,
+  number: Int,
+  sites: [Site],
+  edge: Edge,
+  cells: Grid,
+) {
+  require 0 <= number < cells.cell_count()
+    and is_right(cell, scale, cells.center(number), sites, edge)
 
   claim if survey_file.are_apart(sites) and are_compatible(sites, edge, cells) {
     honors(cell, cells.center(number), sites)
@@ -80,7 +95,7 @@ pub fn predict(
 ) -> List<Cell> {
   claim if succeeds {
     result.size == centers.size
-      and every i, cell in result { is_right(cell, centers[i], sites, edge) }
+      and every i, cell in result { is_right(cell, scale, centers[i], sites, edge) }
   }
 
   index = SiteIndex(scale.applied_to(sites))
@@ -88,7 +103,7 @@ pub fn predict(
   var cells = List<Cell>()
   for done, center in centers {
     invariant cells.size == done
-      and every i, cell in cells { is_right(cell, centers[i], sites, edge) }
+      and every i, cell in cells { is_right(cell, scale, centers[i], sites, edge) }
 
     if not edge.encloses(center) {
       cells.push(Cell { basis: :beyond_edge, thickness: 0.0, variance: 0.0, weight_sum: none })
@@ -96,7 +111,9 @@ pub fn predict(
       // Kriging would give this site all of the weight, but only to within rounding.
       cells.push(Cell { basis: :measured, thickness, variance: 0.0, weight_sum: 1.0 })
     } else {
-      cells.push(krige(index.nearest(center, neighbor_count), scale, fitted, center))
+      cell = krige(index.nearest(center, neighbor_count), scale, fitted, center)
+      if not scale.interval(cell.thickness, cell.variance).high.is_finite() { fail Overflow {} }
+      cells.push(cell)
     }
   }
 

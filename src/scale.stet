@@ -52,3 +52,26 @@ pub fn Scale.applied_to(self, sites: [Site]) -> List<Site> {
     thickness: Thickness.of(@value_of(site.thickness)) else fail Overflow {},
   })
 }
+
+// Nine tenths of a normal distribution are within this many standard deviations of its mean.
+const deviations = 1.645
+
+// The model's 90% range for a thickness.
+pub data Interval { low: F64, high: F64 }
+
+// `high` is infinite if it overflows. Intervals aren't saved, so the cells of every release have
+// them.
+pub fn Scale.interval(self, thickness: F64, variance: F64) -> Interval {
+  claim if thickness >= 0.0 {
+    0.0 <= result.low <= thickness and not (result.high < thickness)
+  }
+
+  claim if variance == 0.0 { result.low == thickness and result.high == thickness }
+
+  if variance == 0.0 { return Interval { low: thickness, high: thickness } }
+  (value, margin) = (@value_of(thickness), deviations * variance.sqrt())
+  (low, high) = (@thickness_of(value - margin), @thickness_of(value + margin))
+
+  // If the margin is tiny, rounding can put either end on the wrong side of the thickness.
+  Interval { low: if low > 0.0 { min(low, thickness) } else { 0.0 }, high: max(high, thickness) }
+}

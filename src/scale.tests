@@ -19,3 +19,10 @@ test "thicknesses that are too far apart overflow on the log scale" {
   sites = sites_with([5e-324, 1.0])
   expect Scale.new(:log, sites).applied_to(sites) fails Overflow {}
 }
+
+test "an interval holds its thickness, however small the variance" (thickness: Thickness) {
+  scale = each(Scale.linear, Scale.log(1e-9), Scale.log(0.3), Scale.log(1e6))
+  Interval { low, high } = scale.interval(thickness, each(5e-324, 1e-40, 1e-30, 1.0, 400.0))
+  expect 0.0 <= low <= thickness <= high and high.is_finite()
+  expect scale.interval(thickness, 0.0) == Interval { low: thickness, high: thickness }
+}
