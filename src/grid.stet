@@ -35,6 +35,19 @@ pub fn Grid.new(first: Point, cell_size: Coordinate, columns: Count, rows: Count
 
 pub fn Grid.cell_count(self) -> Int { @columns * @rows }
 
+// In square meters.
+pub fn Grid.cell_area(self) -> F64 { F64(@cell_size.units).powi(2) / 1e6 }
+
+// Whether the point is within the rectangle that the cells cover, or on its border.
+pub fn Grid.covers(self, point: Point) -> Bool {
+  is_covered(point.x - @x, @cell_size, @columns) and is_covered(point.y - @y, @cell_size, @rows)
+}
+
+// Both sides are doubled, since half a cell may not be a whole number of millimeters.
+fn is_covered(offset: Meters, step: Meters, count: Count) -> Bool {
+  -step <= offset * 2 <= step * (2 * count - 1)
+}
+
 pub fn Grid.center(self, cell: Int) -> Point {
   require 0 <= cell < @cell_count()
 

@@ -17,3 +17,10 @@ test "has_center is true of just the cells' centers" {
   point = Point { x: Meters(each(-4..7)), y: Meters(each(-2..7)) }
   expect grid.has_center(point) == any cell in 0..6 { grid.center(cell) == point }
 }
+
+test "the cells cover half a cell past their centers, border included" {
+  (x, y) = (each(-4..9), each(-3..6))
+  point = Point { x: Meters.units(x), y: Meters.units(y) }
+  expect Grid(origin, 0.002, 3, 2).covers(point) == (-1 <= x <= 5 and -1 <= y <= 3)
+  expect Grid(origin, 0.003, 3, 2).covers(point) == (-1 <= x <= 7 and -1 <= y <= 4)
+}

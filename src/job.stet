@@ -9,6 +9,7 @@ import ./model { Fit, Shape }
 import ./prediction { Cell }
 import ./scale { Overflow, Scale }
 import ./survey_file { Site }
+import ./totals { Isopachs, Totals }
 import ./variogram { Bin, BinCount, Distance, Tally }
 
 pub const min_sites = 3
@@ -28,6 +29,8 @@ pub data Plan {
   max_distance: Distance,
   is_distance_default: Bool = false,
   scale: Scale = :linear,
+  isopachs: Isopachs = [],
+  is_assessed: Bool = false,  // A run that an earlier release saved gets no totals and no check.
 }
 
 // All that a run is worked out from. None of it changes once the run is submitted.
@@ -38,7 +41,8 @@ pub spec fn Inputs.can_be_mapped(self) -> Bool {
 }
 
 // Every shape is fitted, so that they can be compared. `used` is the one that the grid comes from.
-pub data Analysis { bins: List<Bin>, fits: List<Fit>, used: Fit }
+// `totals` is of the cells that are done so far, and is saved in the same change as they are.
+pub data Analysis { bins: List<Bin>, fits: List<Fit>, used: Fit, totals: Totals? = none }
 
 pub type Failure = no_pairs | unsolvable | crashed | too_few_bins(farthest_line: Int) | overflow
 
@@ -133,7 +137,7 @@ pub fn take_turn(plan: Plan, stage: Stage, sites: [Site], edge: Edge) -> Turn {
   }
 
   match stage {
-    :binning(tally) => Turn { next: bin_more(plan, tally, sites) }
+    :binning(tally) => Turn { next: bin_more(plan, tally, sites, edge) }
     :kriging(analysis, cells_done) => krige_more(plan, analysis, cells_done, sites, edge)
     :done(_) | :failed(_) => Turn { next: stage }
   } catch e {
@@ -144,7 +148,7 @@ pub fn take_turn(plan: Plan, stage: Stage, sites: [Site], edge: Edge) -> Turn {
   }
 }
 
-fn bin_more(plan: Plan, take tally: Tally, sites: [Site]) -> Stage {
+fn bin_more(plan: Plan, take tally: Tally, sites: [Site], edge: Edge) -> Stage {
   tally.add_sites(plan.scale.applied_to(sites), sites_per_turn)
   if tally.sites_done < sites.size { return :binning(tally) }
   bins = tally.bins()
@@ -158,7 +162,8 @@ fn bin_more(plan: Plan, take tally: Tally, sites: [Site]) -> Stage {
 
   fits = Shape.all.map(shape => model.fit(shape, bins))
   allowed = fits.filter(fit => plan.shape is none or plan.shape == fit.model.shape)
-  :kriging(Analysis { bins, fits, used: model.best_shape(allowed, bins) }, 0)
+  totals = if plan.is_assessed { Totals(plan.isopachs, plan.grid, edge) } else { none }
+  :kriging(Analysis { bins, fits, used: model.best_shape(allowed, bins), totals }, 0)
 }
 
 fn krige_more(plan: Plan, analysis: Analysis, first: Int, sites: [Site], edge: Edge) -> Turn {
@@ -181,8 +186,13 @@ fn krige_more(plan: Plan, analysis: Analysis, first: Int, sites: [Site], edge: E
     prediction.honored_anywhere(predicted[i], plan.scale, first + i, sites, edge, cells)
   }
 
+  so_far = Analysis {
+    ..analysis,
+    totals: analysis.totals.map(totals => totals.plus(predicted, cells)),
+  }
+
   Turn {
-    next: if end < cells.cell_count() { :kriging(analysis, end) } else { :done(analysis) },
+    next: if end < cells.cell_count() { :kriging(so_far, end) } else { :done(so_far) },
     block: Block { first, cells: predicted },
   }
 }

@@ -9,6 +9,7 @@ fn plan_for(sites: [Site], cells: Grid, shape: Shape? = none, scale: ScaleName =
     bin_count: 15,
     max_distance: variogram.default_max_distance(sites),
     scale: Scale(scale, sites),
+    is_assessed: true,
   }
 }
 
@@ -49,6 +50,17 @@ test "a grid that takes several turns has each cell once, in its place" {
   centers = List.filled_by(cells.cell_count(), number => cells.center(number))
   expect predicted
     == prediction.predict(sites, :linear, analysis.used.model, square(1000.0), centers)
+}
+
+test "the totals count each cell once, however many turns the grid takes" {
+  sites = deposit(5)
+  cells = Grid(point(0.0, 0.0), 25, each(1, 40, 41), 50)
+  plan = Plan { ..plan_for(sites, cells, scale: each(ScaleName.all)), isopachs: [0.1, 5.0, 9.0] }
+  (:done(analysis), predicted) = finish(plan, sites, square(1000.0)) else panic("the run failed")
+  totals = analysis.totals else panic("the run has no totals")
+  expect totals.volume.is_near(625.0 * predicted.sum(cell => cell.thickness), 1e-12 * totals.volume)
+  expect totals.isopachs.map(isopach => isopach.cells)
+    == plan.isopachs.map(thickness => predicted.count(cell => cell.thickness >= thickness))
 }
 
 test "the shape that's asked for is used, and otherwise the better fit" {

@@ -490,7 +490,7 @@ test "a run goes on from where it was, after a power failure or a full disk" wit
 
     set_disk_fault(:full)
     wait(1m)
-    expect etna.get(run).text_at("status") == "kriging"
+    expect etna.get(run).text_at("status") == "kriging" and not etna.get(run).contains("totals")
     set_disk_fault(:ok)
     expect reaches(etna, run, "done")
   })
@@ -718,6 +718,7 @@ test "a log run of a survey that found no ash is all zeros" with scenarios {
     run = once_it_is("done", etna, submit_square(etna, on_log_scale))
     shown = etna.get(run)
     expect shown.json_at("offset") == "1"
+    expect shown.json_at("totals") == `{"volume":0,"isopachs":[],"is_partial":false}`
     expect sheet_at(etna, "{run}/grid.csv")[1..].map(row => [row[2], row[6], row[7]].join(" "))
       == List.filled(9, "0 0 0")
   })
@@ -732,8 +733,70 @@ test "a run fails if a bound would overflow, and says so" with scenarios {
     _ = once_it_is("done", etna, submit(etna, "may", far_cell, edge))
     run = once_it_is("failed", etna, submit(etna, "may", far_cell, edge, on_log_scale))
     shown = etna.get(run)
-    expect shown.text_at("failure").contains("overflow")
+    expect shown.text_at("failure").contains("overflow") and not shown.contains("totals")
     expect etna.get("{run}/grid.csv").status() == 409
+  })
+}
+
+fn with_isopachs(thicknesses: [F64]) -> Text { `,"isopachs":` + json.encode(copy thicknesses) }
+
+// The volume is rounded to the unit.
+fn has_totals(shown: Reply, volume: F64, areas: [Int], unit: F64 = 1.0) -> Bool {
+  shown.json_at("totals.volume").to_float() is some(exact)
+    and (exact / unit).round() == volume
+    and List.filled_by(
+      shown.int_at("totals.isopachs.size"),
+      i => shown.int_at("totals.isopachs.{i}.area"),
+    ) == areas
+}
+
+test "a done run shows its volume and each isopach's area, and so does the list" with scenarios {
+  with_server(() => {
+    unit = each(1.0, 10.0)
+    etna = group_with_survey("etna", square_survey(unit))
+    isopachs = with_isopachs([2.0, 5.0, 14.0, 20.0].map(thickness => thickness * unit))
+    log = etna.get(once_it_is("done", etna, submit_square(etna, on_log_scale + isopachs)))
+    expect has_totals(log, 105_793.0, [17_500, 10_000, 2_500, 0], unit)
+    expect shows(log, "totals.isopachs.2.thickness", 14.0, unit)
+    expect log.json_at("totals.is_partial") == "false"
+    linear = etna.get(once_it_is("done", etna, submit_square(etna, isopachs)))
+    expect has_totals(linear, 123_750.0, [20_000, 12_500, 2_500, 0], unit)
+
+    listed = etna.get("/surveys/may/runs")
+    for field in ["scale", "offset", "totals"] {
+      expect listed.json_at("runs.0.{field}") == log.json_at(field)
+    }
+  })
+}
+
+test "the totals are partial if a corner of the edge is outside the grid's cells" with scenarios {
+  with_server(() => {
+    etna = group_with_survey("etna", square_survey())
+    edge = around_square.replace("[125,125]", "[125.001,125]")
+    isopachs = with_isopachs([2.0, 5.0, 14.0, 20.0])
+    shown = etna.get(once_it_is("done", etna, submit_square(etna, isopachs, edge)))
+    expect has_totals(shown, 123_750.0, [20_000, 12_500, 2_500, 0])
+    expect shown.json_at("totals.is_partial") == "true"
+
+    hekla = group_with_survey("hekla", transect)
+    strip = hekla.get(once_it_is("done", hekla, submit_transect(hekla, with_isopachs([1.0]))))
+    expect has_totals(strip, 258_512.0, [20_000]) and strip.json_at("totals.is_partial") == "true"
+  })
+}
+
+test "isopachs are up to 20 rising thicknesses above zero" with scenarios {
+  with_server(() => {
+    etna = group_with_survey("etna", square_survey())
+    rising = List.filled_by(21, i => F64(i + 1))
+    for list in ["[0]", "[-1]", "[5,2]", "[2,2]", json.encode(rising), "[1e999]", "2", "null"] {
+      expect submit_square(etna, `,"isopachs":` + list).status() == 400
+    }
+
+    expect etna.get("/surveys/may/runs").int_at("runs.size") == 0
+    for count in [0, 20] {
+      run = once_it_is("done", etna, submit_square(etna, with_isopachs(rising[..count])))
+      expect etna.get(run).int_at("totals.isopachs.size") == count
+    }
   })
 }
 
@@ -779,13 +842,14 @@ test "whatever fails, a retried upload and run are saved once, and give the same
   with_server(() => {
     cells = `{"x":140,"y":0,"cell_size":10,"columns":600,"rows":2}`
     hekla = group_with_survey("hekla")
-    undisturbed = start_run(hekla, cells)
+    more = on_log_scale + with_isopachs([1.0])
+    undisturbed = start_run(hekla, cells, more)
     expect reaches(hekla, undisturbed, "done")
 
     etna = sign_up("etna")
     once = etna.with_header("idempotency-key", "k")
     (uploaded, submitted) = simulate(() => {
-      replies = (upload(etna, "may"), submit(once, "may", cells))
+      replies = (upload(etna, "may"), submit(once, "may", cells, more: more))
       wait(1s)
       replies
     })
@@ -793,12 +857,13 @@ test "whatever fails, a retried upload and run are saved once, and give the same
     // A call that was cut off has no status, so these match on how it ended.
     if uploaded.end is :status(201) { expect etna.get("/surveys/may/file").body == small_survey }
     expect upload(etna, "may").status() is 200 | 201
-    id = submit(once, "may", cells).text_at("id")
+    id = submit(once, "may", cells, more: more).text_at("id")
     if submitted.end is :status(202) { expect submitted.text_at("id") == id }
 
     run = "/surveys/may/runs/{id}"
     expect reaches(etna, run, "done") and etna.get("/surveys/may/runs").int_at("runs.size") == 1
     expect etna.get("{run}/grid.csv").body == hekla.get("{undisturbed}/grid.csv").body
+    expect etna.get(run).json_at("totals") == hekla.get(undisturbed).json_at("totals")
   })
 }
 
@@ -806,7 +871,7 @@ fn set_up_customer(name: Str) -> Customer {
   (owner, spare) = (sign_up(name), log_in(name))
   file = "x,y,thickness,site\n0,0,12,{name}\n100,0,7.5,b\n0,100,6,c\n0,10,11,d\n0,0,1,again\n"
   expect upload(owner, "{name}-may", file).status() == 201
-  options = `,"model":"spherical","bins":4,"max_distance":200,"scale":"log"`
+  options = `,"model":"spherical","bins":4,"max_distance":200,"scale":"log","isopachs":[3,5]`
   expect submit(owner, "{name}-may", more: options).status() == 202
   expect submit(owner, "{name}-may", more: `,"model":"exponential"`).status() == 202
   expect upload(owner, "{name}-spare", file).status() == 201

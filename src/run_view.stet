@@ -8,11 +8,15 @@ import ./model { Shape }
 import ./plane { Coordinate }
 import ./scale { ScaleName }
 import ./state { Run }
+import ./totals { Totals }
 import ./variogram { Bin }
 
 pub type Status = queued | binning | kriging | done | failed
 
 pub data FitView { model: Shape, nugget: F64, sill: F64, range: F64, error: F64, is_used: Bool }
+
+pub data IsopachView { thickness: F64, area: F64 }
+pub data TotalsView { volume: F64, isopachs: List<IsopachView>, is_partial: Bool }
 
 pub data Summary is Json {
   id: Text,
@@ -27,6 +31,7 @@ pub data Summary is Json {
   offset: F64?,
   sites_beyond_edge: Int,
   fits: List<FitView>,
+  totals: TotalsView?,
 }
 
 pub data Detail is Json {
@@ -58,7 +63,19 @@ pub fn fits(analysis: Analysis) -> List<FitView> {
   })
 }
 
+fn totals_view(totals: Totals, cells: Grid) -> TotalsView {
+  TotalsView {
+    volume: totals.volume,
+    isopachs: totals.isopachs.map(isopach => IsopachView {
+      thickness: isopach.thickness,
+      area: F64(isopach.cells) * cells.cell_area(),
+    }),
+    is_partial: totals.is_partial,
+  }
+}
+
 pub fn summary(id: Str, run: Run) -> Summary {
+  finished = if run.stage is :done(analysis) { analysis } else { none }
   Summary {
     id,
     submitted_at: run.submitted_at,
@@ -72,6 +89,7 @@ pub fn summary(id: Str, run: Run) -> Summary {
     offset: if run.plan.scale is :log(offset) { offset } else { none },
     sites_beyond_edge: run.sites_beyond_edge,
     fits: if run.stage.analysis() is some(analysis) { fits(analysis) } else { [] },
+    totals: finished?.totals.map(totals => totals_view(totals, run.plan.grid)),
   }
 }
 

@@ -17,6 +17,7 @@ import ./scale { Scale, ScaleName }
 import ./shares
 import ./state { Run, State, database, equal_sites_are_compatible }
 import ./survey_file { Site }
+import ./totals { Isopachs }
 import ./variogram { BinCount, Distance }
 
 pub fn add_routes(edit router: http.Router<Text>) {
@@ -42,6 +43,7 @@ data NewRun is Json {
   bins: BinCount = 15,
   max_distance: Distance? = none,
   scale: ScaleName = :linear,
+  isopachs: Isopachs = [],
 }
 
 fn rounded(number: Number) -> Coordinate {
@@ -80,6 +82,8 @@ fn check_run(new: NewRun, cells: Grid, outline: Edge, sites: [Site]) -> Submissi
     max_distance: new.max_distance else variogram.default_max_distance(sites),
     is_distance_default: new.max_distance is none,
     scale: Scale(new.scale, sites),
+    isopachs: new.isopachs,
+    is_assessed: true,
   }
 
   Submission(Inputs { plan, sites, edge: outline }) catch e {
