@@ -50,7 +50,7 @@ pub type Step {
   pub readonly turn: Turn,
 }
   claim @turn == Turn { next: :failed(:crashed) }
-    or job.is_a_step(@turn, @from, @inputs.sites.size, @inputs.plan.grid.cell_count())
+    or job.is_a_step(@turn, @from, @inputs.sites.size, @inputs.plan)
   claim if @turn.block is some(block) and @inputs.can_be_mapped() {
     job.are_right(block.cells, block.first, @inputs.plan, @inputs.sites, @inputs.edge)
   }

@@ -8,6 +8,7 @@ import ./kriging
 import ./model { Fit, Shape }
 import ./prediction { Cell }
 import ./scale { Overflow, Scale }
+import ./score { Score }
 import ./survey_file { Site }
 import ./totals { Isopachs, Totals }
 import ./variogram { Bin, BinCount, Distance, Tally }
@@ -42,7 +43,14 @@ pub spec fn Inputs.can_be_mapped(self) -> Bool {
 
 // Every shape is fitted, so that they can be compared. `used` is the one that the grid comes from.
 // `totals` is of the cells that are done so far, and is saved in the same change as they are.
-pub data Analysis { bins: List<Bin>, fits: List<Fit>, used: Fit, totals: Totals? = none }
+// There's no `score` until the run is done.
+pub data Analysis {
+  bins: List<Bin>,
+  fits: List<Fit>,
+  used: Fit,
+  totals: Totals? = none,
+  score: Score? = none,
+}
 
 pub type Failure = no_pairs | unsolvable | crashed | too_few_bins(farthest_line: Int) | overflow
 
@@ -62,13 +70,17 @@ pub fn Failure.message(self) -> Text {
 pub type Stage =
   | binning(Tally)
   | kriging(Analysis, cells_done: Int)
+  | checking(Analysis, Score)
   | done(Analysis)
   | failed(Failure)
 
 // The cells that are numbered from `first` on.
 pub data Block { first: Int, cells: List<Cell> }
 
-pub data Turn { next: Stage, block: Block? = none }
+// What's predicted for the sites that are numbered from `first` on, each from the others.
+pub data Checked { first: Int, predicted: List<F64> }
+
+pub data Turn { next: Stage, block: Block? = none, checked: Checked? = none }
 
 pub fn Plan.first_stage(self) -> Stage { :binning(Tally(@max_distance, @bin_count)) }
 
@@ -78,13 +90,13 @@ pub fn Stage.cells_done(self, cells: Grid) -> Int {
   match self {
     :binning(_) | :failed(_) => 0
     :kriging(_, cells_done) => cells_done
-    :done(_) => cells.cell_count()
+    :checking(_, _) | :done(_) => cells.cell_count()
   }
 }
 
 pub fn Stage.analysis(self) -> Analysis? {
   match self {
-    :kriging(analysis, _) | :done(analysis) => analysis
+    :kriging(analysis, _) | :checking(analysis, _) | :done(analysis) => analysis
     :binning(_) | :failed(_) => none
   }
 }
@@ -99,8 +111,30 @@ pub spec fn are_right(cells: [Cell], first: Int, plan: Plan, sites: [Site], edge
   }
 }
 
+pub spec fn Stage.sites_checked(self, plan: Plan, site_count: Int) -> Int {
+  match self {
+    :binning(_) | :kriging(_, _) | :failed(_) => 0
+    :checking(_, score) => score.sites_done
+    :done(_) => if plan.is_assessed { site_count } else { 0 }
+  }
+}
+
 // A turn goes on from where the last one stopped. It does some work, and never much.
-pub spec fn is_a_step(turn: Turn, stage: Stage, site_count: Int, cell_count: Int) -> Bool {
+pub spec fn is_a_step(turn: Turn, stage: Stage, site_count: Int, plan: Plan) -> Bool {
+  cell_count = plan.grid.cell_count()
+  if turn.checked is some(checked) {
+    end = checked.first + checked.predicted.size
+    return turn.block is none
+      and stage is :checking(_, before)
+      and checked.first == before.sites_done
+      and checked.predicted.size <= 500
+      and match turn.next {
+        :checking(_, after) => checked.first < end and after.sites_done == end and end < site_count
+        :done(_) => end == site_count
+        :binning(_) | :kriging(_, _) | :failed(_) => false
+      }
+  }
+
   if turn.block is some(block) {
     end = block.first + block.cells.size
     return stage is :kriging(_, cells_done)
@@ -108,7 +142,8 @@ pub spec fn is_a_step(turn: Turn, stage: Stage, site_count: Int, cell_count: Int
       and block.cells.size <= 1_000
       and match turn.next {
         :kriging(_, next) => cells_done < next and next == end and end < cell_count
-        :done(_) => end == cell_count
+        :checking(_, score) => end == cell_count and plan.is_assessed and score.sites_done == 0
+        :done(_) => end == cell_count and not plan.is_assessed
         :binning(_) | :failed(_) => false
       }
   }
@@ -119,14 +154,14 @@ pub spec fn is_a_step(turn: Turn, stage: Stage, site_count: Int, cell_count: Int
     (:binning(before), :kriging(_, 0) | :failed(:no_pairs | :too_few_bins(_))) =>
       site_count <= before.sites_done + 500
     (:binning(_), :failed(:overflow)) => true
-    (:kriging(_, _), :failed(:unsolvable | :overflow)) => true
+    (:kriging(_, _) | :checking(_, _), :failed(:unsolvable | :overflow)) => true
     (:done(_), :done(_)) | (:failed(_), :failed(_)) => true
     else => false
   }
 }
 
 pub fn take_turn(plan: Plan, stage: Stage, sites: [Site], edge: Edge) -> Turn {
-  claim is_a_step(result, stage, sites.size, plan.grid.cell_count())
+  claim is_a_step(result, stage, sites.size, plan)
   claim if survey_file.are_apart(sites) and prediction.are_compatible(sites, edge, plan.grid) {
     if result.block is some(block) { are_right(block.cells, block.first, plan, sites, edge) }
   }
@@ -139,6 +174,7 @@ pub fn take_turn(plan: Plan, stage: Stage, sites: [Site], edge: Edge) -> Turn {
   match stage {
     :binning(tally) => Turn { next: bin_more(plan, tally, sites, edge) }
     :kriging(analysis, cells_done) => krige_more(plan, analysis, cells_done, sites, edge)
+    :checking(analysis, score) => check_more(plan, analysis, score, sites)
     :done(_) | :failed(_) => Turn { next: stage }
   } catch e {
     match e {
@@ -191,8 +227,28 @@ fn krige_more(plan: Plan, analysis: Analysis, first: Int, sites: [Site], edge: E
     totals: analysis.totals.map(totals => totals.plus(predicted, cells)),
   }
 
+  next: Stage = if end < cells.cell_count() {
+    :kriging(so_far, end)
+  } else if plan.is_assessed {
+    :checking(so_far, Score {})
+  } else {
+    :done(so_far)
+  }
+
+  Turn { next, block: Block { first, cells: predicted } }
+}
+
+fn check_more(plan: Plan, analysis: Analysis, take score: Score, sites: [Site]) -> Turn {
+  first = score.sites_done
+  targets = sites[first..].first_items(sites_per_turn)
+  predicted = prediction.predict_from_others(sites, plan.scale, analysis.used.model, targets)
+  score.add(targets, predicted)
   Turn {
-    next: if end < cells.cell_count() { :kriging(so_far, end) } else { :done(so_far) },
-    block: Block { first, cells: predicted },
+    next: if score.sites_done < sites.size {
+      :checking(analysis, score)
+    } else {
+      :done(Analysis { ..analysis, score })
+    },
+    checked: Checked { first, predicted },
   }
 }

@@ -63,6 +63,24 @@ test "the totals count each cell once, however many turns the grid takes" {
     == plan.isopachs.map(thickness => predicted.count(cell => cell.thickness >= thickness))
 }
 
+test "the check has each site once, in its place, and ignores the edge" {
+  sites = deposit(each(3, 500, 501))
+  plan = plan_for(sites, Grid(point(0.0, 0.0), 1, 1, 1), scale: :log)
+  var stage = plan.first_stage(), predicted = List<F64>()
+  while not stage.is_finished() {
+    turn = take_turn(plan, stage, sites, square(9.0))
+    if turn.checked is some(checked) { predicted.extend(checked.predicted) }
+    stage = turn.next
+  }
+
+  :done(analysis) = stage else panic("the run failed")
+  expect predicted == prediction.predict_from_others(sites, plan.scale, analysis.used.model, sites)
+  squares = List.filled_by(sites.size, i => (predicted[i] - sites[i].thickness).powi(2))
+  score = analysis.score else panic("the run has no score")
+  expect score.rmse().is_near((squares.sum() / F64(sites.size)).sqrt(), 1e-12)
+  expect score.with_ash == sites.size
+}
+
 test "the shape that's asked for is used, and otherwise the better fit" {
   sites = deposit(40, each(1, 2, 3))
   wanted: Shape? = each(none, some(Shape.spherical), some(Shape.exponential))

@@ -718,6 +718,7 @@ test "a log run of a survey that found no ash is all zeros" with scenarios {
     run = once_it_is("done", etna, submit_square(etna, on_log_scale))
     shown = etna.get(run)
     expect shown.json_at("offset") == "1"
+    expect shown.json_at("check") == `{"rmse":0}`
     expect shown.json_at("totals") == `{"volume":0,"isopachs":[],"is_partial":false}`
     expect sheet_at(etna, "{run}/grid.csv")[1..].map(row => [row[2], row[6], row[7]].join(" "))
       == List.filled(9, "0 0 0")
@@ -733,7 +734,8 @@ test "a run fails if a bound would overflow, and says so" with scenarios {
     _ = once_it_is("done", etna, submit(etna, "may", far_cell, edge))
     run = once_it_is("failed", etna, submit(etna, "may", far_cell, edge, on_log_scale))
     shown = etna.get(run)
-    expect shown.text_at("failure").contains("overflow") and not shown.contains("totals")
+    expect shown.text_at("failure").contains("overflow")
+    expect not shown.contains(`"check"`) and not shown.contains("totals")
     expect etna.get("{run}/grid.csv").status() == 409
   })
 }
@@ -763,7 +765,7 @@ test "a done run shows its volume and each isopach's area, and so does the list"
     expect has_totals(linear, 123_750.0, [20_000, 12_500, 2_500, 0], unit)
 
     listed = etna.get("/surveys/may/runs")
-    for field in ["scale", "offset", "totals"] {
+    for field in ["scale", "offset", "check", "totals"] {
       expect listed.json_at("runs.0.{field}") == log.json_at(field)
     }
   })
@@ -797,6 +799,24 @@ test "isopachs are up to 20 rising thicknesses above zero" with scenarios {
       run = once_it_is("done", etna, submit_square(etna, with_isopachs(rising[..count])))
       expect etna.get(run).int_at("totals.isopachs.size") == count
     }
+  })
+}
+
+test "a done run shows how well it predicts each site from the others" with scenarios {
+  with_server(() => {
+    unit = each(1.0, 10.0)
+    etna = group_with_survey("etna", square_survey(unit))
+    log = once_it_is("done", etna, submit_square(etna, on_log_scale))
+    expect shows(etna.get(log), "check.rmse", 6.8929, unit)
+    expect shows(etna.get(log), "check.within_factor_two", 0.3333)
+
+    linear = once_it_is("done", etna, submit_square(etna, ""))
+    expect shows(etna.get(linear), "check.rmse", 7.0702, unit)
+
+    hekla = group_with_survey("hekla", transect)
+    strip = once_it_is("done", hekla, submit_transect(hekla))
+    expect shows(hekla.get(strip), "check.rmse", 11.9154)
+    expect hekla.get(strip).json_at("check.within_factor_two") == "0.5"
   })
 }
 
@@ -863,7 +883,9 @@ test "whatever fails, a retried upload and run are saved once, and give the same
     run = "/surveys/may/runs/{id}"
     expect reaches(etna, run, "done") and etna.get("/surveys/may/runs").int_at("runs.size") == 1
     expect etna.get("{run}/grid.csv").body == hekla.get("{undisturbed}/grid.csv").body
-    expect etna.get(run).json_at("totals") == hekla.get(undisturbed).json_at("totals")
+    for field in ["check", "totals"] {
+      expect etna.get(run).json_at(field) == hekla.get(undisturbed).json_at(field)
+    }
   })
 }
 

@@ -120,6 +120,30 @@ pub fn predict(
   cells
 }
 
+// Returns the thickness that each of `targets` would get as a cell, if it hadn't been surveyed and
+// there were no edge.
+pub fn predict_from_others(
+  sites: [Site],
+  scale: Scale,
+  fitted: Model,
+  targets: [Site],
+) -> List<F64> {
+  claim if succeeds {
+    result.size == targets.size and every thickness in result { is_amount(thickness) }
+  }
+
+  // No site is predicted from its own row.
+  claim before kriging.estimate(neighbors, _, at) {
+    every other in neighbors { other.at != at }
+  }
+
+  index = SiteIndex(scale.applied_to(sites))
+  targets.map(target => {
+    others = index.nearest(target.at, neighbor_count + 1).filter(site => site.at != target.at)
+    krige(others, scale, fitted, target.at).thickness
+  })
+}
+
 // The neighbors have their values on the scale in place of their thicknesses.
 fn krige(neighbors: [Site], scale: Scale, fitted: Model, center: Point) -> Cell {
   claim if succeeds {

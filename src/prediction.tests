@@ -40,6 +40,16 @@ test "a cell is kriged from its 32 nearest sites" {
   expect cell.thickness == expected.thickness and cell.variance == expected.variance
 }
 
+test "a site is predicted just as a cell would be, had it not been surveyed" {
+  sites = deposit(each(3, 33, 34, 80))
+  scale = each(Scale.linear, Scale.log(0.5))
+  fitted = Model { ..no_nugget, shape: :exponential, nugget: each(0.0, 20.0), range: 900.0 }
+  for i, thickness in predict_from_others(sites, scale, fitted, sites) {
+    others = sites[..i] + sites[i + 1..]
+    expect thickness == predict(others, scale, fitted, square(1000.0), [sites[i].at])[0].thickness
+  }
+}
+
 test "ash beyond the edge is a contradiction only at a cell's center" {
   sites = sites_of([(50.0, 50.0, 9.0), (150.0, 0.0, 0.0), (125.0, 0.0, 2.0)])
   edge = square(100.0)

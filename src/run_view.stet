@@ -15,6 +15,7 @@ pub type Status = queued | binning | kriging | done | failed
 
 pub data FitView { model: Shape, nugget: F64, sill: F64, range: F64, error: F64, is_used: Bool }
 
+pub data CheckView { rmse: F64, within_factor_two: F64? }
 pub data IsopachView { thickness: F64, area: F64 }
 pub data TotalsView { volume: F64, isopachs: List<IsopachView>, is_partial: Bool }
 
@@ -31,6 +32,7 @@ pub data Summary is Json {
   offset: F64?,
   sites_beyond_edge: Int,
   fits: List<FitView>,
+  check: CheckView?,
   totals: TotalsView?,
 }
 
@@ -43,7 +45,7 @@ pub data Detail is Json {
 fn status(stage: Stage) -> Status {
   match stage {
     :binning(tally) => if tally.sites_done == 0 { :queued } else { :binning }
-    :kriging(_, _) => :kriging
+    :kriging(_, _) | :checking(_, _) => :kriging
     :done(_) => :done
     :failed(_) => :failed
   }
@@ -89,6 +91,10 @@ pub fn summary(id: Str, run: Run) -> Summary {
     offset: if run.plan.scale is :log(offset) { offset } else { none },
     sites_beyond_edge: run.sites_beyond_edge,
     fits: if run.stage.analysis() is some(analysis) { fits(analysis) } else { [] },
+    check: finished?.score.map(score => CheckView {
+      rmse: score.rmse(),
+      within_factor_two: score.fraction_within_factor_two(),
+    }),
     totals: finished?.totals.map(totals => totals_view(totals, run.plan.grid)),
   }
 }

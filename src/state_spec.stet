@@ -50,7 +50,7 @@ spec fn State.cells_are_valid(self) -> Bool {
 // begins where each ends, which is how a download finds them. None begins inside another.
 spec fn State.has_its_cells(self, key: RunKey, run: Run) -> Bool {
   done = run.stage.cells_done(run.plan.grid)
-  (run.stage is :done(_) or 0 <= done < run.plan.grid.cell_count())
+  (run.stage is :checking(_, _) | :done(_) or 0 <= done < run.plan.grid.cell_count())
     and (done == 0 or @cells.row((key.0, key.1, key.2, 0)) is not none)
     and every first: Int {
       if inside(@cells.row((key.0, key.1, key.2, first))) is some(cells) {
