@@ -92,3 +92,12 @@ pub fn Viewer.inputs(self, state: State, survey: Str, id: Str) -> Inputs {
 pub fn Viewer.block(self, state: State, survey: Str, id: Str, first: Int) -> List<Cell> {
   error.found(@open(state.cells.get((@group(), survey, id, first))))
 }
+
+// Returns what a run's check has predicted so far.
+pub fn Viewer.predictions(self, state: State, survey: Str, id: Str) -> List<F64> {
+  claim if succeeds {
+    inside(state.checks.row(@run_key(survey, id))) is some(saved) and identical(saved, result)
+  }
+
+  error.found(@open(state.checks.get(@run_key(survey, id))))
+}

@@ -118,6 +118,11 @@ fn save_step(edit state: State, viewer: Viewer, survey: Str, id: Str, step: Step
   // The proof that saved cells are right rests on this, since it can't see across two changes.
   inputs = viewer.inputs(state, survey, id)
   if inputs != step.inputs.value { panic("a run's inputs never change") }
+  if step.turn.checked is some(checked) {
+    earlier = if checked.first == 0 { [] } else { viewer.predictions(state, survey, id) }
+    state.checks.put(key, Private(group, earlier + checked.predicted))
+  }
+
   saved.stage = step.turn.next
   state.runs.put(key, Private(group, saved))
   if step.turn.block is some(block) {

@@ -15,6 +15,10 @@ import ./state { database }
 pub fn add_routes(edit router: http.Router<Text>) {
   router.read("GET /surveys/:survey/fits.csv", fits_sheet)
   router.read("GET /surveys/:survey/runs/:run/variogram.csv", variogram_sheet)
+  router.with(http.Options { time_limit: shares.time_limit }, group => {
+    group.read("GET /surveys/:survey/runs/:run/check.csv", check_sheet)
+  })
+
   router.with(http.Options { time_limit: 1h }, group => {
     group.stream("GET /surveys/:survey/runs/:run/grid.csv", grid_sheet)
   })
@@ -76,6 +80,33 @@ fn variogram_sheet(caller: SignedIn<Text>, request: Request, survey: Str, run: S
 
     sheets.download("{survey}-{run}-variogram.csv", sheet)
   })
+}
+
+// A row for each site, with what the others predict there.
+fn check_sheet(caller: SignedIn<Text>, request: Request, survey: Str, run: Str) -> Response {
+  shares.one_at_a_time(caller.id, () => database.read(request, state => {
+    viewer = access.viewer_for(caller)
+    found = viewer.run(state, survey, run)
+    if not found.plan.is_assessed {
+      fail error.conflict("The run is older than checks are. Submit it again.", code: "no_check")
+    }
+
+    if found.stage is not :done(_) { fail not_ready() }
+    predicted = viewer.predictions(state, survey, run)
+    var sheet = csv.Writer.for_people(',')
+    sheet.write_row(["line", "x", "y", "thickness", "predicted"])
+    for i, site in viewer.survey_rows(state, survey).sites {
+      sheet.write_row([
+        "{site.line}",
+        "{site.at.x}",
+        "{site.at.y}",
+        "{site.thickness}",
+        "{predicted[i]}",
+      ])
+    }
+
+    sheets.download("{survey}-{run}-check.csv", sheet)
+  }))
 }
 
 // A row for each cell. Part of a grid could pass for a whole one, so the run has to be done, and

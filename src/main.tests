@@ -655,6 +655,10 @@ fn shows(reply: Reply, path: Str, expected: F64, unit: F64 = 1.0) -> Bool {
   are_about([reply.json_at(path)], [expected], unit)
 }
 
+fn predictions(client: TestClient, run: Str) -> List<Text> {
+  sheet_at(client, "{run}/check.csv")[1..].map(row => row[4])
+}
+
 test "a log run of the square has the same fits and variances in any unit" with scenarios {
   with_server(() => {
     unit = each(1.0, 10.0)
@@ -718,7 +722,7 @@ test "a log run of a survey that found no ash is all zeros" with scenarios {
     run = once_it_is("done", etna, submit_square(etna, on_log_scale))
     shown = etna.get(run)
     expect shown.json_at("offset") == "1"
-    expect shown.json_at("check") == `{"rmse":0}`
+    expect shown.json_at("check") == `{"rmse":0}` and predictions(etna, run) == ["0", "0", "0", "0"]
     expect shown.json_at("totals") == `{"volume":0,"isopachs":[],"is_partial":false}`
     expect sheet_at(etna, "{run}/grid.csv")[1..].map(row => [row[2], row[6], row[7]].join(" "))
       == List.filled(9, "0 0 0")
@@ -736,7 +740,7 @@ test "a run fails if a bound would overflow, and says so" with scenarios {
     shown = etna.get(run)
     expect shown.text_at("failure").contains("overflow")
     expect not shown.contains(`"check"`) and not shown.contains("totals")
-    expect etna.get("{run}/grid.csv").status() == 409
+    expect ["grid", "check"].all(sheet => etna.get("{run}/{sheet}.csv").status() == 409)
   })
 }
 
@@ -809,14 +813,35 @@ test "a done run shows how well it predicts each site from the others" with scen
     log = once_it_is("done", etna, submit_square(etna, on_log_scale))
     expect shows(etna.get(log), "check.rmse", 6.8929, unit)
     expect shows(etna.get(log), "check.within_factor_two", 0.3333)
+    expect are_about(predictions(etna, log), [5.8404, 4.3071, 3.0736, 2.0814], unit)
 
     linear = once_it_is("done", etna, submit_square(etna, ""))
     expect shows(etna.get(linear), "check.rmse", 7.0702, unit)
+    expect are_about(predictions(etna, linear), [7.1395, 6.6860, 5.4302, 2.7442], unit)
 
     hekla = group_with_survey("hekla", transect)
     strip = once_it_is("done", hekla, submit_transect(hekla))
     expect shows(hekla.get(strip), "check.rmse", 11.9154)
     expect hekla.get(strip).json_at("check.within_factor_two") == "0.5"
+    expect are_about(predictions(hekla, strip), [
+      8.8927, 9.8596, 2.5780, 0.7608, 0.0, 9.0488, 0.2862,
+    ])
+  })
+}
+
+test "the check's sheet has a row for each site in the file's order, until its run is deleted"
+    with scenarios {
+  with_server(() => {
+    etna = group_with_survey("etna", "x,y,thickness\n100,0,7.5\n\n0,0,12\n0,0,1\n900,0.5,0\n")
+    run = start_run(etna, grid_of_turns(4), `,"bins":2`)
+    expect etna.get("{run}/check.csv").text_at("error") == "not_ready"
+    expect reaches(etna, run, "done")
+
+    sheet = sheet_at(etna, "{run}/check.csv")
+    expect sheet[0] == ["line", "x", "y", "thickness", "predicted"]
+    expect sheet[1..].map(row => row[..4].join(" "))
+      == ["2 100.000 0.000 7.5", "4 0.000 0.000 12", "6 900.000 0.500 0"]
+    expect etna.delete(run).status() == 204 and etna.get("{run}/check.csv").status() == 404
   })
 }
 
@@ -846,7 +871,7 @@ test "a group can't download another's results, even with a survey of the same n
     (etna, hekla) = (group_with_survey("etna"), group_with_survey("hekla"))
     run = start_run(etna)
     expect reaches(etna, run, "done")
-    for path in ["{run}/grid.csv", "{run}/variogram.csv"] {
+    for path in ["{run}/grid.csv", "{run}/variogram.csv", "{run}/check.csv"] {
       expect [etna, hekla, anonymous()].map(client => client.get(path).status()) == [200, 404, 401]
     }
 
@@ -883,6 +908,7 @@ test "whatever fails, a retried upload and run are saved once, and give the same
     run = "/surveys/may/runs/{id}"
     expect reaches(etna, run, "done") and etna.get("/surveys/may/runs").int_at("runs.size") == 1
     expect etna.get("{run}/grid.csv").body == hekla.get("{undisturbed}/grid.csv").body
+    expect etna.get("{run}/check.csv").body == hekla.get("{undisturbed}/check.csv").body
     for field in ["check", "totals"] {
       expect etna.get(run).json_at(field) == hekla.get(undisturbed).json_at(field)
     }
@@ -928,7 +954,12 @@ test "nobody else can tell that a group has a run" with scenarios {
     run = start_run(hekla)
     _ = worlds.secretly(owner: etna, outsiders: [hekla, anonymous()], () => submit(etna, "may"))
     wait(1m)
-    worlds.also_get(["{run}/grid.csv", "{run}/variogram.csv", "/surveys/may/fits.csv"])
+    worlds.also_get([
+      "{run}/grid.csv",
+      "{run}/check.csv",
+      "{run}/variogram.csv",
+      "/surveys/may/fits.csv",
+    ])
     _ = hekla.delete("/surveys/may")
   })
 }

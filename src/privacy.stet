@@ -10,7 +10,7 @@ import ./state { BlockKey, Run, RunKey, State, Survey, SurveyKey }
 import ./survey_file { Rows }
 
 // The ways that access.stet finds one row. Add a case for each new one.
-pub type Lookup = survey | survey_rows | run | edge | block(first: Int)
+pub type Lookup = survey | survey_rows | run | edge | block(first: Int) | predictions
 
 type Outcome =
   | survey(Survey)
@@ -18,6 +18,7 @@ type Outcome =
   | run(Run)
   | edge(Edge)
   | block(List<Cell>)
+  | predictions(List<F64>)
   | refused(error.Error)
 
 fn outcome(state: State, viewer: Viewer, lookup: Lookup, survey: Str, id: Str) -> Outcome {
@@ -27,6 +28,7 @@ fn outcome(state: State, viewer: Viewer, lookup: Lookup, survey: Str, id: Str) -
     :run => Outcome.run(viewer.run(state, survey, id))
     :edge => Outcome.edge(viewer.edge(state, survey, id))
     :block(first) => Outcome.block(viewer.block(state, survey, id, first))
+    :predictions => Outcome.predictions(viewer.predictions(state, survey, id))
   } catch refusal {
     :refused(refusal)
   }
@@ -44,6 +46,7 @@ spec fn agree_for(group: Str, a: State, b: State) -> Bool {
       if key.0 == group {
         identical(a.runs.row(key), b.runs.row(key))
           and identical(a.edges.row(key), b.edges.row(key))
+          and identical(a.checks.row(key), b.checks.row(key))
       }
     })
     and every key: BlockKey {

@@ -49,6 +49,9 @@ pub type State {
   pub runs: store.Table<RunKey, Private<Run>, store.InMemory, RunIndexes> = store.Table(),
   pub edges: store.Table<RunKey, Private<Edge>, store.OnDisk> = store.Table(),
   pub cells: store.Table<BlockKey, Private<List<Cell>>, store.OnDisk> = store.Table(),
+
+  // What a run's check has predicted so far, in the order of the survey's sites.
+  pub checks: store.Table<RunKey, Private<List<F64>>, store.OnDisk> = store.Table(),
 }
 
 pub State is store.Tables
@@ -83,6 +86,7 @@ pub fn State.remove_run(edit self, key: RunKey) {
 
   @runs.remove(key)
   @edges.remove(key)
+  @checks.remove(key)
   _ = @cells.remove_range(:under(key))
 }
 
@@ -90,7 +94,7 @@ pub fn State.remove_run(edit self, key: RunKey) {
 // too much for one change. The library calls this as that group.
 pub fn State.remove_group(edit self, edit tx: Tx, _group: Str) -> Bool {
   // A new table won't compile until it's listed here.
-  State { surveys: _, survey_rows: _, runs: _, edges: _, cells: _ } = self
+  State { surveys: _, survey_rows: _, runs: _, edges: _, cells: _, checks: _ } = self
   if @runs.all().under(tx.user_id).limit(1).keys() is [run] {
     @remove_run(run)
     return true
@@ -107,7 +111,7 @@ pub State is saved_state.Stored {
 
   fn rules(before: State, after: State, edit tx: Tx) {
     // A new table won't compile until it's listed here.
-    State { surveys, survey_rows, runs, edges, cells } = after
+    State { surveys, survey_rows, runs, edges, cells, checks } = after
     group = tx.user_id
 
     only_own_rows = surveys.all_changes(before.surveys, (key, _, row) => is_own(group, key.0, row))
@@ -115,6 +119,7 @@ pub State is saved_state.Stored {
       and runs.all_changes(before.runs, (key, _, row) => is_own(group, key.0, row))
       and edges.all_changes(before.edges, (key, _, row) => is_own(group, key.0, row))
       and cells.all_changes(before.cells, (key, _, row) => is_own(group, key.0, row))
+      and checks.all_changes(before.checks, (key, _, row) => is_own(group, key.0, row))
     kept_own_rows = tx.keeps_rule("a group can change only its own rows", only_own_rows)
     proved require kept_own_rows
 
@@ -125,12 +130,14 @@ pub State is saved_state.Stored {
 
     nothing_left_behind = runs.all_changes(
       before.runs,
-      (key, _, row) => row is not none or (not edges.has(key) and cells.count_under(key) == 0),
+      (key, _, row) => row is not none
+        or (not edges.has(key) and not checks.has(key) and cells.count_under(key) == 0),
     )
       and cells.all_changes(
         before.cells,
         (key, _, row) => row is none or runs.has((key.0, key.1, key.2)),
       )
+      and checks.all_changes(before.checks, (key, _, row) => row is none or runs.has(key))
     kept_nothing_behind = tx.keeps_rule("a deleted run leaves nothing behind", nothing_left_behind)
     proved require kept_nothing_behind
 

@@ -35,6 +35,7 @@ fn add_run(edit state: State, key: RunKey) {
   state.runs.put(key, Private(key.0, run))
   state.edges.put(key, Private(key.0, square(1.0)))
   state.cells.put((key.0, key.1, key.2, 0), Private(key.0, []))
+  state.checks.put(key, Private(key.0, []))
 }
 
 test "a group can change only its own rows" {
@@ -45,6 +46,7 @@ test "a group can change only its own rows" {
   expect not is_allowed("hekla", state => state.runs.remove(("etna", "mapped", "0")))
   expect not is_allowed("hekla", state => state.edges.remove(("etna", "mapped", "0")))
   expect not is_allowed("hekla", state => state.cells.remove(("etna", "mapped", "0", 0)))
+  expect not is_allowed("hekla", state => state.checks.remove(("etna", "mapped", "0")))
 
   readable_by_etna = Private("etna", a_survey())
   expect not is_allowed("hekla", state => state.surveys.insert(("hekla", "1"), readable_by_etna))
@@ -82,8 +84,13 @@ test "a deleted run leaves nothing behind" {
   expect is_allowed("etna", state => state.remove_run(key))
   expect not is_allowed("etna", state => {
     state.runs.remove(key)
-    if each(true, false) { state.edges.remove(key) } else { state.cells.clear() }
+    left = each("edge", "cells", "check")
+    if left != "edge" { state.edges.remove(key) }
+    if left != "cells" { state.cells.clear() }
+    if left != "check" { state.checks.remove(key) }
   })
+
+  expect not is_allowed("etna", state => state.checks.put(("etna", "0", "0"), Private("etna", [])))
 
   expect not is_allowed(
     "etna",
@@ -103,4 +110,5 @@ test "a removed group's rows are deleted, and nobody else's are" {
   expect state.survey_rows.all().keys() == [("hekla", "0")]
   expect state.runs.all().keys() == [("hekla", "0", "0")] and state.edges.size() == 1
   expect state.cells.all().keys() == [("hekla", "0", "0", 0)]
+  expect state.checks.all().keys() == [("hekla", "0", "0")]
 }

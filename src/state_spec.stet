@@ -70,9 +70,29 @@ spec fn State.runs_have_their_cells(self) -> Bool {
   }
 }
 
+// A run has one prediction for each site that it says is checked, and once it's done that's all of
+// them.
+spec fn State.runs_have_their_checks(self) -> Bool {
+  every key: RunKey {
+    saved = inside(@checks.row(key))?.size else 0
+    if inside(@runs.row(key)) is some(run) {
+      run.stage is :failed(_)
+        or (inside(@survey_rows.row((key.0, key.1))) is some(rows)
+          and saved == run.stage.sites_checked(run.plan, rows.sites.size)
+          and if run.stage is :checking(_, _) { run.plan.is_assessed })
+    } else {
+      saved == 0
+    }
+  }
+}
+
 pub spec fn State.is_valid(self) -> Bool {
   opaque
-  @surveys_are_valid() and @runs_are_valid() and @cells_are_valid() and @runs_have_their_cells()
+  @surveys_are_valid()
+    and @runs_are_valid()
+    and @cells_are_valid()
+    and @runs_have_their_cells()
+    and @runs_have_their_checks()
 }
 
 // If its survey found ash, a run that's been added since `before` has some of it within its edge.
@@ -106,7 +126,7 @@ proof fn step_fits_equal_inputs(step: Step, inputs: Inputs) {
   equal_sites_are_compatible(inputs.sites, step.inputs.sites, inputs.edge, inputs.plan.grid)
 }
 
-// `after` is `before` with the step's stage and block saved under `key`.
+// `after` is `before` with the step's stage, block and predictions saved under `key`.
 pub proof fn a_step_keeps_it_valid(
   before: State,
   after: State,
@@ -127,6 +147,15 @@ pub proof fn a_step_keeps_it_valid(
       and identical(cells, block.cells)
   } else {
     identical(after.cells, before.cells)
+  }
+
+  require if step.turn.checked is some(checked) {
+    earlier = if checked.first == 0 { 0 } else { inside(before.checks.row(key))?.size else 0 }
+    after.checks.differs_only_at(before.checks, key)
+      and inside(after.checks.row(key)) is some(predicted)
+      and predicted.size == earlier + checked.predicted.size
+  } else {
+    identical(after.checks, before.checks)
   }
 
   claim if before.is_valid() { after.is_valid() }
