@@ -23,10 +23,15 @@ pub fn start() -> exec.Child {
 }
 
 pub fn sign_up(name: Str) -> web.Client {
+  enter("/join", Login { name, password: "a long password" })
+}
+
+pub fn log_in(name: Str, password: Str) -> web.Client { enter("/login", Login { name, password }) }
+
+fn enter(path: Url, login: Login) -> web.Client {
   url = settings.url("URL") else panic("URL isn't set")
   var api = web.Client { site: web.site(url) }
-  login = Login { name, password: "a long password" }
-  api.auth = web.bearer_from_secret(api.post_json<Joined>("/join", json.encode(login)).token, url)
+  api.auth = web.bearer_from_secret(api.post_json<Joined>(path, json.encode(login)).token, url)
   api
 }
 

@@ -1,0 +1,1 @@
+“Öï]tsh ‘û‘yAc³Ff£¯Ì×<hïµîk}ä±÷P1
