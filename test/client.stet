@@ -11,8 +11,19 @@ import web
 data Login is Json { name: Text, password: Text }
 data Joined is Json { token: Text }
 data Grid { x: Int, y: Int, cell_size: Int, columns: Int, rows: Int }
-data NewRun is Json { grid: Grid, edge: List<(F64, F64)>, bins: Int = 100 }
-pub data Run is Json { id: Text, status: Text, cells_done: Int }
+
+data NewRun is Json {
+  grid: Grid,
+  edge: List<(F64, F64)>,
+  bins: Int = 100,
+  scale: Text,
+  isopachs: List<F64> = [1.0, 5.0, 10.0],
+}
+
+pub data Check { rmse: F64, within_factor_two: F64 }
+pub data Isopach { thickness: F64, area: F64 }
+pub data Totals { volume: F64, isopachs: List<Isopach>, is_partial: Bool }
+pub data Run is Json { id: Text, status: Text, cells_done: Int, check: Check?, totals: Totals? }
 
 pub fn start() -> exec.Child {
   program = settings.program("PROGRAM") else panic("PROGRAM isn't set")
@@ -55,14 +66,25 @@ pub fn upload(api: web.Client, step: Int, dusting: F64 = 0.0) {
   if api.get("/surveys/may/file").text() != file { panic("the file has changed") }
 }
 
-pub fn submit(api: web.Client, cell_size: Int, corners: Size, origin: Int = 0) -> Text {
+pub fn submit(
+  api: web.Client,
+  cell_size: Int,
+  corners: Size,
+  origin: Int = 0,
+  scale: Str = "linear",
+) -> Text {
   side = 10_000 / cell_size
   edge = List.filled_by(corners, i => {
     angle = tau * F64(i) / F64(corners)
     (5000.0 + 1505.0 * angle.cos(), 5000.0 + 1505.0 * angle.sin())
   })
 
-  new = NewRun { grid: Grid { x: origin, y: origin, cell_size, columns: side, rows: side }, edge }
+  new = NewRun {
+    grid: Grid { x: origin, y: origin, cell_size, columns: side, rows: side },
+    edge,
+    scale,
+  }
+
   request = web.Request {
     method: "POST",
     body: :bytes("application/json", json.encode(new)),
@@ -83,4 +105,19 @@ pub fn wait_until(api: web.Client, id: Str, is_reached: fn(Run) -> Bool) {
   }
 
   panic("the run took over five minutes")
+}
+
+// Adds up a grid's sheet again.
+pub fn check_totals(run: Run, sheet: Str, cell_size: Int) {
+  totals = run.totals else panic("the run has no totals")
+  area = F64(cell_size * cell_size)
+  thicknesses =
+    sheet.lines()[1..].map(row => row.split(',').get(2)?.to_float() else panic("a row is bad"))
+  if not totals.volume.is_near(area * thicknesses.sum(), 1e-9 * totals.volume) {
+    panic("the volume isn't the grid's")
+  }
+
+  areas =
+    [1.0, 5.0, 10.0].map(least => area * F64(thicknesses.count(thickness => thickness >= least)))
+  if totals.isopachs.map(isopach => isopach.area) != areas { panic("an area isn't the grid's") }
 }

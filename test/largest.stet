@@ -5,7 +5,7 @@ import exec
 import json { Json }
 import unix
 import web
-import ./client { progress, sign_up, start, submit, thickness_at, upload, wait_until }
+import ./client { check_totals, progress, sign_up, start, submit, thickness_at, upload, wait_until }
 
 fn check_grid(sheet: Str) {
   rows = sheet.lines()[1..]
@@ -60,7 +60,9 @@ fn main() {
   wait_until(large, backlog[0], run => run.status == "done")
 
   download = web.Request { timeout: 60s, max_body: 200 << 20 }
-  check_grid(large.request("/surveys/may/runs/{backlog[0]}/grid.csv", download).text())
+  sheet = large.request("/surveys/may/runs/{backlog[0]}/grid.csv", download)
+  check_grid(sheet.text())
+  check_totals(progress(large, backlog[0]), sheet.text(), 10)
 
   // On Windows, :term is a kill.
   stopped = exec.stop(server, :term, 10s)
