@@ -160,8 +160,27 @@ pub spec fn is_a_step(turn: Turn, stage: Stage, site_count: Int, plan: Plan) -> 
   }
 }
 
+// The totals start from nothing, and a turn adds just the cells that it returns to be saved.
+pub spec fn counts_its_cells(turn: Turn, stage: Stage, plan: Plan) -> Bool {
+  after = turn.next.analysis() else return true
+  before = stage.analysis() else {
+    return if after.totals is some(totals) {
+      totals.is_empty(plan.isopachs)
+    } else {
+      not plan.is_assessed
+    }
+  }
+
+  if turn.block is some(block) and before.totals is some(earlier) {
+    after.totals is some(totals) and totals.is_sum_of(earlier, block.cells, plan.grid)
+  } else {
+    identical(after.totals, before.totals)
+  }
+}
+
 pub fn take_turn(plan: Plan, stage: Stage, sites: [Site], edge: Edge) -> Turn {
   claim is_a_step(result, stage, sites.size, plan)
+  claim counts_its_cells(result, stage, plan)
   claim if survey_file.are_apart(sites) and prediction.are_compatible(sites, edge, plan.grid) {
     if result.block is some(block) { are_right(block.cells, block.first, plan, sites, edge) }
   }

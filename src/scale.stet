@@ -66,7 +66,9 @@ pub fn Scale.interval(self, thickness: F64, variance: F64) -> Interval {
     0.0 <= result.low <= thickness and not (result.high < thickness)
   }
 
-  claim if variance == 0.0 { result.low == thickness and result.high == thickness }
+  claim if thickness >= 0.0 and variance == 0.0 {
+    result.low == thickness and result.high == thickness
+  }
 
   if variance == 0.0 { return Interval { low: thickness, high: thickness } }
   (value, margin) = (@value_of(thickness), deviations * variance.sqrt())

@@ -30,8 +30,28 @@ pub fn Totals.new(isopachs: Isopachs, grid: Grid, edge: Edge) -> Totals {
   }
 }
 
+// Nothing has been counted toward these isopachs.
+pub spec fn Totals.is_empty(self, isopachs: [F64]) -> Bool {
+  @volume == 0.0 and @isopachs.size == isopachs.size and every i, isopach in @isopachs {
+    identical(isopach.thickness, isopachs[i]) and isopach.cells == 0
+  }
+}
+
+// These totals are the `earlier` ones, with each of the cells counted once.
+pub spec fn Totals.is_sum_of(self, earlier: Totals, cells: [Cell], grid: Grid) -> Bool {
+  identical(@volume, earlier.volume + cells.sum(cell => cell.thickness * grid.cell_area()))
+    and @is_partial == earlier.is_partial
+    and @isopachs.size == earlier.isopachs.size
+    and every i, was in earlier.isopachs {
+      identical(@isopachs[i].thickness, was.thickness)
+        and @isopachs[i].cells == was.cells + cells.count(cell => cell.thickness >= was.thickness)
+    }
+}
+
 pub fn Totals.plus(self, cells: [Cell], grid: Grid) -> Totals {
-  claim if succeeds { result.volume.is_finite() }
+  claim if succeeds {
+    result.volume.is_finite() and result.is_sum_of(self, cells, grid)
+  }
 
   volume = @volume + cells.sum(cell => cell.thickness * grid.cell_area())
   if not volume.is_finite() { fail Overflow {} }
