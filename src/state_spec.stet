@@ -161,7 +161,6 @@ pub proof fn a_step_keeps_it_valid(
   claim if before.is_valid() { after.is_valid() }
 
   if not before.is_valid() { return }
-  prove inputs.can_be_mapped()
   step_fits_equal_inputs(step, inputs)
   prove after.cells_are_valid()
 
