@@ -3,7 +3,8 @@
 An HTTP service where research groups upload surveys of tephra thickness, and get a map of the whole
 deposit. In the background, a *run* bins a survey's pairs of sites into a variogram, fits a
 spherical and an exponential model to it, and kriges a thickness and a variance for each cell of a
-grid. Groups take turns, so a large backlog doesn't keep a small group waiting.
+grid. It totals the deposit, and checks the map by predicting each site from the others. Groups take
+turns, so a large backlog doesn't keep a small group waiting.
 
 ## Running it
 
@@ -31,6 +32,17 @@ sleep 1
 api $URL/surveys/may/runs/$RUN     # Its status is "done".
 api $URL/surveys/may/runs/$RUN/grid.csv
 api $URL/surveys/may/fits.csv
+
+LOG=$(api $URL/surveys/may/runs --json '{
+  "grid": {"x": 0, "y": 0, "cell_size": 50, "columns": 5, "rows": 5},
+  "edge": [[-20, -20], [180, -20], [180, 180], [-20, 180]],
+  "scale": "log",
+  "isopachs": [1, 5, 10]
+}' | cut -d '"' -f 4)
+
+sleep 1
+api $URL/surveys/may/runs          # Each run has its "check" and its "totals".
+api $URL/surveys/may/runs/$LOG/check.csv
 ```
 
 Sign-up is open, and each account gets its own share of time and disk. So only groups that you trust
@@ -46,17 +58,18 @@ should be able to reach the service.
 | `GET /surveys`, `GET /surveys/:name` | List the surveys, or show one's report again |
 | `GET /surveys/:name/file` | The original file, byte for byte |
 | `POST /surveys/:name/runs` | Starts a run |
-| `GET /surveys/:name/runs` | The runs, each with its fits and its `status`: queued, binning, kriging, done or failed |
+| `GET /surveys/:name/runs` | The runs, each with its `scale`, fits, `check`, `totals` and `status`: queued, binning, kriging, done or failed |
 | `GET /surveys/:name/runs/:id` | One run, with its variogram and its edge too |
-| `GET /surveys/:name/runs/:id/grid.csv` | Each cell's `thickness`, `variance`, `weight_sum` and `basis`: kriged, clipped (to zero), measured or beyond_edge |
+| `GET /surveys/:name/runs/:id/grid.csv` | Each cell's `thickness`, `variance`, `weight_sum`, `basis` (kriged, clipped to zero, measured or beyond_edge), `low` and `high` |
+| `GET /surveys/:name/runs/:id/check.csv` | Each site's `line`, `x`, `y` and `thickness`, and what's `predicted` there from the others |
 | `GET /surveys/:name/runs/:id/variogram.csv` | Each bin, beside both models' values |
-| `GET /surveys/:name/fits.csv` | Each run's two fits: nugget, sill, range and error |
+| `GET /surveys/:name/fits.csv` | Each run's two fits: nugget, sill, range, error and scale |
 | `DELETE /surveys/:name/runs/:id`, `DELETE /surveys/:name` | Cancel or delete a run, or delete a survey that has none |
 | `GET /healthz` | Says whether the service is ready |
 
 **A survey** is CSV. Its header names the columns `x`, `y` and `thickness`, and other columns are
 ignored. Coordinates are meters on a flat projection such as UTM, and not degrees. Thickness may be
-in any unit. Predictions are in the same one, and variances, nuggets and sills are in its square.
+in any unit.
 
 A cell that begins with a quote may span lines, in the header too. Its row is one site or one
 rejection, whose `line` is its first, and which also has a `last_line`. **Two ditto marks (`"`) can
@@ -69,6 +82,11 @@ is a polygon's corners. It may also have:
 - `bins`: from 1 to 100, and 15 by default.
 - `max_distance`: how far apart a binned pair may be. By default it's half of the survey's diagonal,
   or all of it if there are fewer than 30 sites.
+- `scale`: `"linear"`, the default, or `"log"`, which often suits ash better, since it thins
+  exponentially. A log run bins, fits and kriges z = ln(1 + thickness / c), where c is its `offset`:
+  the survey's smallest thickness above zero, or 1 if it has none. A cell's thickness is
+  c × (e^z − 1), with no correction for bias, and a z below zero is clipped to zero.
+- `isopachs`: up to 20 thicknesses above zero, each greater than the one before.
 
 One stray site, such as `0,0` for a missing GPS fix, can stretch that default until the other pairs
 share a bin. So a run that leaves out `max_distance`, and has `bins` of three or more, fails if
@@ -84,6 +102,33 @@ A cell gets a site's measurement only if its center is on that site. A cell size
 millimeter, which can move centers off sites, as 33.3333 does. If the fit has a nugget, a center
 that's a millimeter from a site can get a very different thickness.
 
+**The bounds,** `low` and `high`, are a cell's value on its run's scale, minus and plus 1.645 times
+the root of its variance, turned back into thicknesses of at least zero. **They're only the model's
+90% range,** and don't allow for the model being wrong.
+
+**The check** predicts each site from the 32 nearest others, with the grid's fit and offset, and
+ignoring the edge. `rmse` is the root mean square of predicted minus measured thickness. Of the
+sites that found ash, if any did, `within_factor_two` is the fraction predicted at from half to
+twice their thickness. **Compare scales by `check`, and never by `error`,** whose unit differs
+between them.
+
+**The totals** are of the grid's cells. `volume` is the sum of each one's thickness times its area,
+and an isopach's `area` is that of the cells that are at least that thick. **The volume leaves out
+ash beyond the edge.** `is_partial` is true if a corner of the edge is outside the grid's cells, so
+that the totals may miss ash within the edge too.
+
+| Numbers | Unit |
+|-|-|
+| `thickness`, `low`, `high`, `predicted`, `rmse`, `offset` and the `isopachs` asked for | The survey's unit |
+| `variance`, `semivariance`, the models' values, `nugget`, `sill` and `error` | Its square on the linear scale, and z squared, which has no unit, on the log scale |
+| `x`, `y`, `cell_size`, `range`, `max_distance`, `from`, `to` and `mean_distance` | Meters |
+| `area` | Square meters |
+| `volume` | The survey's unit times square meters. For centimeters, divide by 100 to get cubic meters |
+| `weight_sum` and `within_factor_two` | None |
+
+A run in which any number would overflow fails, and says so. A run that was submitted before there
+were scales is linear. It has bounds, but no `check` or `totals`, and its check.csv gets 409.
+
 A survey may have 8 MiB and 20,000 lines after its first, a grid 1,000,000 cells, and an edge 10,000
 corners. A run at all of those limits takes about a minute. A group may keep 1,000 surveys, 1 GiB of
 files and 200 runs. NOTES.md has the finer rules.
@@ -92,23 +137,32 @@ files and 200 runs. NOTES.md has the finer rules.
 
 **Proved of the saved results,** for every route and all background work:
 - No cell's thickness or variance is negative, and both are zero beyond the edge.
-- A cell that's centered on a site has exactly that site's measurement. No two sites of a survey
-  share a position, and no run has a cell centered on a site that found ash beyond the edge.
+- On either scale, every cell has 0 ≤ `low` ≤ `thickness` ≤ `high`.
+- A cell that's centered on a site has exactly that site's measurement, as its thickness and as both
+  bounds. No two sites of a survey share a position, and no run has a cell centered on a site that
+  found ash beyond the edge.
 - If a survey found ash, each new run's edge holds at least one site that found it.
 - A run that hasn't failed has just the cells that it says are done, with no hole or overlap.
+- A done run that has a check has as many predictions as its survey has sites. That each is in its
+  own site's row is only tested.
 - A change touches only its own group's rows. It never leaves a run without its survey, or changes
-  a survey that has runs. Deleting a run deletes its edge and all of its cells.
+  a survey that has runs. Deleting a run deletes its edge, its cells and its check.
 
 These trust the library's store, and go by the sites, edge and grid that are saved with the run.
-That those are the ones a group sent is only tested, and so is writing the cells to a sheet. No
-proof says that a thickness between the sites is the right estimate, or that a fit is the best one.
-Results that an earlier release saved aren't checked again.
+That those are the ones a group sent is only tested, and so is writing the results to a sheet. No
+proof says that a thickness between the sites or its bounds are the right estimates, or that a fit
+is the best one. Results that an earlier release saved aren't checked again.
 
 **Proved of the parts,** for every input on which they don't panic:
 - A point counts as within the edge just when it's on a side, or an odd number of sides pass to its
   north. So every corner is within it, a point past all of the corners isn't, and a rectangle
   encloses exactly its area.
-- A kriged value below zero becomes zero and keeps its variance, and any other is left as it is.
+- A kriged value below zero becomes zero and keeps its variance, and any other is only turned back
+  from its run's scale. The scale's formulas are only tested.
+- The check never kriges a site from one at the same position, and so never from its own row.
+- A run's totals start from nothing, and each turn adds just its own cells to them, once. That the
+  totals that are shown match grid.csv to one part in a billion, even after a restart, is only
+  tested.
 - Each line after a survey's header is blank, or belongs to exactly one site or one rejection, which
   is reported with its line numbers. A site has the numbers from its own lines. A row spans lines
   only if they're read as CSV with the header's number of cells.
@@ -122,24 +176,31 @@ Results that an earlier release saved aren't checked again.
   and which line is named, are only tested.
 - A stored survey or result is read only for its own group once it has signed in, or by the
   background work. This trusts the library's sign-in and store.
-- Looking up one survey, run, edge or block of cells gives the same answer or refusal, whatever
-  other groups have stored. That whole replies and lists give nothing away is only tested, and
-  nothing is said of how long they take.
+- Looking up one survey, run, edge, check or block of cells gives the same answer or refusal,
+  whatever other groups have stored. That whole replies and lists give nothing away is only tested,
+  and nothing is said of how long they take.
 
 **Checked each time,** as the program runs:
 - A kriged cell's weights add up to one, to within **1e-9**, and its thickness and variance are
   finite. If not, the run fails. It's proved that every saved `weight_sum` is that close to one.
   That it's the sum of the weights used, and that ordinary surveys pass this check, is only tested.
+- Each `high` and each prediction is finite, and so are the volume and the check's total error. If
+  not, the run fails.
 - A model's nugget and sill aren't negative, and its range is above zero.
 - A turn is saved only if its run's sites, edge and plan are still the ones that it worked from.
 - A group keeps no more surveys and runs than it may.
 
 **Only tested:**
 - The binning, the fits and the kriging, against hand-worked cases and a textbook's example.
+- The log scale, the bounds, `rmse`, `within_factor_two` and `is_partial`, against worked cases, and
+  that the check predicts a site just as it would a cell.
 - That a survey in another unit gives the same fits and the same map, in that unit.
 - That in valid CSV whose rows all have the header's number of cells, no text inside a note becomes
   a site.
 - That valid uploads and runs are accepted, and that runs finish.
 - That a small group's run doesn't wait for large groups' big grids or dense surveys. On the built
-  server, it also doesn't wait for one group's flood of submissions or of grid downloads.
-- That a run survives a crash, a power failure or a full disk, and gives the same map.
+  server, it also doesn't wait for one group's flood of submissions or of grid downloads, or for
+  dense runs' checks.
+- That a run survives a crash, a power failure or a full disk, and gives the same map, check and
+  totals.
+- That the last release's data opens, and that its unfinished runs finish.

@@ -112,7 +112,7 @@ fn check_sheet(caller: SignedIn<Text>, request: Request, survey: Str, run: Str) 
 // A row for each cell. Part of a grid could pass for a whole one, so the run has to be done, and
 // the response breaks off if it's deleted meanwhile.
 //
-// This may be 115 MB, so it's read and sent a block at a time.
+// This may be 120 MB, so it's read and sent a block at a time.
 fn grid_sheet(
   caller: SignedIn<Text>,
   edit out: http.Stream,
