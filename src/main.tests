@@ -845,6 +845,33 @@ test "the check's sheet has a row for each site in the file's order, until its r
   })
 }
 
+// Checking this survey takes three turns.
+test "a check goes on from where it was, and the run isn't done until it is" with scenarios {
+  set_time_limit(5m)
+  with_server(() => {
+    rows = List.filled_by(1_001, i => "{i % 40},{i / 40},{i % 7}\n")
+    etna = group_with_survey("etna", "x,y,thickness\n{rows.join("")}")
+    undisturbed = start_run(etna, grid_of_turns(1), on_log_scale)
+    expect reaches(etna, undisturbed, "done")
+
+    run = start_run(etna, grid_of_turns(1), on_log_scale)
+    while etna.get(run).int_at("cells_done") == 0 {}
+    set_disk_fault(:full)
+    wait(1m)
+    shown = etna.get(run)
+    expect shown.text_at("status") == "kriging" and not shown.contains("totals")
+    expect ["grid", "check"].all(sheet => etna.get("{run}/{sheet}.csv").status() == 409)
+
+    set_disk_fault(:ok)
+    power_loss()
+    start([])
+    expect reaches(etna, run, "done")
+    expect predictions(etna, run).size == 1_001
+    expect etna.get("{run}/check.csv").body == etna.get("{undisturbed}/check.csv").body
+    expect etna.get(run).json_at("check") == etna.get(undisturbed).json_at("check")
+  })
+}
+
 test "any other scale is refused" with scenarios {
   with_server(() => {
     etna = group_with_survey("etna", square_survey())

@@ -63,6 +63,9 @@ fn main() {
   sheet = large.request("/surveys/may/runs/{backlog[0]}/grid.csv", download)
   check_grid(sheet.text())
   check_totals(progress(large, backlog[0]), sheet.text(), 10)
+  if large.get("/surveys/may/runs/{backlog[0]}/check.csv").text().lines().size != 20_001 {
+    panic("the check is missing sites")
+  }
 
   // On Windows, :term is a kill.
   stopped = exec.stop(server, :term, 10s)
