@@ -204,3 +204,6 @@ is the best one. Results that an earlier release saved aren't checked again.
 - That a run survives a crash, a power failure or a full disk, and gives the same map, check and
   totals.
 - That the last release's data opens, and that its unfinished runs finish.
+
+The gate doesn't run the scripts in slow/, which can each take over a minute. They try the floods
+and the dense runs' checks. Run them with `slow/run.sh`.

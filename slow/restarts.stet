@@ -4,7 +4,7 @@ import exec
 import json { Json }
 import tasks
 import web
-import ./client { Run, check_totals, progress, sign_up, start, submit, upload, wait_until }
+import /test/client { Run, check_totals, progress, sign_up, start, submit, upload, wait_until }
 
 const cell_size = 50
 const cell_count = 40_000

@@ -3,7 +3,7 @@
 import exec
 import tasks
 import web
-import ./client { sign_up, start, submit, upload, wait_until }
+import /test/client { sign_up, start, submit, upload, wait_until }
 
 fn time_of<E>(work: fn() fails E) -> Duration {
   began = Clock.monotonic()
