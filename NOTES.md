@@ -1,5 +1,11 @@
 # Notes
 
+## Open question
+**Should `trace` zero a cell that's centered on a site?** The ticket zeroes every cell that's thinner
+than `trace`, but SPEC.md and rules 3 and 12 say that such a cell is the site's measurement, and the
+ticket doesn't lift them. So they win: with a `trace` of 5, the cell on a site that measured 2 stays
+`measured`, at 2, and counts toward the totals. To zero it too, those rules would have to change.
+
 ## Rules that must always hold
 1. Each cell's kriging weights add up to one, to within 1e-9.
 2. No predicted thickness or variance is negative or infinite, and every cell beyond the deposit's
@@ -19,6 +25,8 @@
 12. On either scale, every cell has 0 ≤ `low` ≤ `thickness` ≤ `high`, all finite. At a surveyed
     site, all three are exactly the measurement.
 13. The check has every site once, and never predicts a site from its own row.
+14. `trace` never makes a cell thicker, and never changes a cell that's at least that thick.
+15. `trace` changes no cell's `variance` or `high`, and no fit or check.
 
 ## Other rules
 Groups:
@@ -81,7 +89,9 @@ Runs:
 - The check counts sites beyond the edge like any other. If a site's weights can't be made to add up
   to one, the run fails, as it does for a cell's.
 - A cell counts toward the totals with its whole area, even if the edge cuts through it.
-- A null `scale` or `isopachs` gets 400.
+- A null `scale` or `isopachs` gets 400, but a null `trace` is the same as none.
+- `trace` is compared with the thickness that grid.csv would show, to its last digit. So where every
+  site measured just `trace`, a cell that's kriged a rounding error below it is a trace.
 - Work is shared by group, in turns that bin or check 500 sites, or krige 1,000 cells. One group's
   runs advance together.
 - A group's uploads, submissions and downloads of grids and checks are worked on one at a time, so
