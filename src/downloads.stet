@@ -149,14 +149,14 @@ fn grid_sheet(
 // Floats are written in full, so a measurement comes back exactly as it was read.
 fn grid_row(center: Point, cell: Cell, scale: Scale) -> [Text; 8] {
   weight_sum = if cell.weight_sum is some(sum) { "{sum}" } else { "" }
-  bounds = scale.interval(cell.thickness, cell.variance)
+  bounds = cell.bounds(scale)
   [
     "{center.x}",
     "{center.y}",
     "{cell.thickness}",
     "{cell.variance}",
     weight_sum,
-    cell.basis.name,
+    cell.basis.label(),
     "{bounds.low}",
     "{bounds.high}",
   ]

@@ -197,7 +197,7 @@ test "on either scale, a cell is between its bounds, which at a site are its mea
   plan = plan_for(sites, Grid(point(0.0, 0.0), 1, 7, 7), scale: name)
   (:done(_), cells) = finish(plan, sites, square(5.0)) else panic("the run failed")
   for number, cell in cells {
-    bounds = plan.scale.interval(cell.thickness, cell.variance)
+    bounds = cell.bounds(plan.scale)
     expect 0.0 <= bounds.low <= cell.thickness <= bounds.high and bounds.high.is_finite()
     if sites.first_where(site => site.at == plan.grid.center(number)) is some(site) {
       expect [bounds.low, cell.thickness, bounds.high].all(value => value == site.thickness)

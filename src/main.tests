@@ -578,7 +578,7 @@ test "the grid's sheet has exactly the numbers that were predicted" with scenari
     for number, cell in predicted {
       row = rows[number]
       expect row[2].to_float() == cell.thickness and row[3].to_float() == cell.variance
-      expect row[4].to_float() == cell.weight_sum and row[5] == cell.basis.name
+      expect row[4].to_float() == cell.weight_sum and row[5] == cell.basis.label()
     }
   })
 }
