@@ -6,7 +6,7 @@ import ./edge { Edge }
 import ./grid { Grid }
 import ./kriging
 import ./model { Fit, Shape }
-import ./prediction { Cell }
+import ./prediction { Cell, Trace }
 import ./scale { Overflow, Scale }
 import ./score { Score }
 import ./survey_file { Site }
@@ -32,6 +32,7 @@ pub data Plan {
   scale: Scale = :linear,
   isopachs: Isopachs = [],
   is_assessed: Bool = false,  // A run that an earlier release saved gets no totals and no check.
+  trace: Trace? = none,
 }
 
 // All that a run is worked out from. None of it changes once the run is submitted.
@@ -231,7 +232,8 @@ fn krige_more(plan: Plan, analysis: Analysis, first: Int, sites: [Site], edge: E
   cells = plan.grid
   end = min(first + cells_per_turn, cells.cell_count())
   centers = List.filled_by(end - first, i => cells.center(first + i))
-  predicted = prediction.predict(sites, plan.scale, analysis.used.model, edge, centers)
+  estimated = prediction.predict(sites, plan.scale, analysis.used.model, edge, centers)
+  predicted = estimated.map(cell => cell.with_trace(plan.trace))
 
   prove every i in 0..centers.size {
     if survey_file.are_apart(sites) and prediction.are_compatible(sites, edge, cells) {

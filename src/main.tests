@@ -891,6 +891,147 @@ test "a log run whose thicknesses are too far apart fails, and says so" with sce
   })
 }
 
+// No cell of this grid is on a site.
+fn submit_inside_square(client: TestClient, more: Str) -> Reply {
+  cells = `{"x":25,"y":25,"cell_size":50,"columns":2,"rows":2}`
+  options = `,"bins":1,"max_distance":150,"isopachs":[1,2,5]`
+  submit(client, "may", cells, around_square, options + more)
+}
+
+fn grid_column(client: TestClient, run: Str, name: Str) -> List<Text> {
+  sheet = sheet_at(client, "{run}/grid.csv")
+  column = sheet[0].find(name) else panic("the sheet has no such column")
+  sheet[1..].map(row => row[column])
+}
+
+test "a cell that's thinner than a run's trace is zero, in the sheet and in the totals"
+    with scenarios {
+  with_server(() => {
+    etna = group_with_survey("etna", square_survey())
+    submitted = submit_inside_square(etna, `,"trace":5`)
+    expect submitted.text_at("status") == "queued" and submitted.json_at("trace") == "5"
+    run = once_it_is("done", etna, submitted)
+    shown = etna.get(run)
+    expect shown.json_at("trace") == "5"
+    expect etna.get("/surveys/may/runs").json_at("runs.0.trace") == "5"
+
+    expect grid_column(etna, run, "basis") == ["trace", "trace", "kriged", "kriged"]
+    expect are_about(grid_column(etna, run, "thickness"), [0.0, 0.0, 6.1074, 9.7726])
+    expect are_about(grid_column(etna, run, "variance")[..2], [26.2917, 26.2917])
+    expect grid_column(etna, run, "low")[..2] == ["0", "0"]
+    expect are_about(grid_column(etna, run, "high")[..2], [10.6163, 12.3733])
+    expect has_totals(shown, 39_700.0, [5_000, 5_000, 5_000]) and shows(shown, "check.rmse", 7.0702)
+  })
+}
+
+test "a run with no trace, or a null one, shows none and keeps its thin cells" with scenarios {
+  with_server(() => {
+    etna = group_with_survey("etna", square_survey())
+    submitted = submit_inside_square(etna, each("", `,"trace":null`))
+    run = once_it_is("done", etna, submitted)
+    shown = etna.get(run)
+    expect [submitted, shown, etna.get("/surveys/may/runs")].all(
+      reply => not reply.body.contains("trace")
+    )
+
+    expect are_about(grid_column(etna, run, "thickness"), [2.1815, 3.9385, 6.1074, 9.7726])
+    expect are_about(grid_column(etna, run, "low")[3..], [1.3378])
+    expect has_totals(shown, 55_000.0, [10_000, 10_000, 5_000])
+    expect shows(shown, "check.rmse", 7.0702)
+  })
+}
+
+test "a run is done even if every cell is a trace" with scenarios {
+  with_server(() => {
+    etna = group_with_survey("etna", square_survey())
+    run = once_it_is("done", etna, submit_inside_square(etna, `,"trace":100`))
+    expect grid_column(etna, run, "basis") == ["trace", "trace", "trace", "trace"]
+    expect grid_column(etna, run, "low") == ["0", "0", "0", "0"]
+    expect are_about(grid_column(etna, run, "high")[3..], [18.2074])
+    expect etna.get(run).json_at("totals.volume") == "0"
+    expect has_totals(etna.get(run), 0.0, [0, 0, 0])
+  })
+}
+
+test "on the log scale, a trace is still in the survey's unit" with scenarios {
+  with_server(() => {
+    etna = group_with_survey("etna", square_survey())
+    more = on_log_scale + with_isopachs([1.0, 2.0, 5.0])
+    plain = once_it_is("done", etna, submit_square(etna, more))
+    expect are_about(grid_column(etna, plain, "thickness")[1..2], [1.3268])
+
+    run = once_it_is("done", etna, submit_square(etna, more + `,"trace":2`))
+    cells = sheet_at(etna, "{run}/grid.csv")[1..]
+    expect cells.filter(cell => cell[5] == "trace").map(cell => cell[..3].join(" "))
+      == ["50.000 0.000 0"]
+    expect are_about([cells[1][7]], [9.7026])
+    expect cells[2] == ["100.000", "0.000", "2", "0", "1", "measured", "2", "2"]
+    expect has_totals(etna.get(run), 102_476.0, [17_500, 17_500, 10_000])
+  })
+}
+
+test "a trace changes neither a cell that's zero already, nor the fits or the check"
+    with scenarios {
+  with_server(() => {
+    etna = group_with_survey("etna", transect)
+    plain = once_it_is("done", etna, submit_transect(etna, with_isopachs([1.0])))
+    run = once_it_is("done", etna, submit_transect(etna, with_isopachs([1.0]) + `,"trace":6`))
+    expect grid_column(etna, run, "basis") == ["kriged", "trace", "trace", "clipped", "beyond_edge"]
+    expect are_about(grid_column(etna, run, "thickness"), [19.7490, 0.0, 0.0, 0.0, 0.0])
+    expect are_about(grid_column(etna, run, "high"), [47.3605, 14.5835, 5.3031, 3.1026, 0.0])
+    expect are_about(grid_column(etna, plain, "low")[1..2], [0.8999])
+    expect grid_column(etna, run, "low")[1] == "0"
+
+    shown = etna.get(run)
+    expect has_totals(shown, 197_490.0, [10_000])
+    expect shown.json_at("offset") == "2.5" and shows(shown, "check.rmse", 11.9154)
+    line_5 = sheet_at(etna, "{run}/check.csv")[4]
+    expect line_5[0] == "5" and are_about(line_5[4..], [0.7608])
+
+    expect sheet_at(etna, "{run}/grid.csv")[0] == sheet_at(etna, "{plain}/grid.csv")[0]
+    for name in ["variance", "weight_sum", "high"] {
+      expect grid_column(etna, run, name) == grid_column(etna, plain, name)
+    }
+
+    for field in ["variogram", "fits", "check"] {
+      expect shown.json_at(field) == etna.get(plain).json_at(field)
+    }
+
+    for sheet in ["variogram.csv", "check.csv"] {
+      expect etna.get("{run}/{sheet}").body == etna.get("{plain}/{sheet}").body
+    }
+  })
+}
+
+test "a cell on a site keeps a measurement that's thinner than the trace" with scenarios {
+  with_server(() => {
+    etna = group_with_survey("etna", square_survey())
+    more = each("", on_log_scale) + with_isopachs([1.0, 5.0]) + `,"trace":100`
+    run = once_it_is("done", etna, submit_square(etna, more))
+    cells = sheet_at(etna, "{run}/grid.csv")[1..]
+    expect cells.filter(cell => cell[5] != "trace").map(cell => cell[2..].join(" "))
+      == ["0 0 1 measured 0 0", "2 0 1 measured 2 2", "6 0 1 measured 6 6", "14 0 1 measured 14 14"]
+
+    expect has_totals(etna.get(run), 55_000.0, [7_500, 5_000])
+  })
+}
+
+test "a trace is any number above zero" with scenarios {
+  with_server(() => {
+    etna = group_with_survey("etna", square_survey())
+    for least in ["0", "-1", `"1"`, "[1]", "-0.0", "1e-999", "1e999", "true"] {
+      refused = submit_square(etna, `,"trace":` + least)
+      expect refused.status() == 400 and refused.text_at("field") == "trace"
+    }
+
+    expect etna.get("/surveys/may/runs").int_at("runs.size") == 0
+    for least in ["5e-324", "0.1", "1e308"] {
+      run = once_it_is("done", etna, submit_square(etna, `,"trace":` + least))
+      expect etna.get(run).json_at("trace").to_float() == least.to_float()
+    }
+  })
+}
+
 // Sheets hold only numbers, so the search for leaks below can't tell whose they are.
 test "a group can't download another's results, even with a survey of the same name"
     with scenarios {
@@ -948,7 +1089,7 @@ fn set_up_customer(name: Str) -> Customer {
   expect upload(owner, "{name}-may", file).status() == 201
   options = `,"model":"spherical","bins":4,"max_distance":200,"scale":"log","isopachs":[3,5]`
   expect submit(owner, "{name}-may", more: options).status() == 202
-  expect submit(owner, "{name}-may", more: `,"model":"exponential"`).status() == 202
+  expect submit(owner, "{name}-may", more: `,"model":"exponential","trace":8`).status() == 202
   expect upload(owner, "{name}-spare", file).status() == 201
   Customer { people: [owner], leavers: [(spare, spare.new_request("POST", "/logout", ""))] }
 }

@@ -30,6 +30,7 @@ pub data Summary is Json {
   max_distance: F64,
   scale: ScaleName,
   offset: F64?,
+  trace: F64?,
   sites_beyond_edge: Int,
   fits: List<FitView>,
   check: CheckView?,
@@ -89,6 +90,7 @@ pub fn summary(id: Str, run: Run) -> Summary {
     max_distance: run.plan.max_distance,
     scale: run.plan.scale.name(),
     offset: if run.plan.scale is :log(offset) { offset } else { none },
+    trace: run.plan.trace,
     sites_beyond_edge: run.sites_beyond_edge,
     fits: if run.stage.analysis() is some(analysis) { fits(analysis) } else { [] },
     check: finished?.score.map(score => CheckView {

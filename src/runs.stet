@@ -11,7 +11,7 @@ import ./grid { Grid }
 import ./job { Inputs, Plan }
 import ./model { Shape }
 import ./plane { Coordinate, Point }
-import ./prediction
+import ./prediction { Trace }
 import ./run_view { Detail, Summary }
 import ./scale { Scale, ScaleName }
 import ./shares
@@ -44,6 +44,7 @@ data NewRun is Json {
   max_distance: Distance? = none,
   scale: ScaleName = :linear,
   isopachs: Isopachs = [],
+  trace: Trace? = none,
 }
 
 fn rounded(number: Number) -> Coordinate {
@@ -84,6 +85,7 @@ fn check_run(new: NewRun, cells: Grid, outline: Edge, sites: [Site]) -> Submissi
     scale: Scale(new.scale, sites),
     isopachs: new.isopachs,
     is_assessed: true,
+    trace: new.trace,
   }
 
   Submission(Inputs { plan, sites, edge: outline }) catch e {
