@@ -32,7 +32,7 @@ fn main() {
   alone = submit(large, cell_size, corners: 8, origin: 1, scale: "log")
   wait_until(large, alone, run => run.status == "done")
   (expected, sheets) = (progress(large, alone), sheets_of(large, alone))
-  check_totals(expected, sheets[0], cell_size)
+  check_totals(expected, sheets[0], F64(cell_size * cell_size))
   if expected.check is none or sheets[1].lines().size != 20_001 { panic("sites are missing") }
 
   backlog = tasks.map_index(20, _ => submit(large, cell_size, corners: 8, origin: 1, scale: "log"))

@@ -107,17 +107,15 @@ pub fn wait_until(api: web.Client, id: Str, is_reached: fn(Run) -> Bool) {
   panic("the run took over five minutes")
 }
 
-// Adds up a grid's sheet again.
-pub fn check_totals(run: Run, sheet: Str, cell_size: Int) {
+// Adds up a grid's sheet again. `area` is one cell's.
+pub fn check_totals(run: Run, sheet: Str, area: F64, isopachs: [F64] = [1.0, 5.0, 10.0]) {
   totals = run.totals else panic("the run has no totals")
-  area = F64(cell_size * cell_size)
   thicknesses =
     sheet.lines()[1..].map(row => row.split(',').get(2)?.to_float() else panic("a row is bad"))
   if not totals.volume.is_near(area * thicknesses.sum(), 1e-9 * totals.volume) {
     panic("the volume isn't the grid's")
   }
 
-  areas =
-    [1.0, 5.0, 10.0].map(least => area * F64(thicknesses.count(thickness => thickness >= least)))
+  areas = isopachs.map(least => area * F64(thicknesses.count(thickness => thickness >= least)))
   if totals.isopachs.map(isopach => isopach.area) != areas { panic("an area isn't the grid's") }
 }

@@ -62,7 +62,7 @@ fn main() {
   download = web.Request { timeout: 60s, max_body: 200 << 20 }
   sheet = large.request("/surveys/may/runs/{backlog[0]}/grid.csv", download)
   check_grid(sheet.text())
-  check_totals(progress(large, backlog[0]), sheet.text(), 10)
+  check_totals(progress(large, backlog[0]), sheet.text(), 100.0)
   if large.get("/surveys/may/runs/{backlog[0]}/check.csv").text().lines().size != 20_001 {
     panic("the check is missing sites")
   }
