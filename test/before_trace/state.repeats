@@ -1,0 +1,1 @@
+Ï>á±ù½ù›8»×2‰È‚›–â\3¡û‹½òVj¢RaÒ
