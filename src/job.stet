@@ -109,6 +109,7 @@ pub spec fn are_right(cells: [Cell], first: Int, plan: Plan, sites: [Site], edge
   0 <= first and first + cells.size <= grid.cell_count() and every i, cell in cells {
     prediction.keeps_the_rules(cell, plan.scale, grid.center(first + i), edge)
       and prediction.honors(cell, grid.center(first + i), sites)
+      and prediction.keeps_the_trace(cell, plan.trace)
   }
 }
 
@@ -182,6 +183,12 @@ pub spec fn counts_its_cells(turn: Turn, stage: Stage, plan: Plan) -> Bool {
 pub fn take_turn(plan: Plan, stage: Stage, sites: [Site], edge: Edge) -> Turn {
   claim is_a_step(result, stage, sites.size, plan)
   claim counts_its_cells(result, stage, plan)
+
+  // Once the models are fitted, no turn changes them.
+  claim if stage.analysis() is some(before) and result.next.analysis() is some(after) {
+    identical((after.bins, after.fits, after.used), (before.bins, before.fits, before.used))
+  }
+
   claim if survey_file.are_apart(sites) and prediction.are_compatible(sites, edge, plan.grid) {
     if result.block is some(block) { are_right(block.cells, block.first, plan, sites, edge) }
   }
@@ -201,6 +208,39 @@ pub fn take_turn(plan: Plan, stage: Stage, sites: [Site], edge: Edge) -> Turn {
       kriging.Unsolvable(_) => Turn { next: :failed(:unsolvable) }
       Overflow(_) => Turn { next: :failed(:overflow) }
     }
+  }
+}
+
+// The variogram and the fits don't depend on the trace.
+pub proof fn a_trace_changes_no_fit(plan: Plan, tally: Tally, sites: [Site], edge: Edge) {
+  claim if bin_more(plan, tally, sites, edge) returns traced
+      and bin_more(Plan { ..plan, trace: none }, tally, sites, edge) returns plain {
+    identical(traced, plain)
+  }
+}
+
+// Nor does the check.
+pub proof fn a_trace_changes_no_check(plan: Plan, analysis: Analysis, score: Score, sites: [Site]) {
+  claim if check_more(plan, analysis, score, sites) returns traced
+      and check_more(Plan { ..plan, trace: none }, analysis, score, sites) returns plain {
+    identical(traced, plain)
+  }
+}
+
+// Each of a turn's cells follows from the one that it would have with no trace.
+pub proof fn a_trace_only_zeroes_thin_cells(
+  plan: Plan,
+  analysis: Analysis,
+  first: Int,
+  sites: [Site],
+  edge: Edge,
+) {
+  claim if krige_more(plan, analysis, first, sites, edge) returns traced
+      and krige_more(Plan { ..plan, trace: none }, analysis, first, sites, edge) returns plain {
+    traced.block is some(block)
+      and plain.block is some(other)
+      and block.cells.size == other.cells.size
+      and every i, cell in block.cells { cell.follows_from(other.cells[i], plan.trace) }
   }
 }
 
@@ -237,10 +277,10 @@ fn krige_more(plan: Plan, analysis: Analysis, first: Int, sites: [Site], edge: E
 
   prove every i in 0..centers.size {
     if survey_file.are_apart(sites) and prediction.are_compatible(sites, edge, cells) {
-      prediction.honors(predicted[i], cells.center(first + i), sites)
+      prediction.honors(estimated[i], cells.center(first + i), sites)
     }
   } by {
-    prediction.honored_anywhere(predicted[i], plan.scale, first + i, sites, edge, cells)
+    prediction.honored_anywhere(estimated[i], plan.scale, first + i, sites, edge, cells)
   }
 
   so_far = Analysis {

@@ -218,3 +218,38 @@ test "a log run is a linear run of the logarithms, turned back into thicknesses"
     expect cell.variance.is_near(of_logarithms[i].variance, 1e-6)
   }
 }
+
+test "a trace zeroes the thin cells between the sites, and changes nothing else" (
+  rows: List<(Small, Small, u8)>,
+  name: ScaleName,
+  pick: u8,
+) {
+  unit = sim.one_of([1e-320, 1.0, 3000.0])
+  lines = rows.map(((x, y, thickness)) => "\n{x},{y},{F64(thickness) * unit}")
+  sites = survey_file.read("x,y,thickness{lines.join("")}").sites
+  if sites.size < min_sites { return }
+
+  plan = Plan { ..plan_for(sites, Grid(point(0.0, 0.0), 1, 7, 7), scale: name), isopachs: [unit] }
+  (:done(plain), plain_cells) = finish(plan, sites, square(5.0)) else panic("the run failed")
+
+  // It's often some cell's own thickness, so that there's a tie.
+  least = Trace.of(plain_cells[Int(pick) % 49].thickness) else (F64(pick) + 1.0) * unit
+  (:done(traced), cells) =
+    finish(Plan { ..plan, trace: least }, sites, square(5.0)) else panic("the run failed")
+  expect Analysis { ..traced, totals: plain.totals } == plain
+  expect traced.totals?.volume == cells.sum(cell => cell.thickness)
+  expect traced.totals?.isopachs[0].cells == cells.count(cell => cell.thickness >= unit)
+
+  for number, was in plain_cells {
+    cell = cells[number]
+    is_on_site = sites.any(site => site.at == plan.grid.center(number))
+    if is_on_site or was.thickness == 0.0 or was.thickness >= least {
+      expect cell == was
+    } else {
+      expect cell.basis.label() == "trace" and cell.thickness == 0.0
+      expect cell.variance == was.variance and cell.weight_sum == was.weight_sum
+      expect cell.bounds(plan.scale).low == 0.0
+      expect cell.bounds(plan.scale).high == was.bounds(plan.scale).high
+    }
+  }
+}

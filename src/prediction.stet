@@ -33,11 +33,35 @@ pub data Cell { basis: Basis, thickness: F64, variance: F64, weight_sum: F64? }
 
 // Only a kriged cell can become a trace, since one at a site has to keep its measurement.
 pub fn Cell.with_trace(self, least: Trace?) -> Cell {
+  claim result.follows_from(self, least)
+
   if least is some(limit) and @basis is :kriged and 0.0 < @thickness < limit {
     Cell { ..self, basis: :trace(@thickness), thickness: 0.0 }
   } else {
     self
   }
+}
+
+// This cell is what a run with that trace has, where a run with none has `plain`.
+pub spec fn Cell.follows_from(self, plain: Cell, least: Trace?) -> Bool {
+  is_thin = least is some(limit) and plain.thickness > 0.0 and plain.thickness < limit
+  if not (is_thin and plain.basis is :kriged) { return identical(self, plain) }
+  @basis is :trace(estimate)
+    and identical(estimate, plain.thickness)
+    and @thickness == 0.0
+    and identical(@variance, plain.variance)
+    and identical(@weight_sum, plain.weight_sum)
+}
+
+// What a trace must never do to a cell, whatever the rule for choosing traces is.
+pub proof fn a_trace_does_no_harm(cell: Cell, least: Trace, scale: Scale) {
+  claim not (cell.with_trace(least).thickness > cell.thickness)
+  claim if cell.thickness >= least or cell.thickness == 0.0 {
+    identical(cell.with_trace(least), cell)
+  }
+
+  claim identical(cell.with_trace(least).variance, cell.variance)
+  claim identical(cell.with_trace(least).bounds(scale).high, cell.bounds(scale).high)
 }
 
 // A trace keeps its estimate's `high`, which shows how much ash might be there.
@@ -58,17 +82,35 @@ spec fn has_bounds(cell: Cell, scale: Scale) -> Bool {
 // The spec's rules about a cell, apart from the one below.
 pub spec fn keeps_the_rules(cell: Cell, scale: Scale, center: Point, edge: Edge) -> Bool {
   if not has_bounds(cell, scale) { return false }
-  if not edge.surrounds(center) { return cell.thickness == 0.0 and cell.variance == 0.0 }
+  if not edge.surrounds(center) {
+    return cell.basis is :beyond_edge and cell.thickness == 0.0 and cell.variance == 0.0
+  }
+
   is_amount(cell.thickness)
     and is_amount(cell.variance)
     and cell.weight_sum is some(sum)
     and sum.is_near(1.0, 1e-9)
 }
 
-// At a surveyed site, the prediction is the measurement. With no variance, so are its bounds.
+// At a surveyed site, the prediction is the measurement. With no variance and no estimate, so are
+// its bounds.
 pub spec fn honors(cell: Cell, center: Point, sites: [Site]) -> Bool {
   every site in sites {
-    if site.at == center { cell.thickness == site.thickness and cell.variance == 0.0 }
+    if site.at == center {
+      cell.basis is :measured | :beyond_edge
+        and cell.thickness == site.thickness
+        and cell.variance == 0.0
+    }
+  }
+}
+
+// Only a measurement is shown as thinner than the run's trace, and only what's thinner is a trace.
+pub spec fn keeps_the_trace(cell: Cell, least: Trace?) -> Bool {
+  limit = least else return cell.basis is not :trace(_)
+  match cell.basis {
+    :trace(estimate) => cell.thickness == 0.0 and 0.0 < estimate < limit
+    :measured => true
+    :kriged | :clipped | :beyond_edge => not (0.0 < cell.thickness < limit)
   }
 }
 
@@ -92,6 +134,8 @@ pub spec fn misses_the_ash(sites: [Site], edge: Edge) -> Bool {
 
 pub spec fn is_right(cell: Cell, scale: Scale, center: Point, sites: [Site], edge: Edge) -> Bool {
   keeps_the_rules(cell, scale, center, edge)
+    and cell.basis is not :trace(_)
+    and (cell.basis is not :clipped | :beyond_edge or cell.thickness == 0.0)
     and if survey_file.are_apart(sites) and edge.surrounds(center) { honors(cell, center, sites) }
 }
 
