@@ -58,9 +58,9 @@ should be able to reach the service.
 | `GET /surveys`, `GET /surveys/:name` | List the surveys, or show one's report again |
 | `GET /surveys/:name/file` | The original file, byte for byte |
 | `POST /surveys/:name/runs` | Starts a run |
-| `GET /surveys/:name/runs` | The runs, each with its `scale`, fits, `check`, `totals` and `status`: queued, binning, kriging, done or failed |
+| `GET /surveys/:name/runs` | The runs, each with its `scale`, any `trace`, fits, `check`, `totals` and `status`: queued, binning, kriging, done or failed |
 | `GET /surveys/:name/runs/:id` | One run, with its variogram and its edge too |
-| `GET /surveys/:name/runs/:id/grid.csv` | Each cell's `thickness`, `variance`, `weight_sum`, `basis` (kriged, clipped to zero, measured or beyond_edge), `low` and `high` |
+| `GET /surveys/:name/runs/:id/grid.csv` | Each cell's `thickness`, `variance`, `weight_sum`, `basis` (kriged, clipped to zero, measured, beyond_edge or trace), `low` and `high` |
 | `GET /surveys/:name/runs/:id/check.csv` | Each site's `line`, `x`, `y` and `thickness`, and what's `predicted` there from the others |
 | `GET /surveys/:name/runs/:id/variogram.csv` | Each bin, beside both models' values |
 | `GET /surveys/:name/fits.csv` | Each run's two fits: nugget, sill, range, error and scale |
@@ -87,6 +87,7 @@ is a polygon's corners. It may also have:
   the survey's smallest thickness above zero, or 1 if it has none. A cell's thickness is
   c × (e^z − 1), with no correction for bias, and a z below zero is clipped to zero.
 - `isopachs`: up to 20 thicknesses above zero, each greater than the one before.
+- `trace`: the least thickness to map, which is above zero and in the survey's unit.
 
 One stray site, such as `0,0` for a missing GPS fix, can stretch that default until the other pairs
 share a bin. So a run that leaves out `max_distance`, and has `bins` of three or more, fails if
@@ -106,6 +107,12 @@ that's a millimeter from a site can get a very different thickness.
 the root of its variance, turned back into thicknesses of at least zero. **They're only the model's
 90% range,** and don't allow for the model being wrong.
 
+**A trace** is a kriged cell that would be above zero but thinner than the run's `trace`. Its `basis`
+is `trace`, and its `thickness` and `low` are 0. Its `variance`, `weight_sum` and `high` are what
+they'd be without `trace`, so `high` shows how much ash might be there. **A cell that's centered on a
+site keeps its measurement,** however thin, and counts toward the totals. `trace` doesn't change the
+variogram, the fits, `offset` or the check.
+
 **The check** predicts each site from the 32 nearest others, with the grid's fit and offset, and
 ignoring the edge. `rmse` is the root mean square of predicted minus measured thickness. Of the
 sites that found ash, if any did, `within_factor_two` is the fraction predicted at from half to
@@ -114,12 +121,13 @@ between them.
 
 **The totals** are of the grid's cells. `volume` is the sum of each one's thickness times its area,
 and an isopach's `area` is that of the cells that are at least that thick. **The volume leaves out
-ash beyond the edge.** `is_partial` is true if a corner of the edge is outside the grid's cells, so
-that the totals may miss ash within the edge too.
+ash beyond the edge, and the trace cells' ash.** Nor is a trace cell in any isopach's area, even one
+that's thinner than `trace`. `is_partial` is true if a corner of the edge is outside the grid's
+cells, so that the totals may miss ash within the edge too.
 
 | Numbers | Unit |
 |-|-|
-| `thickness`, `low`, `high`, `predicted`, `rmse`, `offset` and the `isopachs` asked for | The survey's unit |
+| `thickness`, `low`, `high`, `predicted`, `rmse`, `offset`, `trace` and the `isopachs` asked for | The survey's unit |
 | `variance`, `semivariance`, the models' values, `nugget`, `sill` and `error` | Its square on the linear scale, and z squared, which has no unit, on the log scale |
 | `x`, `y`, `cell_size`, `range`, `max_distance`, `from`, `to` and `mean_distance` | Meters |
 | `area` | Square meters |
@@ -141,6 +149,8 @@ files and 200 runs. NOTES.md has the finer rules.
 - A cell that's centered on a site has exactly that site's measurement, as its thickness and as both
   bounds. No two sites of a survey share a position, and no run has a cell centered on a site that
   found ash beyond the edge.
+- In a run with a `trace`, only a measurement can be above zero and thinner than that. A trace cell
+  is zero, and its estimate was above zero and thinner. Other runs have no trace cells.
 - If a survey found ash, each new run's edge holds at least one site that found it.
 - A run that hasn't failed has just the cells that it says are done, with no hole or overlap.
 - A done run that has a check has as many predictions as its survey has sites. That each is in its
@@ -158,7 +168,11 @@ is the best one. Results that an earlier release saved aren't checked again.
   north. So every corner is within it, a point past all of the corners isn't, and a rectangle
   encloses exactly its area.
 - A kriged value below zero becomes zero and keeps its variance, and any other is only turned back
-  from its run's scale. The scale's formulas are only tested.
+  from its run's scale, before any `trace` is applied. The scale's formulas are only tested.
+- `trace` never makes a cell thicker, never changes one that's zero or at least that thick, and
+  changes no cell's `variance`, `weight_sum` or `high`. A turn that bins, fits or checks gives the
+  same result with or without it, and no turn changes a fit once it's made. That whole runs then
+  show the same fits, `offset` and check, and that a trace's `low` is 0, are only tested.
 - The check never kriges a site from one at the same position, and so never from its own row.
 - A run's totals start from nothing, and each turn adds just its own cells to them, once. That the
   totals that are shown match grid.csv to one part in a billion, even after a restart, is only
@@ -203,7 +217,8 @@ is the best one. Results that an earlier release saved aren't checked again.
   dense runs' checks.
 - That a run survives a crash, a power failure or a full disk, and gives the same map, check and
   totals.
-- That the last release's data opens, and that its unfinished runs finish.
+- That the last two releases' data opens and keeps its results, and that their unfinished runs
+  finish.
 
 The gate doesn't run the scripts in slow/, which can each take over a minute. They try the floods
 and the dense runs' checks. Run them with `slow/run.sh`.
