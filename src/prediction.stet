@@ -66,6 +66,10 @@ pub proof fn a_trace_does_no_harm(cell: Cell, least: Trace, scale: Scale) {
 
 // A trace keeps its estimate's `high`, which shows how much ash might be there.
 pub fn Cell.bounds(self, scale: Scale) -> Interval {
+  claim if @basis is :measured | :beyond_edge and @thickness >= 0.0 and @variance == 0.0 {
+    result.low == @thickness and result.high == @thickness
+  }
+
   :trace(estimate) = @basis else return scale.interval(@thickness, @variance)
   Interval { low: 0.0, high: scale.interval(estimate, @variance).high }
 }
