@@ -1,10 +1,11 @@
 # Notes
 
 ## Open question
-**Should `trace` zero a cell that's centered on a site?** The ticket zeroes every cell that's thinner
-than `trace`, but SPEC.md and rules 3 and 12 say that such a cell is the site's measurement, and the
-ticket doesn't lift them. So they win: with a `trace` of 5, the cell on a site that measured 2 stays
-`measured`, at 2, and counts toward the totals. To zero it too, those rules would have to change.
+**Should `trace` zero a cell that's centered on a site?** The ticket zeroes every cell that's
+thinner than `trace`, but SPEC.md and rules 3 and 12 say that a cell on a site is its measurement,
+and the ticket doesn't lift them. So they win: with a `trace` of 5, the cell on a site that measured
+2 stays `measured`, at 2, and counts toward the totals. To zero it too, those rules would have to
+change.
 
 ## Rules that must always hold
 1. Each cell's kriging weights add up to one, to within 1e-9.

@@ -107,11 +107,11 @@ that's a millimeter from a site can get a very different thickness.
 the root of its variance, turned back into thicknesses of at least zero. **They're only the model's
 90% range,** and don't allow for the model being wrong.
 
-**A trace** is a kriged cell that would be above zero but thinner than the run's `trace`. Its `basis`
-is `trace`, and its `thickness` and `low` are 0. Its `variance`, `weight_sum` and `high` are what
-they'd be without `trace`, so `high` shows how much ash might be there. **A cell that's centered on a
-site keeps its measurement,** however thin, and counts toward the totals. `trace` doesn't change the
-variogram, the fits, `offset` or the check.
+**A trace** is a kriged cell that would be above zero but thinner than the run's `trace`. Its
+`basis` is `trace`, and its `thickness` and `low` are 0. Its `variance`, `weight_sum` and `high` are
+what they'd be without `trace`, so `high` shows how much ash might be there. **A cell that's
+centered on a site keeps its measurement,** however thin, and counts toward the totals. `trace`
+doesn't change the variogram, the fits, `offset` or the check.
 
 **The check** predicts each site from the 32 nearest others, with the grid's fit and offset, and
 ignoring the edge. `rmse` is the root mean square of predicted minus measured thickness. Of the
@@ -172,7 +172,7 @@ is the best one. Results that an earlier release saved aren't checked again.
 - `trace` never makes a cell thicker, never changes one that's zero or at least that thick, and
   changes no cell's `variance`, `weight_sum` or `high`. A turn that bins, fits or checks gives the
   same result with or without it, and no turn changes a fit once it's made. That whole runs then
-  show the same fits, `offset` and check, and that a trace's `low` is 0, are only tested.
+  show the same fits, `offset` and check is only tested.
 - The check never kriges a site from one at the same position, and so never from its own row.
 - A run's totals start from nothing, and each turn adds just its own cells to them, once. That the
   totals that are shown match grid.csv to one part in a billion, even after a restart, is only
