@@ -55,3 +55,68 @@ misses every site with ash. The rest stay as they are, and README.md and NOTES.m
    carriage return alone is refused, with a message that blames its header.
 6. **Repeating an `idempotency-key` after its run is deleted** gets the first reply again, a 202 for
    a run that's gone.
+
+## 2027-01-07, second review, after scales, checks, totals and `trace`
+
+**Tried,** on the built server:
+- 207 drawn runs on both scales, against a separate implementation. Cells, bounds, checks and totals
+  agree to 1e-7, and a finer search found no better fit. Each was run again with a `trace`, often
+  just one cell's thickness, and differed only as README.md says.
+- Odd values of `trace`, `isopachs` and `scale`, odd files, and surveys with many equal thicknesses.
+- A stranger on each route that reads or deletes, 16 callers at once with one key or one name, 210
+  submissions against the quota, a deletion during a download, and a group that leaves while busy.
+- 16 kills and stops during three dense log runs with a `trace`, whose results didn't change. A
+  second server on the same data, data behind a link, and a journal or an upload that's cut short
+  or has a changed bit. The damage was always refused.
+- The largest run, on the log scale with a `trace` and 20 isopachs (57 s). A small run beside 100 of
+  them took under 0.1 s.
+
+### Bugs
+1. **Where sites measured the same thickness, rounding decides which cells are that thick.** An
+   isopach of that thickness loses much of its area, and a `trace` of it punches holes in the map.
+   The run says "done", with no warning.
+
+   Upload `x,y,thickness` / `0,0,1` / `100,0,1` / `0,100,1` / `100,100,1` / `30,60,1`. Run it on a
+   grid at (5, 5), with 10 columns and 10 rows of 10 m, the edge (0, 0), (100, 0), (100, 100),
+   (0, 100), and `"isopachs": [1]`. The weights add up to one, so every cell is 1 thick, and the
+   area should be 10000. The program gave 7400, with 26 cells at 0.9999999999999999 or
+   0.9999999999999998. With `"trace": 1` too, nothing should change, since the ticket says that a
+   cell that's exactly as thick as `trace` stays as it is. The program zeroed those 26 cells, and
+   the volume fell from 10000 to 7400. With 10 in place of each 1, as in another unit, the area was
+   9600 and 4 cells were zeroed, though NOTES.md says that the unit doesn't change the map. The log
+   scale does the same.
+
+   The survey needn't be flat. It's enough that a cell's 32 nearest sites agree, as they do far from
+   the vent when ash is recorded in whole millimeters. Take 20 by 20 sites, 1 km apart from (0, 0),
+   each with max(1, round(100 × e^(−d / 2 km))), where d is its distance from (0, 0). Use a grid at
+   (100, 100), with 95 columns and 95 rows of 200 m, and the sites' square as the edge. The isopach
+   0.999999999 had 324 km², and the isopach 1 had 220 km². A `trace` of 1 zeroed 2,605 more of the
+   9,025 cells than one of 0.999999999 did, and gave 12% less volume.
+
+   NOTES.md admits this for `trace`, but only "where every site measured just `trace`", and says
+   nothing of isopachs. `within_factor_two` has it too. Among 5 by 5 sites, 100 m apart, that all
+   measured 2 but for a 1 at (0, 0), that site is predicted at just twice its thickness, so the
+   fraction should be 1. The program predicted 2.000000000000001, and gave 0.96.
+
+### Claims that say less than README.md did
+README.md now says just what's proved.
+- "Only a measurement can be above zero and thinner" than `trace` is proved of any cell whose
+  `basis` is `measured`. No claim says that such a cell is on a site.
+- That `trace` never changes a cell that's at least that thick is proved of the computed thickness,
+  so it allows bug 1.
+- The claims that `trace` changes no fit or check compare two turns only if neither fails.
+- Nothing is claimed of a `weight_sum` beyond the edge.
+
+### For the owner to decide
+1. **A cell that's centered on a site escapes `trace`** (the open question in NOTES.md). That's one
+   cell here and there, unless the survey was taken on the grid. Then `trace` does nothing. With 25
+   sites on the 25 centers and a `trace` of 1, the 17 thinner cells all stayed, and the 0.1 isopach
+   had 220,000 m². With the grid a millimeter to the east, all 17 were traces, and it had 80,000.
+2. **A fit with a sill of zero gives bounds that claim certainty,** even if the survey isn't flat.
+   Upload `0,0,50` / `10,0,50` / `5000,0,10` / `0,5000,1`, and give a `max_distance` of 1000, so
+   that only the equal pair is binned. The cell at (2500, 2500) had a variance of 0, and 27.75 as
+   its thickness, `low` and `high`. Only `check` hints at it. Such a run could fail, or warn.
+3. **One line feed gets a file of carriage returns refused as `bad_header`,** though its header is
+   right. It may be in a quoted note, or at the file's very end. So is a file whose lines end in
+   CR CR LF, as Python's `csv` can write on Windows. That follows NOTES.md, and nothing is stored,
+   but the message points to the wrong thing.
