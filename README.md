@@ -149,8 +149,10 @@ files and 200 runs. NOTES.md has the finer rules.
 - A cell that's centered on a site has exactly that site's measurement, as its thickness and as both
   bounds. No two sites of a survey share a position, and no run has a cell centered on a site that
   found ash beyond the edge.
-- In a run with a `trace`, only a measurement can be above zero and thinner than that. A trace cell
-  is zero, and its estimate was above zero and thinner. Other runs have no trace cells.
+- In a run with a `trace`, only a cell marked `measured` can be above zero and thinner than that.
+  That only cells on sites get that mark is only tested.
+- A trace cell is zero, and would otherwise be above zero but thinner than `trace`. A run with no
+  `trace` has no such cells.
 - If a survey found ash, each new run's edge holds at least one site that found it.
 - A run that hasn't failed has just the cells that it says are done, with no hole or overlap.
 - A done run that has a check has as many predictions as its survey has sites. That each is in its
@@ -163,16 +165,20 @@ That those are the ones a group sent is only tested, and so is writing the resul
 proof says that a thickness between the sites or its bounds are the right estimates, or that a fit
 is the best one. Results that an earlier release saved aren't checked again.
 
-**Proved of the parts,** for every input on which they don't panic:
+**Proved of the parts,** for every input on which they don't panic. A *turn* is one short piece of a
+run's background work.
 - A point counts as within the edge just when it's on a side, or an odd number of sides pass to its
   north. So every corner is within it, a point past all of the corners isn't, and a rectangle
   encloses exactly its area.
 - A kriged value below zero becomes zero and keeps its variance, and any other is only turned back
   from its run's scale, before any `trace` is applied. The scale's formulas are only tested.
 - `trace` never makes a cell thicker, never changes one that's zero or at least that thick, and
-  changes no cell's `variance`, `weight_sum` or `high`. A turn that bins, fits or checks gives the
-  same result with or without it, and no turn changes a fit once it's made. That whole runs then
-  show the same fits, `offset` and check is only tested.
+  changes no cell's `variance`, `weight_sum` or `high`. **This goes by the thickness as computed.**
+  Where the nearby sites all measured exactly `trace`, rounding can leave a cell just below it, and
+  that cell is zeroed. An isopach's area can lose cells in the same way.
+- A turn that bins, fits or checks gives the same result with or without `trace`, unless it fails.
+  No turn changes a fit once it's made. That whole runs then show the same fits, `offset` and check
+  is only tested.
 - The check never kriges a site from one at the same position, and so never from its own row.
 - A run's totals start from nothing, and each turn adds just its own cells to them, once. That the
   totals that are shown match grid.csv to one part in a billion, even after a restart, is only
@@ -185,9 +191,9 @@ is the best one. Results that an earlier release saved aren't checked again.
   lines. Lines that end in a carriage return alone, finding where the header and each row end, and
   reading their cells and numbers, are only tested.
 - Each turn of a run moves it on by at most 500 sites or 1,000 cells, or fails it.
-- If a run's plan has the default `max_distance` and `bins` of three or more, no model is fitted to
-  fewer than three bins. That the plan says so when it should, that no other run fails for this,
-  and which line is named, are only tested.
+- If a run is saved as having the default `max_distance` and `bins` of three or more, no model is
+  fitted to fewer than three bins. It's only tested that the right runs are saved that way, that no
+  other run fails for too few bins, and that the failure names the right line.
 - A stored survey or result is read only for its own group once it has signed in, or by the
   background work. This trusts the library's sign-in and store.
 - Looking up one survey, run, edge, check or block of cells gives the same answer or refusal,
@@ -196,8 +202,9 @@ is the best one. Results that an earlier release saved aren't checked again.
 
 **Checked each time,** as the program runs:
 - A kriged cell's weights add up to one, to within **1e-9**, and its thickness and variance are
-  finite. If not, the run fails. It's proved that every saved `weight_sum` is that close to one.
-  That it's the sum of the weights used, and that ordinary surveys pass this check, is only tested.
+  finite. If not, the run fails. It's proved that every cell within the edge is saved with a
+  `weight_sum` that close to one. That it's the sum of the weights used, and that ordinary surveys
+  pass this check, is only tested.
 - Each `high` and each prediction is finite, and so are the volume and the check's total error. If
   not, the run fails.
 - A model's nugget and sill aren't negative, and its range is above zero.
@@ -208,7 +215,8 @@ is the best one. Results that an earlier release saved aren't checked again.
 - The binning, the fits and the kriging, against hand-worked cases and a textbook's example.
 - The log scale, the bounds, `rmse`, `within_factor_two` and `is_partial`, against worked cases, and
   that the check predicts a site just as it would a cell.
-- That a survey in another unit gives the same fits and the same map, in that unit.
+- That a survey in another unit gives the same fits and the same map, in that unit. Rounding at a
+  `trace` or an isopach can still differ, as above.
 - That in valid CSV whose rows all have the header's number of cells, no text inside a note becomes
   a site.
 - That valid uploads and runs are accepted, and that runs finish.
