@@ -120,3 +120,42 @@ README.md now says just what's proved.
    right. It may be in a quoted note, or at the file's very end. So is a file whose lines end in
    CR CR LF, as Python's `csv` can write on Windows. That follows NOTES.md, and nothing is stored,
    but the message points to the wrong thing.
+
+## 2027-01-07, third review, of what the second left out
+
+**Tried,** on the built server:
+- 1,485 drawn runs of small surveys, most with pits a few millimeters or meters apart. A finer
+  search found no better fit, and another unit gave the same map. 560 more of a known deposit gave
+  volumes and bounds that close in on it as sites are added.
+- 20,000 sites on a ring, on lines and in tight plots, which all took about as long as scattered
+  ones. The largest run took 93 s with an edge whose sides nearly all span the grid.
+- The quotas of 1 GiB and 1,000 surveys, with repeats once they're full. One file under several
+  names and in two groups, a name that's used again, resumed downloads, and odd paths and fields.
+- 100 finished grids of a million cells, deleted one by one, many at once, and with their group. The
+  disk was freed, and a small run meanwhile took under 1 s. So it did beside up to eight groups'
+  floods of submissions, beside floods on one and two cores, and with a memory limit of 256 MB.
+- A grid's download that meets a deletion, a stop or a kill, over HTTP/1.1 and HTTP/1.0. It was
+  either whole or a broken transfer.
+- A changed bit in the files that hold the grids, one cut short, one missing, and a missing upload.
+  None gave a wrong answer. A run whose writes failed for eight seconds gave the same results.
+
+### Bugs
+No new one. The second review's bug is still open, since the code hasn't changed.
+
+### For the owner to decide
+1. **Two far strays get past the check that catches one,** in a survey of under 30 sites. Take 5 by
+   5 sites, 1 km apart from (500000, 4170000), each with round(100 × e^(−d / 2 km)), where d is its
+   distance from that corner. With the row `0,0,0` too, a run fails and names it. Add
+   `4170000,500000,5`, whose x and y are swapped, and the run is done, with all the good pairs in
+   one bin. The range fell from 57 km to 3.6 km, and the error from 107 to 0.8. That map changed
+   little, but in 30 drawn surveys of 25 noisy pits, those two rows typically moved 14% of the cells
+   by over a quarter, and at worst 51%. With 90 pits, all 30 runs failed. This follows the rule, but
+   README.md warns only of a nearer stray.
+2. **An inch mark in a note costs its row.** `0,0,12,3" of lapilli`, under `x,y,thickness,note`, is
+   rejected for a stray quote, though the note's column is ignored. The row is reported, and that
+   follows NOTES.md, but a file that's typed by hand may have many.
+3. **A repeated `idempotency-key` gets 404 once its survey is deleted,** and not the first reply
+   that NOTES.md promises after a run is. If another file then takes the name, the repeat gets its
+   first 202 again, and no run is made. With under three sites, it gets 422 `too_few_sites`.
+4. **A group has 20 sessions at most,** where NOTES.md says "many". After 20 more logins, an idle
+   token got 401. So a script that logs in for each job signs out the rest of its group.
