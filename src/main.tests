@@ -1032,6 +1032,99 @@ test "a trace is any number above zero" with scenarios {
   })
 }
 
+// Runs the survey "may" on `count` by `count` cells. The first is centered at (`corner`, `corner`),
+// and the edge is a square from (0, 0) to (`side`, `side`).
+fn submit_in_square(
+  client: TestClient,
+  corner: Int,
+  cell_size: Int,
+  count: Int,
+  side: Int,
+  more: Str,
+) -> Reply {
+  cells = json.object()
+    .put("x", corner)
+    .put("y", corner)
+    .put("cell_size", cell_size)
+    .put("columns", count)
+    .put("rows", count)
+    .finish()
+  submit(client, "may", cells, "[[0,0],[{side},0],[{side},{side}],[0,{side}]]", more)
+}
+
+// The sites are `step` meters apart from (0, 0), row by row from the south.
+fn lattice(columns: Size, rows: Size, step: Int, thickness_at: fn(Int, Int) -> F64) -> Text {
+  var file = "x,y,thickness\n"
+  for number in 0..columns * rows {
+    (x, y) = (number % columns * step, number / columns * step)
+    file.add("{x},{y},{thickness_at(x, y)}\n")
+  }
+
+  file
+}
+
+fn even_survey(thickness: F64) -> Text {
+  "{lattice(2, 2, 100, (_, _) => thickness)}30,60,{thickness}\n"
+}
+
+test "an even layer is mapped exactly, so neither an isopach nor a trace loses any of it"
+    with scenarios {
+  with_server(() => {
+    thickness = each(1.0, 10.0, 0.3)
+    etna = group_with_survey("etna", even_survey(thickness))
+    more = each("", on_log_scale) + with_isopachs([thickness]) + each("", ",\"trace\":{thickness}")
+    run = once_it_is("done", etna, submit_in_square(etna, 5, 10, 10, 100, more))
+    expect has_totals(etna.get(run), 10_000.0, [10_000], thickness)
+    expect grid_column(etna, run, "basis").count(basis => basis == "kriged") == 100
+    for name in ["thickness", "low", "high"] {
+      expect grid_column(etna, run, name) == List.filled(100, "{thickness}")
+    }
+  })
+}
+
+test "an even layer that's a hair thinner than the trace is all trace" with scenarios {
+  with_server(() => {
+    etna = group_with_survey("etna", even_survey(1.0))
+    more = each("", on_log_scale) + `,"trace":1.000000000001`
+    run = once_it_is("done", etna, submit_in_square(etna, 5, 10, 10, 100, more))
+    expect grid_column(etna, run, "basis").count(basis => basis == "trace") == 100
+  })
+}
+
+test "far from the vent, where every pit reads 1, the isopach of 1 keeps its area" with scenarios {
+  set_time_limit(5m)
+  with_server(() => {
+    file = lattice(20, 20, 1000, (x, y) => {
+      max(1.0, (100.0 * (-F64(x).hypot(F64(y)) / 2000.0).exp()).round())
+    })
+
+    etna = group_with_survey("etna", file)
+    (scale, area, traces, volume) =
+      each(("linear", 324_160_000, 921, 849_769_177.0), ("log", 324_800_000, 905, 848_348_047.0))
+
+    more = ",\"scale\":\"{scale}\"" + with_isopachs([1.0])
+    plain = once_it_is("done", etna, submit_in_square(etna, 100, 200, 95, 19_000, more))
+    expect grid_column(etna, plain, "thickness").count(thickness => thickness == "1") == 6_492
+    expect etna.get(plain).int_at("totals.isopachs.0.area") == area
+
+    traced =
+      once_it_is("done", etna, submit_in_square(etna, 100, 200, 95, 19_000, more + `,"trace":1`))
+    expect grid_column(etna, traced, "basis").count(basis => basis == "trace") == traces
+    expect has_totals(etna.get(traced), volume, [area])
+  })
+}
+
+test "a site among others that all measured twice as much is within a factor of two"
+    with scenarios {
+  with_server(() => {
+    file = lattice(5, 5, 100, (x, y) => if (x, y) == (0, 0) { 1.0 } else { 2.0 })
+    etna = group_with_survey("etna", file)
+    run = once_it_is("done", etna, submit_in_square(etna, 50, 100, 4, 400, each("", on_log_scale)))
+    expect predictions(etna, run)[0] == "2"
+    expect etna.get(run).json_at("check.within_factor_two") == "1"
+  })
+}
+
 // Sheets hold only numbers, so the search for leaks below can't tell whose they are.
 test "a group can't download another's results, even with a survey of the same name"
     with scenarios {
