@@ -108,6 +108,11 @@ pub spec fn honors(cell: Cell, center: Point, sites: [Site]) -> Bool {
   }
 }
 
+// If the sites that it's kriged from all measured one thickness, this is exactly that.
+spec fn keeps_an_even_layer(thickness: F64, neighbors: [Site]) -> Bool {
+  if survey_file.are_even(neighbors) { every site in neighbors { thickness == site.thickness } }
+}
+
 // Only a measurement is shown as thinner than the run's trace, and only what's thinner is a trace.
 pub spec fn keeps_the_trace(cell: Cell, least: Trace?) -> Bool {
   limit = least else return cell.basis is not :trace(_)
@@ -173,6 +178,13 @@ pub fn predict(
       and every i, cell in result { is_right(cell, scale, centers[i], sites, edge) }
   }
 
+  claim if succeeds {
+    every i, cell in result {
+      cell.basis is :measured | :beyond_edge
+        or keeps_an_even_layer(cell.thickness, SiteIndex(sites).nearest(centers[i], 32))
+    }
+  }
+
   index = SiteIndex(scale.applied_to(sites))
   measurements = Map.of(sites, site => (site.at, site.thickness))
   var cells = List<Cell>()
@@ -205,6 +217,13 @@ pub fn predict_from_others(
 ) -> List<F64> {
   claim if succeeds {
     result.size == targets.size and every thickness in result { is_amount(thickness) }
+  }
+
+  claim if succeeds {
+    every i, target in targets {
+      others = SiteIndex(sites).nearest(target.at, 33).filter(site => site.at != target.at)
+      keeps_an_even_layer(result[i], others)
+    }
   }
 
   // No site is predicted from its own row.

@@ -1,4 +1,7 @@
+import sim
+import ./model { Shape }
 import ./samples { deposit, point, sites_of, square }
+import ./scale { ScaleName }
 
 const no_nugget = Model { shape: :spherical, nugget: 0.0, partial_sill: 100.0, range: 300.0 }
 
@@ -71,6 +74,48 @@ test "a site is predicted just as a cell would be, had it not been surveyed" {
     others = sites[..i] + sites[i + 1..]
     expect thickness == predict(others, scale, fitted, square(1000.0), [sites[i].at])[0].thickness
   }
+}
+
+type SiteCount = Int where 3 <= it <= 70
+type OddOnes = List<u8> where it.size <= 2
+
+// The layer is even but for a few sites, so some points have those among their nearest and some
+// don't. A thinner one gives the log scale an offset that isn't the layer's thickness.
+test "a cell or a site whose 32 nearest sites agree gets exactly their thickness" (
+  count: SiteCount,
+  seed: u8,
+  level: u8,
+  odd_ones: OddOnes,
+  name: ScaleName,
+  shape: Shape,
+  nugget: u8,
+) {
+  unit = sim.one_of([1.0, 0.1, 2.54, 1e-3, 1e-300, 3000.0])
+  var sites = deposit(count, seed).map(site => Site { ..site, thickness: unit * F64(level) })
+  for i, thickness in odd_ones { sites[i].thickness = unit * F64(thickness) }
+  scale = Scale(name, sites)
+  fitted = Model { shape, nugget: F64(nugget) / 100.0, partial_sill: 1.0, range: 600.0 }
+
+  centers = List.filled_by(16, i => point(300.0 * F64(i % 4), 300.0 * F64(i / 4)))
+  for i, cell in predict(sites, scale, fitted, square(1000.0), centers) {
+    if sites.any(site => site.at == centers[i]) { continue }
+    if agreed_near(centers[i], sites) is some(thickness) {
+      expect cell.thickness == thickness and cell.basis is :kriged
+    }
+  }
+
+  for i, predicted in predict_from_others(sites, scale, fitted, sites) {
+    if agreed_near(sites[i].at, sites[..i] + sites[i + 1..]) is some(thickness) {
+      expect predicted == thickness
+    }
+  }
+}
+
+// What the 32 nearest sites measured, if they all measured the same.
+fn agreed_near(at: Point, sites: [Site]) -> F64? {
+  by_distance = sites.sorted_by(site => site.at.distance_to(at))
+  thicknesses = by_distance.first_items(32).map(site => F64(site.thickness)).sorted()
+  if thicknesses.first() == thicknesses.last() { thicknesses.first() } else { none }
 }
 
 test "ash beyond the edge is a contradiction only at a cell's center" {

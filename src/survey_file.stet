@@ -143,6 +143,13 @@ pub spec fn are_apart(sites: [Site]) -> Bool {
   }
 }
 
+// No two sites differ in thickness.
+pub spec fn are_even(sites: [Site]) -> Bool {
+  every site in sites {
+    every other in sites { site.thickness == other.thickness }
+  }
+}
+
 // Line numbers count from 1, which is where the header begins.
 fn read_lines(lines: [Str]) -> Rows {
   claim if succeeds { accounts_for(result, lines) }
