@@ -28,6 +28,8 @@ change.
 13. The check has every site once, and never predicts a site from its own row.
 14. `trace` never makes a cell thicker, and never changes a cell that's at least that thick.
 15. `trace` changes no cell's `variance` or `high`, and no fit or check.
+16. If all the sites that a cell or a check's prediction is kriged from measured one thickness,
+    that's exactly what's predicted, before any `trace`.
 
 ## Other rules
 Groups:
@@ -91,8 +93,7 @@ Runs:
   to one, the run fails, as it does for a cell's.
 - A cell counts toward the totals with its whole area, even if the edge cuts through it.
 - A null `scale` or `isopachs` gets 400, but a null `trace` is the same as none.
-- `trace` is compared with the thickness that grid.csv would show, to its last digit. So where every
-  site measured just `trace`, a cell that's kriged a rounding error below it is a trace.
+- `trace` is compared with the thickness that grid.csv would show, to its last digit.
 - Work is shared by group, in turns that bin or check 500 sites, or krige 1,000 cells. One group's
   runs advance together.
 - A group's uploads, submissions and downloads of grids and checks are worked on one at a time, so

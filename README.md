@@ -103,6 +103,11 @@ A cell gets a site's measurement only if its center is on that site. A cell size
 millimeter, which can move centers off sites, as 33.3333 does. If the fit has a nugget, a center
 that's a millimeter from a site can get a very different thickness.
 
+A cell is kriged from the 32 nearest sites. **If they all measured the same thickness, the cell has
+exactly that thickness,** on either scale and before any `trace`. So does a prediction in the check.
+Where those sites differ, a cell that's within rounding of an isopach or a `trace` may fall on
+either side of it.
+
 **The bounds,** `low` and `high`, are a cell's value on its run's scale, minus and plus 1.645 times
 the root of its variance, turned back into thicknesses of at least zero. **They're only the model's
 90% range,** and don't allow for the model being wrong.
@@ -170,12 +175,13 @@ run's background work.
 - A point counts as within the edge just when it's on a side, or an odd number of sides pass to its
   north. So every corner is within it, a point past all of the corners isn't, and a rectangle
   encloses exactly its area.
-- A kriged value below zero becomes zero and keeps its variance, and any other is only turned back
-  from its run's scale, before any `trace` is applied. The scale's formulas are only tested.
+- If the sites that a cell or a check's prediction is kriged from all measured one thickness, that's
+  exactly what's predicted, before any `trace`. That they're the 32 nearest is only tested.
+- Where those sites differ, a kriged value below zero becomes zero and keeps its variance, and any
+  other is only turned back from its run's scale, before any `trace` is applied. The scale's
+  formulas are only tested.
 - `trace` never makes a cell thicker, never changes one that's zero or at least that thick, and
-  changes no cell's `variance`, `weight_sum` or `high`. **This goes by the thickness as computed.**
-  Where the nearby sites all measured exactly `trace`, rounding can leave a cell just below it, and
-  that cell is zeroed. An isopach's area can lose cells in the same way.
+  changes no cell's `variance`, `weight_sum` or `high`. This goes by the thickness as computed.
 - A turn that bins, fits or checks gives the same result with or without `trace`, unless it fails.
   No turn changes a fit once it's made. That whole runs then show the same fits, `offset` and check
   is only tested.
@@ -215,8 +221,8 @@ run's background work.
 - The binning, the fits and the kriging, against hand-worked cases and a textbook's example.
 - The log scale, the bounds, `rmse`, `within_factor_two` and `is_partial`, against worked cases, and
   that the check predicts a site just as it would a cell.
-- That a survey in another unit gives the same fits and the same map, in that unit. Rounding at a
-  `trace` or an isopach can still differ, as above.
+- That a survey in another unit gives the same fits and the same map, in that unit. Where a cell's
+  sites differ, rounding at a `trace` or an isopach can still differ, as above.
 - That in valid CSV whose rows all have the header's number of cells, no text inside a note becomes
   a site.
 - That valid uploads and runs are accepted, and that runs finish.

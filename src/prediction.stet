@@ -110,7 +110,9 @@ pub spec fn honors(cell: Cell, center: Point, sites: [Site]) -> Bool {
 
 // If the sites that it's kriged from all measured one thickness, this is exactly that.
 spec fn keeps_an_even_layer(thickness: F64, neighbors: [Site]) -> Bool {
-  if survey_file.are_even(neighbors) { every site in neighbors { thickness == site.thickness } }
+  if survey_file.are_even(neighbors) {
+    every site in neighbors { thickness == site.thickness }
+  }
 }
 
 // Only a measurement is shown as thinner than the run's trace, and only what's thinner is a trace.
@@ -185,7 +187,7 @@ pub fn predict(
     }
   }
 
-  index = SiteIndex(scale.applied_to(sites))
+  index = SiteIndex(sites)
   measurements = Map.of(sites, site => (site.at, site.thickness))
   var cells = List<Cell>()
   for done, center in centers {
@@ -231,14 +233,13 @@ pub fn predict_from_others(
     every other in neighbors { other.at != at }
   }
 
-  index = SiteIndex(scale.applied_to(sites))
+  index = SiteIndex(sites)
   targets.map(target => {
     others = index.nearest(target.at, neighbor_count + 1).filter(site => site.at != target.at)
     krige(others, scale, fitted, target.at).thickness
   })
 }
 
-// The neighbors have their values on the scale in place of their thicknesses.
 fn krige(neighbors: [Site], scale: Scale, fitted: Model, center: Point) -> Cell {
   claim if succeeds {
     is_amount(result.thickness)
@@ -247,9 +248,16 @@ fn krige(neighbors: [Site], scale: Scale, fitted: Model, center: Point) -> Cell 
       and sum.is_near(1.0, 1e-9)
   }
 
-  // A value below zero becomes zero, and any other is only turned back into a thickness.
-  claim if kriging.estimate(neighbors, fitted, center) returns raw {
-    expected = if raw.thickness < 0.0 { 0.0 } else { scale.thickness_of(raw.thickness) }
+  claim if succeeds and neighbors.size > 0 and survey_file.are_even(neighbors) {
+    result.basis is :kriged and keeps_an_even_layer(result.thickness, neighbors)
+  }
+
+  // Where the sites differ, a value below zero becomes zero, and any other is only turned back into
+  // a thickness. Either way, the variance is kept.
+  claim if scale.applied_to(neighbors) returns values
+      and kriging.estimate(values, fitted, center) returns raw {
+    expected = survey_file.common_thickness(neighbors)
+      else if raw.thickness < 0.0 { 0.0 } else { scale.thickness_of(raw.thickness) }
     if succeeds {
       result.thickness == expected and result.variance == raw.variance
     } else {
@@ -258,7 +266,14 @@ fn krige(neighbors: [Site], scale: Scale, fitted: Model, center: Point) -> Cell 
   }
 
   kriging.Estimate { thickness: value, variance, weight_sum } =
-    kriging.estimate(neighbors, fitted, center)
+    kriging.estimate(scale.applied_to(neighbors), fitted, center)
+
+  // The weights and the scale would give this too, but only to within rounding, and an isopach or a
+  // trace is often just this thickness.
+  if survey_file.common_thickness(neighbors) is some(thickness) {
+    return Cell { basis: :kriged, thickness, variance, weight_sum }
+  }
+
   if value < 0.0 {
     return Cell { basis: :clipped, thickness: 0.0, variance, weight_sum }
   }

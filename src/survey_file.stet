@@ -150,6 +150,17 @@ pub spec fn are_even(sites: [Site]) -> Bool {
   }
 }
 
+// Returns the thickness that every site measured, or none if they differ.
+pub fn common_thickness(sites: [Site]) -> Thickness? {
+  claim (result is not none) == (sites.size > 0 and are_even(sites))
+  claim if result is some(thickness) {
+    every site in sites { site.thickness == thickness }
+  }
+
+  first = try sites.first()
+  if sites.all(site => site.thickness == first.thickness) { first.thickness } else { none }
+}
+
 // Line numbers count from 1, which is where the header begins.
 fn read_lines(lines: [Str]) -> Rows {
   claim if succeeds { accounts_for(result, lines) }
