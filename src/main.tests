@@ -1125,6 +1125,66 @@ test "a site among others that all measured twice as much is within a factor of 
   })
 }
 
+// Only the first two sites are within 1,000 m of each other.
+const twins_and_far_sites = "x,y,thickness\n0,0,50\n10,0,50\n5000,0,10\n0,5000,1\n"
+
+fn submit_middle_cell(client: TestClient, max_distance: Int, more: Str = "") -> Reply {
+  submit_in_square(client, 2500, 100, 1, 5000, ",\"max_distance\":{max_distance}{more}")
+}
+
+const no_difference = "The binned pairs show no difference in thickness, though the survey's sites "
+  + "differ. Give a larger max_distance."
+
+test "a run fails if its sites differ but its binned pairs don't" with scenarios {
+  with_server(() => {
+    etna = group_with_survey("etna", twins_and_far_sites)
+    more = each("", on_log_scale) + each("", `,"model":"spherical"`, `,"model":"exponential"`)
+    submitted = submit_middle_cell(etna, 1000, more)
+    expect submitted.status() == 202
+    run = once_it_is("failed", etna, submitted)
+
+    kill()
+    start([])
+    expect etna.get(run).text_at("failure") == no_difference
+    expect etna.get("{run}/grid.csv").status() == 409
+  })
+}
+
+test "a larger max_distance maps those sites, and a tiny one still has no pairs" with scenarios {
+  with_server(() => {
+    etna = group_with_survey("etna", twins_and_far_sites)
+    run = once_it_is("done", etna, submit_middle_cell(etna, 6000))
+    expect are_about(sheet_at(etna, "{run}/grid.csv")[1][2..4], [15.6706, 644.3074])
+    expect etna.get(once_it_is("failed", etna, submit_middle_cell(etna, 5))).text_at("failure")
+      == "No two sites are within max_distance of each other."
+  })
+}
+
+test "too few bins is the failure, even if their pairs show no difference" with scenarios {
+  with_server(() => {
+    etna = group_with_survey("etna", "{lattice(6, 5, 1, (_, _) => 2.0)}2000,0,9\n")
+    run = once_it_is("failed", etna, submit_in_square(etna, 50, 100, 4, 400, ""))
+    expect etna.get(run).text_at("failure").starts_with("Fewer than three bins")
+  })
+}
+
+test "a survey whose sites all agree is mapped, with no variance" with scenarios {
+  with_server(() => {
+    etna = group_with_survey("etna", "x,y,thickness\n0,0,50\n10,0,50\n5000,0,50\n0,5000,50\n")
+    run = once_it_is("done", etna, submit_middle_cell(etna, 1000, each("", on_log_scale)))
+    expect sheet_at(etna, "{run}/grid.csv")[1][2..4] == ["50", "0"]
+  })
+}
+
+test "a run fails if the default max_distance leaves out the one site that differs" with scenarios {
+  with_server(() => {
+    etna = group_with_survey("etna", "{lattice(6, 5, 100, (_, _) => 2.0)}2000,0,9\n")
+    run = once_it_is("failed", etna, submit_in_square(etna, 50, 100, 4, 400, ""))
+    expect etna.get(run).text_at("failure") == no_difference
+    _ = once_it_is("done", etna, submit_in_square(etna, 50, 100, 4, 400, `,"max_distance":2500`))
+  })
+}
+
 // Sheets hold only numbers, so the search for leaks below can't tell whose they are.
 test "a group can't download another's results, even with a survey of the same name"
     with scenarios {
