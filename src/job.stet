@@ -198,6 +198,11 @@ pub fn take_turn(plan: Plan, stage: Stage, sites: [Site], edge: Edge) -> Turn {
     if result.next.analysis() is some(analysis) { analysis.bins.size >= 3 }
   }
 
+  // A sill of zero makes every cell certain, so only sites that all agree are mapped with one.
+  claim if stage is :binning(_) and result.next.analysis() is some(analysis) {
+    analysis.used.model.sill() > 0.0 or survey_file.are_even(sites)
+  }
+
   match stage {
     :binning(tally) => Turn { next: bin_more(plan, tally, sites, edge) }
     :kriging(analysis, cells_done) => krige_more(plan, analysis, cells_done, sites, edge)

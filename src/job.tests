@@ -126,6 +126,30 @@ test "any survey's map keeps the spec's rules" (rows: List<(Small, Small, u8)>, 
   }
 }
 
+// There are few thicknesses, so that the near pairs often agree.
+type Level = Int where 0 <= it <= 2
+type Reach = Int where 1 <= it <= 8
+
+test "a map is certain between its sites just if they all agree" (
+  rows: List<(Small, Small, Level)>,
+  reach: Reach,
+  shape: Shape?,
+  name: ScaleName,
+) {
+  lines = rows.map(((x, y, thickness)) => "\n{x},{y},{thickness}")
+  sites = survey_file.read("x,y,thickness{lines.join("")}").sites
+  if sites.size < min_sites { return }
+
+  cells = Grid(point(0.5, 0.5), 1, 5, 5)
+  plan = Plan { ..plan_for(sites, cells, shape, name), max_distance: F64(reach) }
+  (_, predicted) = finish(plan, sites, square(5.0))
+  all_agree = sites.all(site => site.thickness == sites[0].thickness)
+  for cell in predicted {
+    bounds = cell.bounds(plan.scale)
+    expect (cell.variance == 0.0) == all_agree and (bounds.low == bounds.high) == all_agree
+  }
+}
+
 // Only the first bin is within the spherical model's range, so many ranges fit equally well.
 test "a survey in millimeters gives the same map as in centimeters" {
   rows = [
