@@ -30,6 +30,7 @@ change.
 15. `trace` changes no cell's `variance` or `high`, and no fit or check.
 16. If all the sites that a cell or a check's prediction is kriged from measured one thickness,
     that's exactly what's predicted, before any `trace`.
+17. If my sites differ in thickness, no new run maps them with a sill of zero.
 
 ## Other rules
 Groups:
@@ -59,6 +60,11 @@ Runs:
 - A run needs three sites. It fails if no pair is within `max_distance`.
 - A small survey with no stray can also fail for too few bins, as the corners of a square do. If
   several sites are equally far from the mean position, any one of them is named.
+- The failures for no pairs and for too few bins come before the one for a sill of zero. A run also
+  gets that one if its pairs differ by so little that the sill rounds to zero, as 1e-200 and 2e-200
+  do on the linear scale.
+- A run that an earlier release fitted with a sill of zero goes on with that fit. One that it hadn't
+  fitted yet fails like a new one.
 - A run is refused, with the site's line number, when ash was measured at a cell's center beyond the
   edge. Any other site beyond the edge still informs the cells inside it.
 - `edge_misses_sites` comes after every other refusal, even that of a group's 201st run.

@@ -95,6 +95,10 @@ fewer than three bins hold pairs. Its `failure` names the line of the site that'
 sites' mean position. Check that row, or give `max_distance`. **A nearer stray isn't caught,** and
 can still spoil the fit.
 
+If the sites differ in thickness but no binned pair does, the model would have a sill of zero, and
+call every cell certain. So the run fails, and its `failure` says to give a larger `max_distance`. A
+survey whose sites all agree is mapped, with a variance of zero.
+
 If some site found ash, and every such site is beyond the edge, the run is refused with 422
 `edge_misses_sites`. That happens when the edge is in other coordinates, or is pasted in twice. A
 grid may be wholly beyond a good edge, since it may be one tile of a larger map.
@@ -200,6 +204,9 @@ run's background work.
 - If a run is saved as having the default `max_distance` and `bins` of three or more, no model is
   fitted to fewer than three bins. It's only tested that the right runs are saved that way, that no
   other run fails for too few bins, and that the failure names the right line.
+- No run is fitted with a sill of zero unless its sites all have one thickness, and such a survey
+  never fails for showing no difference. That a run whose binned pairs differ is mapped is only
+  tested.
 - A stored survey or result is read only for its own group once it has signed in, or by the
   background work. This trusts the library's sign-in and store.
 - Looking up one survey, run, edge, check or block of cells gives the same answer or refusal,

@@ -53,7 +53,13 @@ pub data Analysis {
   score: Score? = none,
 }
 
-pub type Failure = no_pairs | unsolvable | crashed | too_few_bins(farthest_line: Int) | overflow
+pub type Failure =
+  | no_pairs
+  | unsolvable
+  | crashed
+  | too_few_bins(farthest_line: Int)
+  | overflow
+  | no_difference
 
 pub fn Failure.message(self) -> Text {
   match self {
@@ -65,6 +71,9 @@ pub fn Failure.message(self) -> Text {
         + "mean position, so check that row, or give max_distance."
     :overflow =>
       "A number would overflow. The thicknesses span too many powers of ten for the log scale."
+    :no_difference =>
+      "The binned pairs show no difference in thickness, though the survey's sites differ. "
+        + "Give a larger max_distance."
   }
 }
 
@@ -153,7 +162,7 @@ pub spec fn is_a_step(turn: Turn, stage: Stage, site_count: Int, plan: Plan) -> 
   match (stage, turn.next) {
     (:binning(before), :binning(after)) =>
       before.sites_done < after.sites_done <= before.sites_done + 500
-    (:binning(before), :kriging(_, 0) | :failed(:no_pairs | :too_few_bins(_))) =>
+    (:binning(before), :kriging(_, 0) | :failed(:no_pairs | :too_few_bins(_) | :no_difference)) =>
       site_count <= before.sites_done + 500
     (:binning(_), :failed(:overflow)) => true
     (:kriging(_, _) | :checking(_, _), :failed(:unsolvable | :overflow)) => true
@@ -201,6 +210,10 @@ pub fn take_turn(plan: Plan, stage: Stage, sites: [Site], edge: Edge) -> Turn {
   // A sill of zero makes every cell certain, so only sites that all agree are mapped with one.
   claim if stage is :binning(_) and result.next.analysis() is some(analysis) {
     analysis.used.model.sill() > 0.0 or survey_file.are_even(sites)
+  }
+
+  claim if stage is :binning(_) and result.next is :failed(:no_difference) and sites.size > 0 {
+    not survey_file.are_even(sites)
   }
 
   match stage {
@@ -263,8 +276,13 @@ fn bin_more(plan: Plan, take tally: Tally, sites: [Site], edge: Edge) -> Stage {
 
   fits = Shape.all.map(shape => model.fit(shape, bins))
   allowed = fits.filter(fit => plan.shape is none or plan.shape == fit.model.shape)
+  used = model.best_shape(allowed, bins)
+  if used.model.sill() == 0.0 and survey_file.common_thickness(sites) is none {
+    return :failed(:no_difference)
+  }
+
   totals = if plan.is_assessed { Totals(plan.isopachs, plan.grid, edge) } else { none }
-  :kriging(Analysis { bins, fits, used: model.best_shape(allowed, bins), totals }, 0)
+  :kriging(Analysis { bins, fits, used, totals }, 0)
 }
 
 fn krige_more(plan: Plan, analysis: Analysis, first: Int, sites: [Site], edge: Edge) -> Turn {

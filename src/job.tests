@@ -29,6 +29,24 @@ fn finish(plan: Plan, sites: [Site], edge: Edge) -> (Stage, List<Cell>) {
   (stage, cells)
 }
 
+// Whether the sites differ though no binned pair does, in which case the run has to fail. A
+// difference that's too small to square counts as none.
+fn fails_for_no_difference(plan: Plan, sites: [Site]) -> Bool {
+  if sites.all(site => site.thickness == sites[0].thickness) { return false }
+  values = plan.scale.applied_to(sites)
+  var squares = List<F64>()
+  for i, site in values {
+    for other in values[..i] {
+      if site.at.distance_to(other.at) > plan.max_distance { continue }
+      squares.push((site.thickness - other.thickness).powi(2))
+    }
+  }
+
+  if squares.max() != 0.0 { return false }
+  expect finish(plan, sites, square(5.0)).0 == :failed(:no_difference)
+  true
+}
+
 test "the map of a noisy survey is close to the deposit that it came from" {
   sites = deposit(600)
   cells = Grid(point(50.0, 50.0), 100, 10, 10)
@@ -99,6 +117,14 @@ test "a run fails if no pair is near enough to bin" {
   expect finish(plan, sites, square(9.0)).0 == :failed(:no_pairs)
 }
 
+test "a run fails if its sites differ by too little to give a sill" {
+  (name, first, second) =
+    each((ScaleName.linear, 1e-200, 2e-200), (ScaleName.log, 1e6, 999_999.9999999999))
+  sites = sites_of([(0.0, 0.0, first), (1.0, 0.0, second), (0.0, 900.0, 1e-200)])
+  plan = Plan { ..plan_for(sites, Grid(point(0.0, 0.0), 1, 1, 1), scale: name), max_distance: 5.0 }
+  expect finish(plan, sites, square(9.0)).0 == :failed(:no_difference)
+}
+
 // Sites and cells share a small lattice, so they're often in line, tied or on top of each other.
 type Small = Int where 0 <= it <= 5
 
@@ -142,7 +168,10 @@ test "a map is certain between its sites just if they all agree" (
 
   cells = Grid(point(0.5, 0.5), 1, 5, 5)
   plan = Plan { ..plan_for(sites, cells, shape, name), max_distance: F64(reach) }
-  (_, predicted) = finish(plan, sites, square(5.0))
+  if fails_for_no_difference(plan, sites) { return }
+
+  (stage, predicted) = finish(plan, sites, square(5.0))
+  expect stage is :done(_) | :failed(:no_pairs)
   all_agree = sites.all(site => site.thickness == sites[0].thickness)
   for cell in predicted {
     bounds = cell.bounds(plan.scale)
@@ -191,6 +220,8 @@ test "neither the unit of thickness nor the order of the rows changes the fits o
   unit = sim.one_of([1e-3, 0.1, 2.54, 10.0])
   converted = sites.reversed().map(site => Site { ..site, thickness: unit * site.thickness })
   plan = Plan { ..plan_for(sites, Grid(point(0.5, 0.5), 100, 3, 3)), bin_count }
+  if fails_for_no_difference(plan, sites) and fails_for_no_difference(plan, converted) { return }
+
   (:done(first), first_map) = finish(plan, sites, square(255.0)) else panic("the run failed")
   (:done(second), second_map) = finish(plan, converted, square(255.0)) else panic("the run failed")
 
@@ -219,6 +250,8 @@ test "on either scale, a cell is between its bounds, which at a site are its mea
   if sites.size < min_sites { return }
 
   plan = plan_for(sites, Grid(point(0.0, 0.0), 1, 7, 7), scale: name)
+  if fails_for_no_difference(plan, sites) { return }
+
   (:done(_), cells) = finish(plan, sites, square(5.0)) else panic("the run failed")
   for number, cell in cells {
     bounds = cell.bounds(plan.scale)
@@ -254,6 +287,8 @@ test "a trace zeroes the thin cells between the sites, and changes nothing else"
   if sites.size < min_sites { return }
 
   plan = Plan { ..plan_for(sites, Grid(point(0.0, 0.0), 1, 7, 7), scale: name), isopachs: [unit] }
+  if fails_for_no_difference(plan, sites) { return }
+
   (:done(plain), plain_cells) = finish(plan, sites, square(5.0)) else panic("the run failed")
 
   // It's often some cell's own thickness, so that there's a tie.

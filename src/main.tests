@@ -362,7 +362,12 @@ test "the default max_distance never gives a map from too few bins, and fails no
   positions: Positions,
   bins: FewBins,
 ) with scenarios {
-  rows = positions.map(((x, y, is_far)) => "\n{Int(x) + 100_000 * Int(is_far)},{y},{x}")
+  // Each site has its own thickness, so that any pair shows a difference.
+  rows = List.filled_by(positions.size, i => {
+    (x, y, is_far) = positions[i]
+    "\n{Int(x) + 100_000 * Int(is_far)},{y},{i}"
+  })
+
   file = "x,y,thickness{rows.join("")}"
   sites = survey_file.read(file).sites
   if sites.size < 3 { return }
