@@ -135,6 +135,40 @@ test "a file's lines may end in carriage returns" with scenarios {
   })
 }
 
+test "lines may end in CR CR LF, or in CR but for a line feed at the end" with scenarios {
+  with_server(() => {
+    etna = sign_up("etna")
+    (ending, last) = each(("\r\r\n", "\r\r\n"), ("\r", "\n"), ("\r", "\r\n"))
+    file = "x,y,thickness/0,0,12//100,0,trace/0,100,6".replace("/", ending) + last
+    uploaded = upload(etna, "may", file)
+    expect uploaded.status() == 201
+    expect uploaded.json_at("sites")
+      == `[{"line":2,"x":0.000,"y":0.000,"thickness":12},`
+        + `{"line":5,"x":0.000,"y":100.000,"thickness":6}]`
+    expect uploaded.json_at("rejections") == `[{"line":4,"reason":"thickness isn't a number"}]`
+    expect etna.get("/surveys/may/file").body == file
+  })
+}
+
+test "a file whose lines end in CR may have a line feed in a note" with scenarios {
+  with_server(() => {
+    file = "x,y,thickness,note\r0,0,12,\"say\n1,1,1,x\"\r100,0,7,ok\r"
+    uploaded = upload(sign_up("etna"), "may", file)
+    expect uploaded.status() == 201 and lines_of_sites(uploaded) == [2, 4]
+    expect uploaded.int_at("sites.0.last_line") == 3 and uploaded.int_at("rejections.size") == 0
+  })
+}
+
+test "a CR alone ends no line if the header ends in a line feed" with scenarios {
+  with_server(() => {
+    file = "x,y,thickness,note\n0,0,12,a\r1,1,1,x\n100,0,7,ok\n".replace("\n", each("\n", "\r\r\n"))
+    uploaded = upload(sign_up("etna"), "may", file)
+    expect uploaded.status() == 201 and lines_of_sites(uploaded) == [3]
+    expect uploaded.json_at("rejections")
+      == `[{"line":2,"reason":"it has a stray quote or carriage return"}]`
+  })
+}
+
 test "a deleted survey is gone, and its name is free" with scenarios {
   with_server(() => {
     etna = sign_up("etna")
