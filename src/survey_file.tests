@@ -61,7 +61,7 @@ test "a file needs a header that names each column once" {
 }
 
 test "a file may have 20,000 rows" {
-  ending = each("\n", "\r\n", "\r")
+  ending = each("\n", "\r\n", "\r\r\n", "\r")
   file = "x,y,thickness" + "{ending},,".repeat(20_000)
   expect read(file + each("", ending)).rejections.size == 20_000
   expect read("{file}{ending},,") fails FileError.too_many_rows
@@ -125,7 +125,7 @@ test "valid CSV gives just the sites that were written, whatever its notes hold"
   names: Notes,
   rows: List<(Notes, u8)>,
 ) {
-  (separator, ending) = (sim.one_of([",", ";", "\t"]), sim.one_of(["\n", "\r\n"]))
+  (separator, ending) = (sim.one_of([",", ";", "\t"]), sim.one_of(["\n", "\r\n", "\r\r\n"]))
   var file = "{quoted(names.0)}|x|y|thickness|{quoted(names.1)}{ending}", sites = List<Site>()
   for x, (notes, thickness) in rows {
     line = file.count("\n") + 1
@@ -201,7 +201,47 @@ test "lines are one row just when they're valid CSV with the header's cells" (
 test "a file is read the same, whichever way its lines end" (fragments: List<Fragment>) {
   header = "x,y,thickness,{sim.one_of(["note", "\"field\nnote\""])}"
   file = "{header}\n{fragments.map(fragment => fragment.text).join("")}"
-  for ending in ["\r\n", "\r"] { expect read(file.replace("\n", ending)) == read(file) }
+  for ending in ["\r\n", "\r\r\n", "\r"] { expect read(file.replace("\n", ending)) == read(file) }
+}
+
+// A slow model, which is told how the header ends, and looks at each byte in turn.
+fn lines_by_hand(file: Str, header_ending: Str) -> List<Text> {
+  var lines = List<Text>(), line = ""
+  for at, byte in file.bytes {
+    if byte == '\r' and file[at..].trim_start_chars("\r").starts_with("\n") { continue }
+    if byte == '\n' or (byte == '\r' and header_ending == "\r") {
+      lines.push(replace(edit line, ""))
+    } else {
+      line.add(file[at..at + 1])
+    }
+  }
+
+  lines + [line]
+}
+
+test "a good header is never refused, and its ending says where the other lines end" (
+  name: List<NotePart>,
+  body: List<(Fragment, Small)>,
+) {
+  ending = sim.one_of(["\n", "\r\n", "\r\r\n", "\r\r\r\n", "\r"])
+  rest = body.map(((fragment, returns)) => {
+    fragment.text.replace("\n", sim.one_of(["\n", "\r"])) + "\r".repeat(returns)
+  })
+
+  file = "x,y,thickness,{quoted(name)}{ending}7,8,9,a{rest.join("")}"
+  lines = lines_by_hand(file, ending)
+  expect read(file) == read_lines(lines.map(line => line[..]))
+}
+
+test "valid CSV gives the same sites if its rows end in CR, whatever its notes hold" (
+  name: List<NotePart>,
+  notes: List<List<NotePart>>,
+) {
+  rows = List.filled_by(notes.size, x => "\r{x},0,1,{quoted(notes[x])}")
+  last = sim.one_of(["", "\r", "\n", "\r\n"])
+  found = read("x,y,thickness,{quoted(name)}{rows.join("")}{last}".replace("|", ","))
+  expect found.sites.map(site => site.at.x) == List.filled_by(notes.size, x => plane.Meters(x))
+  expect found.rejections.is_empty()
 }
 
 // The claims go by the decoded text. This goes by the bytes, where a broken character could swallow
