@@ -31,6 +31,7 @@ change.
 16. If all the sites that a cell or a check's prediction is kriged from measured one thickness,
     that's exactly what's predicted, before any `trace`.
 17. If my sites differ in thickness, no new run maps them with a sill of zero.
+18. Ending my lines in LF, CR LF, CR CR LF or CR gives the same sites, rejections and line numbers.
 
 ## Other rules
 Groups:
@@ -43,7 +44,9 @@ Surveys:
   again changes nothing and gets the report that was saved, and a different file gets 409.
 - Cells may be separated by commas, semicolons or tabs, and column names may be in any case and
   order. Numbers have a decimal point, and not a comma.
-- A line ends in LF or CR LF. In a file with no line feed at all, a carriage return ends one.
+- A line feed ends a line, along with any carriage returns just before it. A carriage return alone
+  ends one too, even in a note, if the header ends in one or the file has no line feed. The header
+  ends at its first line break outside quotes.
 - The header begins on line 1. A line that has only white space, in any script, is blank, and isn't
   a row. Every line is numbered, and each after the first counts toward the 20,000, even if it's
   blank, or is part of a note or of the header.

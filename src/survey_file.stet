@@ -50,30 +50,58 @@ pub fn read(bytes: [u8]) -> Rows {
   claim if succeeds { are_apart(result.sites) }
 
   // No bad row can get the whole file refused.
-  claim if bytes.count(byte => byte == line_ending(bytes)) <= 20_000 {
+  claim if decode(bytes).bytes.count(byte => byte == '\n') <= 20_000 {
     if begins_with_header(decode(bytes).lines()) { succeeds }
   }
 
   // A last line ending doesn't start a row.
-  ending = line_ending(bytes)
-  line_endings = bytes.count(byte => byte == ending) - Int(bytes.last() == ending)
-  if line_endings > max_rows { fail FileError.too_many_rows }
-
   text = decode(bytes)
+  line_endings = text.bytes.count(byte => byte == '\n') - Int(text.ends_with("\n"))
+  if line_endings > max_rows { fail FileError.too_many_rows }
   read_lines(text.lines())
 }
 
-fn line_ending(bytes: [u8]) -> u8 {
-  if bytes.has('\n') { '\n' } else { '\r' }
-}
-
-// Returns the file as text whose lines end in line feeds.
+// Returns the file as text whose lines end in LF or CR LF.
 pub fn decode(bytes: [u8]) -> Text {
-  claim if bytes.has('\n') { result == bytes.utf8_lossy() }
+  claim if not lone_returns_end_lines(bytes) and not bytes.contains("\r\r\n") {
+    result == bytes.utf8_lossy()
+  }
 
   // The columns that matter are ASCII, so a site's name may be in any encoding that extends it.
   text = bytes.utf8_lossy()
-  if line_ending(bytes) == '\r' { text.replace("\r", "\n") } else { text }
+  if lone_returns_end_lines(bytes) {
+    return without_returns_before_feeds(text).replace("\r", "\n")
+  }
+
+  if bytes.contains("\r\r\n") { without_returns_before_feeds(text) } else { text }
+}
+
+// A carriage return alone ends lines if it ends the header, or if the file has no line feed. The
+// header ends at the first line break that's outside quotes.
+fn lone_returns_end_lines(bytes: [u8]) -> Bool {
+  claim if result and bytes.has('\n') {
+    any at in 0..bytes.size { bytes[at] == '\r' and bytes.get(at + 1) != '\n' }
+  }
+
+  var is_quoted = false
+  for at, byte in bytes {
+    if byte == '"' { is_quoted = not is_quoted }
+    if byte is '\r' | '\n' and not is_quoted { return bytes.get(bytes.skip(at, "\r")) != '\n' }
+  }
+
+  not bytes.has('\n')
+}
+
+fn without_returns_before_feeds(text: Str) -> Text {
+  (ended, last) = text.cut_last('\n')
+  rest = last else return text
+  var plain = ""
+  for line in ended.split('\n') {
+    plain.add(line.trim_end_chars("\r"))
+    plain.push('\n')
+  }
+
+  plain + rest
 }
 
 spec fn begins_with_header(lines: [Str]) -> Bool {
