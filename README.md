@@ -239,7 +239,7 @@ run's background work.
   dense runs' checks.
 - That a run survives a crash, a power failure or a full disk, and gives the same map, check and
   totals.
-- That the last two releases' data opens and keeps its results, and that their unfinished runs
+- That the last three releases' data opens and keeps its results, and that their unfinished runs
   finish.
 
 The gate doesn't run the scripts in slow/, which can each take over a minute. They try the floods
