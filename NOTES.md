@@ -1,12 +1,5 @@
 # Notes
 
-## Open question
-**Should `trace` zero a cell that's centered on a site?** The ticket zeroes every cell that's
-thinner than `trace`, but SPEC.md and rules 3 and 12 say that a cell on a site is its measurement,
-and the ticket doesn't lift them. So they win: with a `trace` of 5, the cell on a site that measured
-2 stays `measured`, at 2, and counts toward the totals. To zero it too, those rules would have to
-change.
-
 ## Rules that must always hold
 1. Each cell's kriging weights add up to one, to within 1e-9.
 2. No predicted thickness or variance is negative or infinite, and every cell beyond the deposit's
@@ -31,12 +24,13 @@ change.
 16. If all the sites that a cell or a check's prediction is kriged from measured one thickness,
     that's exactly what's predicted, before any `trace`.
 17. If my sites differ in thickness, no new run maps them with a sill of zero.
-18. Ending my lines in LF, CR LF, CR CR LF or CR gives the same sites, rejections and line numbers.
+18. Ending my lines in LF, CR LF, CR CR LF or CR gives the same sites, rejections and line
+    numbers.
 
 ## Other rules
 Groups:
-- A group is one account, which may be logged in many times. It shares nothing with other groups,
-  and compares only its own fits.
+- A group is one account. It shares nothing with other groups, and compares only its own fits.
+- A group has 20 sessions at most. A further login ends the one that was used least recently.
 - Sign-up is open to anyone who can reach the service.
 
 Surveys:
@@ -72,7 +66,8 @@ Runs:
   edge. Any other site beyond the edge still informs the cells inside it.
 - `edge_misses_sites` comes after every other refusal, even that of a group's 201st run.
 - A repeated submission makes a second run, unless it repeats an `idempotency-key` header. Then it
-  gets its first reply, even after the run is deleted.
+  gets its first reply, even after the run is deleted, though it may be refused once the survey is.
+  A key is remembered for 24 hours, and after that a repeat makes a new run.
 - Bins have equal widths, and empty ones are left out. A pair on the border of two goes in the
   farther one, and a pair at `max_distance` goes in the last.
 - Fits are by least squares, with each bin weighted by its pairs over the square of its middle

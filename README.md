@@ -76,6 +76,9 @@ rejection, whose `line` is its first, and which also has a `last_line`. **Two di
 join rows** in this way, making the rows between them part of a note. `last_line` shows where that
 has happened.
 
+**An inch mark in an unquoted note costs its row,** which is rejected for a stray quote. Put the
+note in quotes and double the mark, as in `0,0,12,"3"" of lapilli"`.
+
 **A run** has a `grid`, whose `x` and `y` are the center of its southwest cell, and an `edge`, which
 is a polygon's corners. It may also have:
 - `model`: `"spherical"` or `"exponential"`. By default it uses the one with the smaller error.
@@ -92,8 +95,8 @@ is a polygon's corners. It may also have:
 One stray site, such as `0,0` for a missing GPS fix, can stretch that default until the other pairs
 share a bin. So a run that leaves out `max_distance`, and has `bins` of three or more, fails if
 fewer than three bins hold pairs. Its `failure` names the line of the site that's farthest from the
-sites' mean position. Check that row, or give `max_distance`. **A nearer stray isn't caught,** and
-can still spoil the fit.
+sites' mean position. Check that row, or give `max_distance`. **A nearer stray isn't caught, and
+two or more far ones can get past this check.** Either can still spoil the fit.
 
 If the sites differ in thickness but no binned pair does, the model would have a sill of zero, and
 call every cell certain. So the run fails, and its `failure` says to give a larger `max_distance`. A
@@ -119,8 +122,9 @@ the root of its variance, turned back into thicknesses of at least zero. **They'
 **A trace** is a kriged cell that would be above zero but thinner than the run's `trace`. Its
 `basis` is `trace`, and its `thickness` and `low` are 0. Its `variance`, `weight_sum` and `high` are
 what they'd be without `trace`, so `high` shows how much ash might be there. **A cell that's
-centered on a site keeps its measurement,** however thin, and counts toward the totals. `trace`
-doesn't change the variogram, the fits, `offset` or the check.
+centered on a site keeps its measurement,** however thin, and counts toward the totals. So `trace`
+does nothing for a survey that was taken on every center. It doesn't change the variogram, the fits,
+`offset` or the check.
 
 **The check** predicts each site from the 32 nearest others, with the grid's fit and offset, and
 ignoring the edge. `rmse` is the root mean square of predicted minus measured thickness. Of the
@@ -147,7 +151,7 @@ A run in which any number would overflow fails, and says so. A run that was subm
 were scales is linear. It has bounds, but no `check` or `totals`, and its check.csv gets 409.
 
 A survey may have 8 MiB and 20,000 lines after its first, a grid 1,000,000 cells, and an edge 10,000
-corners. A run at all of those limits takes about a minute. A group may keep 1,000 surveys, 1 GiB of
+corners. A run at all of those limits takes a minute or two. A group may keep 1,000 surveys, 1 GiB of
 files and 200 runs. NOTES.md has the finer rules.
 
 ## What's proved, and what's only tested

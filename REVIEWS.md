@@ -72,6 +72,7 @@ misses every site with ash. The rest stay as they are, and README.md and NOTES.m
   them took under 0.1 s.
 
 ### Bugs
+This is fixed now. A run from before the fix keeps its results, so submit it again to get new ones.
 1. **Where sites measured the same thickness, rounding decides which cells are that thick.** An
    isopach of that thickness loses much of its area, and a `trace` of it punches holes in the map.
    The run says "done", with no warning.
@@ -108,6 +109,7 @@ README.md now says just what's proved.
 - Nothing is claimed of a `weight_sum` beyond the edge.
 
 ### For the owner to decide
+These have since been decided. 2 and 3 are fixed, and 1 stays as it is.
 1. **A cell that's centered on a site escapes `trace`** (the open question in NOTES.md). That's one
    cell here and there, unless the survey was taken on the grid. Then `trace` does nothing. With 25
    sites on the 25 centers and a `trace` of 1, the 17 thinner cells all stayed, and the 0.1 isopach
@@ -140,9 +142,10 @@ README.md now says just what's proved.
   None gave a wrong answer. A run whose writes failed for eight seconds gave the same results.
 
 ### Bugs
-No new one. The second review's bug is still open, since the code hasn't changed.
+No new one. The second review's bug was still open, and has since been fixed.
 
 ### For the owner to decide
+These have since been decided. All stay as they are, and README.md and NOTES.md have the rules.
 1. **Two far strays get past the check that catches one,** in a survey of under 30 sites. Take 5 by
    5 sites, 1 km apart from (500000, 4170000), each with round(100 × e^(−d / 2 km)), where d is its
    distance from that corner. With the row `0,0,0` too, a run fails and names it. Add

@@ -252,6 +252,26 @@ test "a repeated key gets its first reply, even after the run is deleted" with s
   })
 }
 
+test "a key is remembered for a day, but a repeat is refused once its survey is deleted"
+    with scenarios {
+  with_server(() => {
+    etna = group_with_survey("etna")
+    once = etna.with_header("idempotency-key", "k")
+    first = submit(once, "may")
+    wait(day - 1m)
+    expect submit(once, "may").body == first.body
+    wait(2m)
+    second = submit(once, "may")
+    expect second.status() == 202 and second.text_at("id") != first.text_at("id")
+
+    for run in [first, second] {
+      expect etna.delete("/surveys/may/runs/{run.text_at("id")}").status() == 204
+    }
+
+    expect etna.delete("/surveys/may").status() == 204 and submit(once, "may").status() == 404
+  })
+}
+
 test "a run that can't be done is refused, with the reason" with scenarios {
   with_server(() => {
     etna = group_with_survey("etna")
@@ -1321,6 +1341,19 @@ test "nobody else can tell that a group has a run" with scenarios {
       "/surveys/may/fits.csv",
     ])
     _ = hekla.delete("/surveys/may")
+  })
+}
+
+test "a group's 21st session ends the one that was used least recently" with scenarios {
+  with_server(() => {
+    var sessions: List<TestClient> = [sign_up("etna")]
+    for _ in 0..20 {
+      wait(10m)
+      sessions.push(log_in("etna"))
+    }
+
+    expect sessions[0].get("/surveys").status() == 401
+    expect sessions[1..].all(session => session.get("/surveys").status() == 200)
   })
 }
 

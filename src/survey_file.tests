@@ -144,6 +144,17 @@ test "two ditto marks join their rows, which last_line shows" {
   expect report(rows) == ["4: it has a stray quote or carriage return"]
 }
 
+test "an inch mark costs its row, unless its note is quoted" {
+  rows = read("""
+    x,y,thickness,note
+    0,0,12,3" of lapilli
+    1,0,12,"3"" of lapilli"
+    """)
+
+  expect rows.sites.map(site => site.line) == [3]
+  expect report(rows) == ["2: it has a stray quote or carriage return"]
+}
+
 test "a header whose quote isn't closed as valid CSV is bad" {
   expect read("x,y,thickness,\"note\n{each("1,2,3,a", "1,2,3,\"a")}") fails FileError.bad_header
 }
