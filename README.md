@@ -202,8 +202,8 @@ run's background work.
   only if they're read as CSV with the header's number of cells.
 - A row is rejected only if its lines couldn't be read, or an earlier site has its position, and a
   bad row never gets the whole file refused. Both rules about rows trust the library to split the
-  lines. Files with a carriage return that isn't part of a plain CR LF, finding where the header and
-  each row end, and reading their cells and numbers, are only tested.
+  lines. Carriage returns other than the one in a plain CR LF, finding where the header and each row
+  end, and reading their cells and numbers, are only tested.
 - Each turn of a run moves it on by at most 500 sites or 1,000 cells, or fails it.
 - If a run is saved as having the default `max_distance` and `bins` of three or more, no model is
   fitted to fewer than three bins. It's only tested that the right runs are saved that way, that no
@@ -236,7 +236,8 @@ run's background work.
   sites differ, rounding at a `trace` or an isopach can still differ, as above.
 - That in valid CSV whose rows all have the header's number of cells, no text inside a note becomes
   a site.
-- That lines which end in LF, CR LF, CR CR LF or CR give the same sites, rejections and line numbers.
+- That lines which end in LF, CR LF, CR CR LF or CR give the same sites, rejections and line
+  numbers.
 - That valid uploads and runs are accepted, and that runs finish.
 - That a small group's run doesn't wait for large groups' big grids or dense surveys. On the built
   server, it also doesn't wait for one group's flood of submissions or of grid downloads, or for
