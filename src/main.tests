@@ -5,190 +5,18 @@ import tasks
 import server/access_test { Customer }
 import server/request_search
 import server/scenarios {
-  Reply, TestClient, anonymous, as_user, becomes_true, checkpoint, count_writes_containing, day,
-  kill, power_loss, set_disk_fault, start, stored_rows, wait,
+  Reply, TestClient, anonymous, becomes_true, checkpoint, count_writes_containing, day, kill,
+  power_loss, set_disk_fault, start, stored_rows, wait,
 }
 import server/two_worlds
 import ./grid { Grid }
 import ./job { Plan }
 import ./prediction
 import ./samples { point, square }
+import ./scenes/helpers/api { group_with_survey, log_in, sign_up, small_survey, upload }
 import ./survey_file
 
-fn with_server(scenario: fn()) { scenarios.run(main, scenario) }
-
-fn sign_up(name: Str) -> TestClient {
-  as_user(name).with_login(anonymous().post("/join", "name={name}&password={name}+password", :form))
-}
-
-fn log_in(name: Str) -> TestClient {
-  as_user(name)
-    .with_login(anonymous().post("/login", "name={name}&password={name}+password", :form))
-}
-
-const small_survey = "x,y,thickness\n0,0,12\n100,0,7.5\n0,100,6\n100,100,2\n200,200,0\n"
-
-fn upload(client: TestClient, name: Str, file: Str = small_survey) -> Reply {
-  client.put("/surveys/{name}", file, :text)
-}
-
-test "a survey is saved once under its name, and survives a crash" with scenarios {
-  with_server(() => {
-    etna = sign_up("etna")
-    expect upload(etna, "may").status() == 201
-    expect upload(etna, "may.csv").text_at("error") == "bad_name"
-
-    kill()
-    start([])
-    expect upload(etna, "may").status() == 200
-    expect upload(etna, "may", "{small_survey}5,5,5\n").text_at("error") == "name_taken"
-    expect etna.get("/surveys/may/file").body == small_survey
-    expect sign_up("hekla").get("/surveys/may/file").status() == 404
-  })
-}
-
-test "an upload reports what became of each row" with scenarios {
-  with_server(() => {
-    etna = sign_up("etna")
-    uploaded = upload(etna, "may", "x,y,thickness\n1.5,2,3\n4,5,-6\n")
-    expect uploaded.json_at("sites") == `[{"line":2,"x":1.500,"y":2.000,"thickness":3}]`
-    expect uploaded.json_at("rejections") == `[{"line":3,"reason":"thickness is negative"}]`
-    expect etna.get("/surveys/may").body == uploaded.body
-
-    expect upload(etna, "june", "1,2,3").text_at("error") == "bad_header"
-    expect etna.get("/surveys").json_at("surveys") == "[{uploaded.json_at("survey")}]"
-  })
-}
-
-fn lines_of_sites(report: Reply) -> List<Int> {
-  List.filled_by(report.int_at("sites.size"), i => report.int_at("sites.{i}.line"))
-}
-
-const survey_with_notes = """
-  x,y,thickness,note
-  7,8,9,"say
-  1,1,1,x
-  end"
-  7,8,5,again
-  3,4,trace,"a
-
-  b"
-  5,6,7,ok
-  """
-
-test "a row whose note spans lines is one site or one rejection" with scenarios {
-  with_server(() => {
-    etna = sign_up("etna")
-    uploaded = upload(etna, "may", survey_with_notes.replace("\n", each("\n", "\r\n")))
-    expect uploaded.json_at("sites")
-      == `[{"line":2,"last_line":4,"x":7.000,"y":8.000,"thickness":9},`
-        + `{"line":9,"x":5.000,"y":6.000,"thickness":7}]`
-    expect uploaded.json_at("rejections")
-      == `[{"line":5,"reason":"it has the same position as line 2"},`
-        + `{"line":6,"last_line":8,"reason":"thickness isn't a number"}]`
-
-    kill()
-    start([])
-    expect etna.get("/surveys/may").body == uploaded.body
-  })
-}
-
-test "a note that isn't closed costs only its own line" with scenarios {
-  with_server(() => {
-    file = """
-      x,y,thickness,note
-      0,0,12,"open
-      100,0,7.5,b
-      0,100,6,"c"
-      5,5,1,"never closed
-      6,6,2,d
-      """
-
-    uploaded = upload(sign_up("etna"), "may", file)
-    expect lines_of_sites(uploaded) == [3, 4, 6] and not uploaded.contains("last_line")
-    expect uploaded.json_at("rejections")
-      == `[{"line":2,"reason":"it has a stray quote or carriage return"},`
-        + `{"line":5,"reason":"it has a stray quote or carriage return"}]`
-  })
-}
-
-test "the name of a column of notes may span lines" with scenarios {
-  with_server(() => {
-    uploaded = upload(sign_up("etna"), "may", "x,y,thickness,\"field\nnote\"\n1,2,3,a\n")
-    expect uploaded.status() == 201
-    expect lines_of_sites(uploaded) == [3] and uploaded.int_at("rejections.size") == 0
-  })
-}
-
-test "a file's lines may end in carriage returns" with scenarios {
-  with_server(() => {
-    etna = sign_up("etna")
-    file = "x,y,thickness\r0,0,12\r100,0,7.5\r\r0,100,6\r"
-    uploaded = upload(etna, "may", file)
-    expect uploaded.status() == 201 and lines_of_sites(uploaded) == [2, 3, 5]
-    expect etna.get("/surveys/may/file").body == file
-
-    too_long = "x,y,thickness\r{"1,2,3\r".repeat(20_001)}"
-    refused = upload(etna, "june", too_long)
-    expect refused.status() == 422 and refused.text_at("error") == "too_many_rows"
-    expect refused.body == upload(etna, "june", too_long.replace("\r", "\n")).body
-  })
-}
-
-test "lines may end in CR CR LF, or in CR but for a line feed at the end" with scenarios {
-  with_server(() => {
-    etna = sign_up("etna")
-    (ending, last) = each(("\r\r\n", "\r\r\n"), ("\r", "\n"), ("\r", "\r\n"))
-    file = "x,y,thickness/0,0,12//100,0,trace/0,100,6".replace("/", ending) + last
-    uploaded = upload(etna, "may", file)
-    expect uploaded.status() == 201
-    expect uploaded.json_at("sites")
-      == `[{"line":2,"x":0.000,"y":0.000,"thickness":12},`
-        + `{"line":5,"x":0.000,"y":100.000,"thickness":6}]`
-    expect uploaded.json_at("rejections") == `[{"line":4,"reason":"thickness isn't a number"}]`
-    expect etna.get("/surveys/may/file").body == file
-  })
-}
-
-test "a file whose lines end in CR may have a line feed in a note" with scenarios {
-  with_server(() => {
-    file = "x,y,thickness,note\r0,0,12,\"say\n1,1,1,x\"\r100,0,7,ok\r"
-    uploaded = upload(sign_up("etna"), "may", file)
-    expect uploaded.status() == 201 and lines_of_sites(uploaded) == [2, 4]
-    expect uploaded.int_at("sites.0.last_line") == 3 and uploaded.int_at("rejections.size") == 0
-  })
-}
-
-test "a CR alone ends no line if the header ends in a line feed" with scenarios {
-  with_server(() => {
-    file = "x,y,thickness,note\n0,0,12,a\r1,1,1,x\n100,0,7,ok\n".replace("\n", each("\n", "\r\r\n"))
-    uploaded = upload(sign_up("etna"), "may", file)
-    expect uploaded.status() == 201 and lines_of_sites(uploaded) == [3]
-    expect uploaded.json_at("rejections")
-      == `[{"line":2,"reason":"it has a stray quote or carriage return"}]`
-  })
-}
-
-test "a deleted survey is gone, and its name is free" with scenarios {
-  with_server(() => {
-    etna = sign_up("etna")
-    expect upload(etna, "may").status() == 201
-    expect etna.delete("/surveys/may").status() == 204
-    expect ["/surveys/may", "/surveys/may/file"].all(path => etna.get(path).status() == 404)
-    expect upload(etna, "may", "x,y,thickness").status() == 201
-  })
-}
-
-test "when two files race for one name, only one is saved" with scenarios {
-  with_server(() => {
-    etna = sign_up("etna")
-    statuses = simulate(only: [], () => {
-      tasks.map_index(2, i => upload(etna, "may", "{small_survey}5,5,{i}\n").status())
-    })
-
-    expect statuses.has(201) and statuses.has(409)
-  })
-}
+pub fn with_server(scenario: fn()) { scenarios.run(main, scenario) }
 
 const small_grid = `{"x":0,"y":0,"cell_size":50,"columns":5,"rows":4}`
 const square_edge = "[[0,0],[150,0],[150,150],[0,150]]"
@@ -213,12 +41,6 @@ fn submit(
   more: Str = "",
 ) -> Reply {
   client.post("/surveys/{survey}/runs", "\{\"grid\":{cells},\"edge\":{edge}{more}}")
-}
-
-fn group_with_survey(name: Str, file: Str = small_survey) -> TestClient {
-  client = sign_up(name)
-  expect upload(client, "may", file).status() == 201
-  client
 }
 
 test "a run is saved with its survey, which can't be deleted before it" with scenarios {
@@ -1341,27 +1163,5 @@ test "nobody else can tell that a group has a run" with scenarios {
       "/surveys/may/fits.csv",
     ])
     _ = hekla.delete("/surveys/may")
-  })
-}
-
-test "a group's 21st session ends the one that was used least recently" with scenarios {
-  with_server(() => {
-    var sessions: List<TestClient> = [sign_up("etna")]
-    for _ in 0..20 {
-      wait(10m)
-      sessions.push(log_in("etna"))
-    }
-
-    expect sessions[0].get("/surveys").status() == 401
-    expect sessions[1..].all(session => session.get("/surveys").status() == 200)
-  })
-}
-
-test "an old session needs the password to delete the account" with scenarios {
-  with_server(() => {
-    etna = sign_up("etna")
-    wait(day)
-    expect etna.delete("/me").status() == 403
-    expect etna.call("DELETE", "/me", `{"password":"etna password"}`).status() == 204
   })
 }
