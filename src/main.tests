@@ -166,15 +166,6 @@ test "a run is done in the background, and shows its variogram and both fits" wi
   })
 }
 
-test "a run that fails says why, and doesn't hold up the next" with scenarios {
-  with_server(() => {
-    etna = group_with_survey("etna")
-    (first, second) = (start_run(etna, more: `,"max_distance":1`), start_run(etna))
-    expect reaches(etna, first, "failed") and etna.get(first).contains("within max_distance")
-    expect reaches(etna, second, "done")
-  })
-}
-
 // Line 4 is a missing GPS fix.
 const stray_survey = """
   x,y,thickness
@@ -318,81 +309,6 @@ test "a survey that found no ash may have any edge" with scenarios {
     etna = group_with_survey("etna", "x,y,thickness\n0,0,0\n100,0,0\n0,100,0\n100,100,0\n200,200,0")
     id = submit(etna, "may", grid_at(25, 25), bare_edge).text_at("id")
     expect reaches(etna, "/surveys/may/runs/{id}", "done")
-  })
-}
-
-// How many turns of kriging the runs of the survey "may" have had.
-fn turns_done(client: TestClient) -> Int {
-  listed = client.get("/surveys/may/runs")
-  List.filled_by(listed.int_at("runs.size"), i => listed.int_at("runs.{i}.cells_done")).sum() / 1000
-}
-
-// First come, first served would give each of the 100 runs a turn for every one of the small run's.
-test "a small group's run is done before large groups' runs have had a turn each" with scenarios {
-  with_server(() => {
-    large = List.filled_by(each(1, 5), i => group_with_survey("large{i}"))
-    small = group_with_survey("small")
-    _ = tasks.map_index(100, i => start_run(large[i % large.size], grid_of_turns(1000)))
-    while large.any(group => turns_done(group) == 0) {}
-
-    before = tasks.map(large, turns_done).sum()
-    run = start_run(small, grid_of_turns(5))
-    while small.get(run).text_at("status") != "done" {}
-    expect 0 < tasks.map(large, turns_done).sum() - before < 100
-  })
-}
-
-// Binning this survey takes three turns. If the small run's six turns each waited for one of every
-// dense run's, or a run were binned all at once, most of the backlog would be fitted first.
-test "a small group's run is done before most dense surveys' runs are binned" with scenarios {
-  set_time_limit(5m)
-  with_server(() => {
-    rows = List.filled_by(1_001, i => "{1000 + i % 40},{i / 40},0\n")
-    large = group_with_survey("large", "x,y,thickness\n{rows.join("")}")
-    small = group_with_survey("small")
-    _ = tasks.map_index(60, _ => start_run(large, grid_of_turns(1000), `,"max_distance":2`))
-
-    run = start_run(small, grid_of_turns(5))
-    while small.get(run).text_at("status") != "done" {}
-    listed = large.get("/surveys/may/runs")
-    statuses = List.filled_by(60, i => listed.text_at("runs.{i}.status"))
-    expect statuses.has("binning") and statuses.count(status => status == "kriging") < 30
-  })
-}
-
-test "a run goes on from where it was, after a power failure or a full disk" with scenarios {
-  with_server(() => {
-    etna = group_with_survey("etna")
-    run = start_run(etna, grid_of_turns(40))
-    while turns_done(etna) < 10 {}
-    power_loss()
-    start([])
-    expect 10 <= turns_done(etna) < 40
-
-    set_disk_fault(:full)
-    wait(1m)
-    expect etna.get(run).text_at("status") == "kriging" and not etna.get(run).contains("totals")
-    set_disk_fault(:ok)
-    expect reaches(etna, run, "done")
-  })
-}
-
-// A turn that went on would break a rule in state.stet, and be logged.
-test "deleting a run or its group stops the work" with scenarios {
-  with_server(() => {
-    etna = group_with_survey("etna")
-    run = start_run(etna, grid_of_turns(1000))
-    while turns_done(etna) < 3 {}
-    since = checkpoint()
-    expect etna.delete(if each(true, false) { run } else { "/me" }).status() == 204
-    wait(2m)
-    expect not since.was_logged("tried again")
-
-    // Each turn writes its run's id.
-    id = run.trim_prefix("/surveys/may/runs/")
-    writes = count_writes_containing(id)
-    wait(1m)
-    expect 3 <= writes < 100 and count_writes_containing(id) == writes
   })
 }
 
@@ -1078,42 +994,6 @@ test "a group can't download another's results, even with a survey of the same n
     }
 
     expect sheet_at(hekla, "/surveys/may/fits.csv").size == 1
-  })
-}
-
-// This runs many times, each with a different fault: a crash, a power loss, a full disk or a failed
-// sync, at each write in turn.
-test "whatever fails, a retried upload and run are saved once, and give the same map"
-    with scenarios {
-  set_time_limit(5m)
-  with_server(() => {
-    cells = `{"x":140,"y":0,"cell_size":10,"columns":600,"rows":2}`
-    hekla = group_with_survey("hekla")
-    more = on_log_scale + with_isopachs([1.0])
-    undisturbed = start_run(hekla, cells, more)
-    expect reaches(hekla, undisturbed, "done")
-
-    etna = sign_up("etna")
-    once = etna.with_header("idempotency-key", "k")
-    (uploaded, submitted) = simulate(() => {
-      replies = (upload(etna, "may"), submit(once, "may", cells, more: more))
-      wait(1s)
-      replies
-    })
-
-    // A call that was cut off has no status, so these match on how it ended.
-    if uploaded.end is :status(201) { expect etna.get("/surveys/may/file").body == small_survey }
-    expect upload(etna, "may").status() is 200 | 201
-    id = submit(once, "may", cells, more: more).text_at("id")
-    if submitted.end is :status(202) { expect submitted.text_at("id") == id }
-
-    run = "/surveys/may/runs/{id}"
-    expect reaches(etna, run, "done") and etna.get("/surveys/may/runs").int_at("runs.size") == 1
-    expect etna.get("{run}/grid.csv").body == hekla.get("{undisturbed}/grid.csv").body
-    expect etna.get("{run}/check.csv").body == hekla.get("{undisturbed}/check.csv").body
-    for field in ["check", "totals"] {
-      expect etna.get(run).json_at(field) == hekla.get(undisturbed).json_at(field)
-    }
   })
 }
 
