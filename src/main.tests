@@ -9,9 +9,6 @@ import server/scenarios {
   power_loss, set_disk_fault, start, stored_rows, wait,
 }
 import server/two_worlds
-import ./grid { Grid }
-import ./job { Plan }
-import ./prediction
 import ./samples { point, square }
 import ./scenes/helpers/api { group_with_survey, log_in, sign_up, small_survey, upload }
 import ./survey_file
@@ -316,109 +313,6 @@ fn sheet_at(client: TestClient, path: Str) -> List<List<Text>> {
   reply = client.get(path)
   expect reply.status() == 200 and reply.header("content-disposition").starts_with("attachment")
   csv.rows(reply.body, ',')
-}
-
-test "the grid's sheet has every cell, and keeps the spec's rules" with scenarios {
-  with_server(() => {
-    etna = group_with_survey("etna")
-    run = start_run(etna, `{"x":-10,"y":-10,"cell_size":5,"columns":45,"rows":50}`)
-    expect etna.get("{run}/grid.csv").text_at("error") == "not_ready"
-    expect reaches(etna, run, "done")
-
-    sheet = sheet_at(etna, "{run}/grid.csv")
-    expect sheet[0] == ["x", "y", "thickness", "variance", "weight_sum", "basis", "low", "high"]
-    expect sheet.size == 1 + 45 * 50
-    expect sheet.filter(row => row[5] == "measured").map(row => row.join(" ")) == [
-      "0.000 0.000 12 0 1 measured 12 12",
-      "100.000 0.000 7.5 0 1 measured 7.5 7.5",
-      "0.000 100.000 6 0 1 measured 6 6",
-      "100.000 100.000 2 0 1 measured 2 2",
-    ]
-
-    for number, row in sheet[1..] {
-      (x, y) = (-10 + 5 * (number % 45), -10 + 5 * (number / 45))
-      expect row[..2] == ["{x}.000", "{y}.000"]
-      if 0 <= x <= 150 and 0 <= y <= 150 {
-        expect row[2..4].all(text => text.to_float() is some(value) and value >= 0.0)
-        expect row[4].to_float() is some(sum) and sum.is_near(1.0, 1e-9)
-      } else {
-        expect row[2..] == ["0", "0", "", "beyond_edge", "0", "0"]
-      }
-    }
-  })
-}
-
-// The proofs stop at the saved cells. This follows them into the sheet, across two blocks, with
-// numbers that are awkward to write.
-test "the grid's sheet has exactly the numbers that were predicted" with scenarios {
-  with_server(() => {
-    unit = each(1.0, 1e-9, 1e5)
-    file = "x,y,thickness\n0,0,{unit / 3.0}\n100,0,{0.1 * unit}\n0,100,0\n140,140,{9.9 * unit}\n"
-    etna = group_with_survey("etna", file)
-    run = start_run(
-      etna,
-      `{"x":0,"y":0,"cell_size":5,"columns":35,"rows":30}`,
-      `,"max_distance":200`,
-    )
-    expect reaches(etna, run, "done")
-
-    cells = Grid(point(0.0, 0.0), 5, 35, 30)
-    plan = Plan { grid: cells, shape: none, bin_count: 15, max_distance: 200.0 }
-    sites = survey_file.read(file).sites
-    analysis = job.take_turn(plan, plan.first_stage(), sites, square(150.0)).next.analysis()
-    centers = List.filled_by(cells.cell_count(), number => cells.center(number))
-    fitted = analysis?.used.model else panic("the survey wasn't fitted")
-    predicted = prediction.predict(sites, :linear, fitted, square(150.0), centers)
-
-    rows = sheet_at(etna, "{run}/grid.csv")[1..]
-    expect rows.size == predicted.size
-    for number, cell in predicted {
-      row = rows[number]
-      expect row[2].to_float() == cell.thickness and row[3].to_float() == cell.variance
-      expect row[4].to_float() == cell.weight_sum and row[5] == cell.basis.label()
-    }
-  })
-}
-
-test "a grid whose run is deleted meanwhile never arrives as a shorter one" with scenarios {
-  with_server(() => {
-    etna = group_with_survey("etna")
-    run = start_run(etna, grid_of_turns(4))
-    expect reaches(etna, run, "done")
-    (sheet, _) =
-      simulate(only: [], () => tasks.all(() => etna.get("{run}/grid.csv"), () => etna.delete(run)))
-    if sheet.end is :status(200) { expect sheet.body.lines().size == 4_001 }
-  })
-}
-
-test "the fit tables compare the models of a survey's runs" with scenarios {
-  with_server(() => {
-    etna = group_with_survey("etna")
-    first = start_run(etna, more: `,"model":"spherical","bins":2,"max_distance":220`)
-    failing = start_run(etna, more: `,"max_distance":1`)
-    second = start_run(etna, more: `,"model":"exponential"`)
-    expect reaches(etna, first, "done") and reaches(etna, second, "done")
-
-    fits = sheet_at(etna, "/surveys/may/fits.csv")
-    expect fits.map(row => "{row[1]} {row[3]} {row[8]}") == [
-      "bins model is_used",
-      "2 spherical true",
-      "2 exponential false",
-      "15 spherical false",
-      "15 exponential true",
-    ]
-
-    shown = etna.get(second)
-    expect fits[4][0] == shown.text_at("id")
-    for column in 4..8 {
-      expect fits[4][column] == shown.json_at("fits.1.{fits[0][column]}")
-    }
-
-    bins = sheet_at(etna, "{first}/variogram.csv")
-    expect bins[0][4..] == ["semivariance", "spherical", "exponential"]
-    expect bins.size == 3 and bins[1][..5] == ["0", "110", "4", "100", "12.8125"]
-    expect etna.get("{failing}/variogram.csv").text_at("error") == "not_ready"
-  })
 }
 
 // The square's corners have 0, 2, 6 and 14, times `unit`.

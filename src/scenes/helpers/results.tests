@@ -1,0 +1,58 @@
+// Reads a run's results. A sheet's columns are found by name, and its numbers are kept as they were
+// written, so that a test can check every digit.
+import csv { Csv }
+import server/scenarios { Reply, TestClient }
+import ./api { Run }
+
+pub data GridRow is Csv {
+  x: Text,
+  y: Text,
+  thickness: Text,
+  variance: Text,
+  weight_sum: Text,
+  basis: Text,
+  low: Text,
+  high: Text,
+}
+
+pub fn GridRow.center(self) -> Text { "{@x},{@y}" }
+
+// All of the row but its center.
+pub fn GridRow.values(self) -> Text {
+  "{@thickness},{@variance},{@weight_sum},{@basis},{@low},{@high}"
+}
+
+pub data CheckRow is Csv { line: Text, x: Text, y: Text, thickness: Text, predicted: Text }
+
+pub data BinRow is Csv {
+  from: Text,
+  to: Text,
+  pairs: Text,
+  mean_distance: Text,
+  semivariance: Text,
+}
+
+pub data FitRow is Csv {
+  run: Text,
+  bins: Text,
+  model: Text,
+  nugget: Text,
+  sill: Text,
+  range: Text,
+  error: Text,
+  is_used: Text,
+  scale: Text,
+}
+
+pub fn grid_rows(run: Run) -> List<GridRow> { rows_of<GridRow>(run.download("grid.csv")) }
+pub fn check_rows(run: Run) -> List<CheckRow> { rows_of<CheckRow>(run.download("check.csv")) }
+pub fn bin_rows(run: Run) -> List<BinRow> { rows_of<BinRow>(run.download("variogram.csv")) }
+
+pub fn fit_rows(client: TestClient) -> List<FitRow> {
+  rows_of<FitRow>(client.get("/surveys/may/fits.csv"))
+}
+
+fn rows_of<Row: Csv + Owned>(sheet: Reply) -> List<Row> {
+  expect sheet.status() == 200 and sheet.header("content-disposition").starts_with("attachment")
+  csv.decode<Row>(sheet.body, ',')
+}
