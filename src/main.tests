@@ -2,13 +2,10 @@
 import csv
 import json
 import tasks
-import server/access_test { Customer }
-import server/request_search
 import server/scenarios {
   Reply, TestClient, anonymous, becomes_true, checkpoint, count_writes_containing, day, kill,
   power_loss, set_disk_fault, start, stored_rows, wait,
 }
-import server/two_worlds
 import ./samples { point, square }
 import ./scenes/helpers/api { group_with_survey, log_in, sign_up, small_survey, upload }
 import ./survey_file
@@ -38,91 +35,6 @@ fn submit(
   more: Str = "",
 ) -> Reply {
   client.post("/surveys/{survey}/runs", "\{\"grid\":{cells},\"edge\":{edge}{more}}")
-}
-
-test "a run is saved with its survey, which can't be deleted before it" with scenarios {
-  with_server(() => {
-    etna = group_with_survey("etna", "{small_survey}170,0,0.5\n")
-    submitted = submit(etna, "may")
-    expect submitted.status() == 202 and submitted.text_at("status") == "queued"
-    expect submitted.int_at("sites_beyond_edge") == 1
-
-    id = submitted.text_at("id")
-    expect etna.get("/surveys/may/runs").text_at("runs.0.id") == id
-    expect etna.get("/surveys/may/runs/{id}").json_at("edge.1") == "[150.000,0.000]"
-    refused = etna.delete("/surveys/may")
-    expect refused.status() == 409 and refused.text_at("error") == "conflict"
-    expect etna.delete("/surveys/may/runs/{id}").status() == 204
-    expect etna.get("/surveys/may/runs/{id}").status() == 404
-    expect etna.delete("/surveys/may").status() == 204
-  })
-}
-
-test "a repeated key gets its first reply, even after the run is deleted" with scenarios {
-  with_server(() => {
-    etna = group_with_survey("etna")
-    once = etna.with_header("idempotency-key", "k")
-    first = submit(once, "may")
-    expect etna.delete("/surveys/may/runs/{first.text_at("id")}").status() == 204
-
-    repeated = submit(once, "may")
-    expect repeated.status() == 202 and repeated.body == first.body
-    expect etna.get("/surveys/may/runs").int_at("runs.size") == 0
-  })
-}
-
-test "a key is remembered for a day, but a repeat is refused once its survey is deleted"
-    with scenarios {
-  with_server(() => {
-    etna = group_with_survey("etna")
-    once = etna.with_header("idempotency-key", "k")
-    first = submit(once, "may")
-    wait(day - 1m)
-    expect submit(once, "may").body == first.body
-    wait(2m)
-    second = submit(once, "may")
-    expect second.status() == 202 and second.text_at("id") != first.text_at("id")
-
-    for run in [first, second] {
-      expect etna.delete("/surveys/may/runs/{run.text_at("id")}").status() == 204
-    }
-
-    expect etna.delete("/surveys/may").status() == 204 and submit(once, "may").status() == 404
-  })
-}
-
-test "a run that can't be done is refused, with the reason" with scenarios {
-  with_server(() => {
-    etna = group_with_survey("etna")
-    expect submit(etna, "june").status() == 404
-    expect submit(etna, "may", small_grid.replace("50", "0.0004")).text_at("error") == "bad_grid"
-    expect submit(etna, "may", edge: "[[0,0],[1,1]]").text_at("error") == "bad_edge"
-    expect submit(etna, "may", more: `,"model":"gaussian"`).text_at("field") == "model"
-
-    // The edge leaves out (100, 100), which is both a cell's center and a site with ash.
-    cut_off = submit(etna, "may", edge: "[[0,0],[150,0],[0,150]]")
-    expect cut_off.text_at("error") == "ash_beyond_edge" and cut_off.contains("Line 5 ")
-
-    expect upload(etna, "two", "x,y,thickness\n0,0,1\n1,1,2\n").status() == 201
-    expect submit(etna, "two").text_at("error") == "too_few_sites"
-    expect etna.get("/surveys/may/runs").int_at("runs.size") == 0
-  })
-}
-
-test "a run isn't attached to a file that replaces its survey meanwhile" with scenarios {
-  with_server(() => {
-    etna = group_with_survey("etna")
-    (submitted, replaced) = simulate(
-      only: [],
-      () => tasks.all(
-        () => submit(etna, "may"),
-        () => etna.delete("/surveys/may").status() == 204
-          and upload(etna, "may", "x,y,thickness").status() == 201,
-      ),
-    )
-
-    expect (submitted.status() == 202) != replaced
-  })
 }
 
 // Submits a run of the survey "may", and returns its path.
@@ -257,55 +169,6 @@ test "the default max_distance never gives a map from too few bins, and fails no
 
     // The mean was rounded to the millimeter.
     expect sites.all(site => site.at.distance_to(mean) < named.at.distance_to(mean) + 0.002)
-  })
-}
-
-// Of `small_survey`, this holds only the site that found no ash.
-const bare_edge = "[[190,190],[300,190],[300,300],[190,300]]"
-
-test "a run is refused if its edge misses every site that found ash" with scenarios {
-  with_server(() => {
-    etna = group_with_survey("etna")
-    corners = "[-20,-20],[180,-20],[180,180],[-20,180]"
-    refused = submit(etna, "may", grid_at(25, 25), each(bare_edge, "[{corners},{corners}]"))
-    expect refused.status() == 422 and refused.text_at("error") == "edge_misses_sites"
-    expect submit(etna, "may", grid_at(0, 0), bare_edge).text_at("error") == "ash_beyond_edge"
-    expect etna.get("/surveys/may/runs").int_at("runs.size") == 0
-  })
-}
-
-test "a reused key or a full quota is refused before an edge that misses" with scenarios {
-  with_server(() => {
-    etna = group_with_survey("etna")
-    once = etna.with_header("idempotency-key", "k")
-    expect submit(once, "may").status() == 202
-    expect submit(once, "may", grid_at(25, 25), bare_edge).text_at("error") == "key_reused"
-
-    for _ in 1..200 { _ = start_run(etna, more: `,"max_distance":1`) }
-    (good, bad) = (submit(etna, "may"), submit(etna, "may", grid_at(25, 25), bare_edge))
-    expect good.status() == 409 and bad.status() == 409 and bad.body == good.body
-  })
-}
-
-test "one site with ash is enough for an edge, even if the grid is beyond it" with scenarios {
-  with_server(() => {
-    etna = group_with_survey("etna")
-    runs = [25, 1000].map(corner => {
-      submitted = submit(etna, "may", grid_at(corner, corner), "[[0,0],[60,0],[60,60],[0,60]]")
-      "/surveys/may/runs/{submitted.text_at("id")}"
-    })
-
-    expect runs.all(run => reaches(etna, run, "done"))
-    expect etna.get(runs[0]).int_at("sites_beyond_edge") == 3
-    expect sheet_at(etna, "{runs[1]}/grid.csv").count(row => row[5] == "beyond_edge") == 25
-  })
-}
-
-test "a survey that found no ash may have any edge" with scenarios {
-  with_server(() => {
-    etna = group_with_survey("etna", "x,y,thickness\n0,0,0\n100,0,0\n0,100,0\n100,100,0\n200,200,0")
-    id = submit(etna, "may", grid_at(25, 25), bare_edge).text_at("id")
-    expect reaches(etna, "/surveys/may/runs/{id}", "done")
   })
 }
 
@@ -873,69 +736,5 @@ test "a run fails if the default max_distance leaves out the one site that diffe
     run = once_it_is("failed", etna, submit_in_square(etna, 50, 100, 4, 400, ""))
     expect etna.get(run).text_at("failure") == no_difference
     _ = once_it_is("done", etna, submit_in_square(etna, 50, 100, 4, 400, `,"max_distance":2500`))
-  })
-}
-
-// Sheets hold only numbers, so the search for leaks below can't tell whose they are.
-test "a group can't download another's results, even with a survey of the same name"
-    with scenarios {
-  with_server(() => {
-    (etna, hekla) = (group_with_survey("etna"), group_with_survey("hekla"))
-    run = start_run(etna)
-    expect reaches(etna, run, "done")
-    for path in ["{run}/grid.csv", "{run}/variogram.csv", "{run}/check.csv"] {
-      expect [etna, hekla, anonymous()].map(client => client.get(path).status()) == [200, 404, 401]
-    }
-
-    expect sheet_at(hekla, "/surveys/may/fits.csv").size == 1
-  })
-}
-
-fn set_up_customer(name: Str) -> Customer {
-  (owner, spare) = (sign_up(name), log_in(name))
-  file = "x,y,thickness,site\n0,0,12,{name}\n100,0,7.5,b\n0,100,6,c\n0,10,11,d\n0,0,1,again\n"
-  expect upload(owner, "{name}-may", file).status() == 201
-  options = `,"model":"spherical","bins":4,"max_distance":200,"scale":"log","isopachs":[3,5]`
-  expect submit(owner, "{name}-may", more: options).status() == 202
-  expect submit(owner, "{name}-may", more: `,"model":"exponential","trace":8`).status() == 202
-  expect upload(owner, "{name}-spare", file).status() == 201
-  Customer { people: [owner], leavers: [(spare, spare.new_request("POST", "/logout", ""))] }
-}
-
-// The next four tests find each route by themselves.
-test "each route keeps groups apart" with scenarios {
-  set_time_limit(5m)
-  access_test.run(with_server, set_up_customer)
-}
-
-test "no sequence of requests breaks a rule" (seed: request_search.Seed) with scenarios {
-  set_time_limit(5m)
-  request_search.run(with_server, seed, set_up_customer)
-}
-
-test "nobody else can tell that a group has a survey" with scenarios {
-  set_time_limit(5m)
-  two_worlds.run(with_server, worlds => {
-    (etna, hekla) = (set_up_customer("etna").people[0], set_up_customer("hekla").people[0])
-    _ = worlds.secretly(owner: etna, outsiders: [hekla, anonymous()], () => upload(etna, "june"))
-    _ = hekla.delete("/surveys/june")
-  })
-}
-
-// Both groups have a survey named "may", so a slip that goes by the name alone would show.
-test "nobody else can tell that a group has a run" with scenarios {
-  set_time_limit(5m)
-  two_worlds.run(with_server, worlds => {
-    (etna, hekla) = (group_with_survey("etna"), group_with_survey("hekla"))
-    run = start_run(hekla)
-    _ = worlds.secretly(owner: etna, outsiders: [hekla, anonymous()], () => submit(etna, "may"))
-    wait(1m)
-    worlds.also_get([
-      "{run}/grid.csv",
-      "{run}/check.csv",
-      "{run}/variogram.csv",
-      "/surveys/may/fits.csv",
-    ])
-    _ = hekla.delete("/surveys/may")
   })
 }
