@@ -6,25 +6,14 @@ import server/scenarios {
   Reply, TestClient, anonymous, becomes_true, checkpoint, count_writes_containing, day, kill,
   power_loss, set_disk_fault, start, stored_rows, wait,
 }
-import ./samples { point, square }
 import ./scenes/helpers/api { group_with_survey, log_in, sign_up, small_survey, upload }
-import ./survey_file
+import ./scenes/helpers/examples { lattice }
+import ./scenes/helpers/results { are_about }
 
 pub fn with_server(scenario: fn()) { scenarios.run(main, scenario) }
 
 const small_grid = `{"x":0,"y":0,"cell_size":50,"columns":5,"rows":4}`
 const square_edge = "[[0,0],[150,0],[150,150],[0,150]]"
-
-// A grid of 5 by 5 cells of 50 m.
-fn grid_at(x: Int, y: Int) -> Text {
-  json.object()
-    .put("x", x)
-    .put("y", y)
-    .put("cell_size", 50)
-    .put("columns", 5)
-    .put("rows", 5)
-    .finish()
-}
 
 // `more` is any other fields, each after a comma.
 fn submit(
@@ -58,120 +47,6 @@ fn grid_of_turns(turns: Int) -> Text {
     .finish()
 }
 
-test "a run is done in the background, and shows its variogram and both fits" with scenarios {
-  with_server(() => {
-    etna = group_with_survey("etna")
-    run = start_run(etna, more: `,"model":"exponential","bins":2,"max_distance":220`)
-    expect reaches(etna, run, "done")
-
-    shown = etna.get(run)
-    expect shown.int_at("cells_done") == 20
-    expect shown.json_at("variogram.0")
-      == `{"from":0,"to":110,"pairs":4,"mean_distance":100,"semivariance":12.8125}`
-    expect shown.text_at("fits.0.model") == "spherical"
-      and shown.json_at("fits.0.is_used") == "false"
-    expect shown.text_at("fits.1.model") == "exponential"
-      and shown.json_at("fits.1.is_used") == "true"
-  })
-}
-
-// Line 4 is a missing GPS fix.
-const stray_survey = """
-  x,y,thickness
-  500000,4170000,12
-  500100,4170000,7.5
-  0,0,0
-  500000,4170100,6
-  500100,4170100,2
-  500200,4170200,0
-  """
-
-fn start_stray_run(client: TestClient, more: Str) -> Text {
-  edge = "[[499980,4169980],[500180,4169980],[500180,4170180],[499980,4170180]]"
-  submitted = submit(client, "may", grid_at(500_000, 4_170_000), edge, more)
-  expect submitted.status() == 202
-  "/surveys/may/runs/{submitted.text_at("id")}"
-}
-
-test "a stray site fails a run, which names its line" with scenarios {
-  with_server(() => {
-    etna = group_with_survey("etna", stray_survey)
-    run = start_stray_run(etna, each("", `,"bins":3`))
-    expect reaches(etna, run, "failed")
-
-    kill()
-    start([])
-    expect etna.get(run).text_at("failure")
-      == "Fewer than three bins hold pairs. The site on line 4 is the farthest from the sites' "
-        + "mean position, so check that row, or give max_distance."
-    expect etna.get("{run}/grid.csv").status() == 409
-  })
-}
-
-test "a stray site doesn't fail a run that has two bins, or gives max_distance" with scenarios {
-  with_server(() => {
-    etna = group_with_survey("etna", stray_survey)
-    for (more, pairs) in [(`,"bins":2`, [10, 5]), (`,"max_distance":150`, [4, 3])] {
-      run = start_stray_run(etna, more)
-      expect reaches(etna, run, "done")
-      shown = etna.get(run)
-      expect shown.int_at("variogram.size") == 2
-      expect [0, 1].map(i => shown.int_at("variogram.{i}.pairs")) == pairs
-    }
-  })
-}
-
-// Shows a run of the survey "may" once it's done or has failed. Its edge is around every site.
-fn finished_run(client: TestClient, more: Str) -> Reply {
-  edge = "[[0,0],[1e6,0],[0,1e6]]"
-  run = "/surveys/may/runs/{submit(client, "may", grid_at(0, 0), edge, more).text_at("id")}"
-  expect becomes_true(1m, () => client.get(run).text_at("status") is "done" | "failed")
-  client.get(run)
-}
-
-// A site is some meters east and north of one of two places, which are 100 km apart.
-type Positions = List<(u8, u8, Bool)> where 3 <= it.size <= 40
-type FewBins = Int where 1 <= it <= 6
-
-// The same run with its max_distance spelled out shows which bins hold pairs.
-test "the default max_distance never gives a map from too few bins, and fails no other run" (
-  positions: Positions,
-  bins: FewBins,
-) with scenarios {
-  // Each site has its own thickness, so that any pair shows a difference.
-  rows = List.filled_by(positions.size, i => {
-    (x, y, is_far) = positions[i]
-    "\n{Int(x) + 100_000 * Int(is_far)},{y},{i}"
-  })
-
-  file = "x,y,thickness{rows.join("")}"
-  sites = survey_file.read(file).sites
-  if sites.size < 3 { return }
-
-  with_server(() => {
-    etna = group_with_survey("etna", file)
-    by_default = finished_run(etna, ",\"bins\":{bins}")
-    given =
-      finished_run(etna, ",\"bins\":{bins},\"max_distance\":{by_default.json_at("max_distance")}")
-    expect given.text_at("status") == "done"
-    if bins < 3 or given.int_at("variogram.size") >= 3 {
-      expect by_default.text_at("status") == "done"
-      expect by_default.json_at("fits") == given.json_at("fits")
-      return
-    }
-
-    expect by_default.text_at("status") == "failed"
-    count = F64(sites.size)
-    mean =
-      point(sites.sum(site => F64(site.at.x)) / count, sites.sum(site => F64(site.at.y)) / count)
-    named = sites.first_where(site => by_default.contains("line {site.line} "))
-      else panic("no site is named")
-
-    // The mean was rounded to the millimeter.
-    expect sites.all(site => site.at.distance_to(mean) < named.at.distance_to(mean) + 0.002)
-  })
-}
-
 fn sheet_at(client: TestClient, path: Str) -> List<List<Text>> {
   reply = client.get(path)
   expect reply.status() == 200 and reply.header("content-disposition").starts_with("attachment")
@@ -196,13 +71,6 @@ fn once_it_is(status: Str, client: TestClient, submitted: Reply) -> Text {
   run = "/surveys/may/runs/{submitted.text_at("id")}"
   expect reaches(client, run, status)
   run
-}
-
-// Whether these are the expected numbers to four decimals, in multiples of `unit`.
-fn are_about(numbers: [Text], expected: [F64], unit: F64 = 1.0) -> Bool {
-  numbers.size == expected.size and every i, text in numbers {
-    text.to_float() is some(number) and (number / unit).is_near(expected[i], 0.00005)
-  }
 }
 
 fn shows(reply: Reply, path: Str, expected: F64, unit: F64 = 1.0) -> Bool {
@@ -606,17 +474,6 @@ fn submit_in_square(
   submit(client, "may", cells, "[[0,0],[{side},0],[{side},{side}],[0,{side}]]", more)
 }
 
-// The sites are `step` meters apart from (0, 0), row by row from the south.
-fn lattice(columns: Size, rows: Size, step: Int, thickness_at: fn(Int, Int) -> F64) -> Text {
-  var file = "x,y,thickness\n"
-  for number in 0..columns * rows {
-    (x, y) = (number % columns * step, number / columns * step)
-    file.add("{x},{y},{thickness_at(x, y)}\n")
-  }
-
-  file
-}
-
 fn even_survey(thickness: F64) -> Text {
   "{lattice(2, 2, 100, (_, _) => thickness)}30,60,{thickness}\n"
 }
@@ -676,65 +533,5 @@ test "a site among others that all measured twice as much is within a factor of 
     run = once_it_is("done", etna, submit_in_square(etna, 50, 100, 4, 400, each("", on_log_scale)))
     expect predictions(etna, run)[0] == "2"
     expect etna.get(run).json_at("check.within_factor_two") == "1"
-  })
-}
-
-// Only the first two sites are within 1,000 m of each other.
-const twins_and_far_sites = "x,y,thickness\n0,0,50\n10,0,50\n5000,0,10\n0,5000,1\n"
-
-fn submit_middle_cell(client: TestClient, max_distance: Int, more: Str = "") -> Reply {
-  submit_in_square(client, 2500, 100, 1, 5000, ",\"max_distance\":{max_distance}{more}")
-}
-
-const no_difference = "The binned pairs show no difference in thickness, though the survey's sites "
-  + "differ. Give a larger max_distance."
-
-test "a run fails if its sites differ but its binned pairs don't" with scenarios {
-  with_server(() => {
-    etna = group_with_survey("etna", twins_and_far_sites)
-    more = each("", on_log_scale) + each("", `,"model":"spherical"`, `,"model":"exponential"`)
-    submitted = submit_middle_cell(etna, 1000, more)
-    expect submitted.status() == 202
-    run = once_it_is("failed", etna, submitted)
-
-    kill()
-    start([])
-    expect etna.get(run).text_at("failure") == no_difference
-    expect etna.get("{run}/grid.csv").status() == 409
-  })
-}
-
-test "a larger max_distance maps those sites, and a tiny one still has no pairs" with scenarios {
-  with_server(() => {
-    etna = group_with_survey("etna", twins_and_far_sites)
-    run = once_it_is("done", etna, submit_middle_cell(etna, 6000))
-    expect are_about(sheet_at(etna, "{run}/grid.csv")[1][2..4], [15.6706, 644.3074])
-    expect etna.get(once_it_is("failed", etna, submit_middle_cell(etna, 5))).text_at("failure")
-      == "No two sites are within max_distance of each other."
-  })
-}
-
-test "too few bins is the failure, even if their pairs show no difference" with scenarios {
-  with_server(() => {
-    etna = group_with_survey("etna", "{lattice(6, 5, 1, (_, _) => 2.0)}2000,0,9\n")
-    run = once_it_is("failed", etna, submit_in_square(etna, 50, 100, 4, 400, ""))
-    expect etna.get(run).text_at("failure").starts_with("Fewer than three bins")
-  })
-}
-
-test "a survey whose sites all agree is mapped, with no variance" with scenarios {
-  with_server(() => {
-    etna = group_with_survey("etna", "x,y,thickness\n0,0,50\n10,0,50\n5000,0,50\n0,5000,50\n")
-    run = once_it_is("done", etna, submit_middle_cell(etna, 1000, each("", on_log_scale)))
-    expect sheet_at(etna, "{run}/grid.csv")[1][2..4] == ["50", "0"]
-  })
-}
-
-test "a run fails if the default max_distance leaves out the one site that differs" with scenarios {
-  with_server(() => {
-    etna = group_with_survey("etna", "{lattice(6, 5, 100, (_, _) => 2.0)}2000,0,9\n")
-    run = once_it_is("failed", etna, submit_in_square(etna, 50, 100, 4, 400, ""))
-    expect etna.get(run).text_at("failure") == no_difference
-    _ = once_it_is("done", etna, submit_in_square(etna, 50, 100, 4, 400, `,"max_distance":2500`))
   })
 }

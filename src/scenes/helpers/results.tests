@@ -56,3 +56,14 @@ fn rows_of<Row: Csv + Owned>(sheet: Reply) -> List<Row> {
   expect sheet.status() == 200 and sheet.header("content-disposition").starts_with("attachment")
   csv.decode<Row>(sheet.body, ',')
 }
+
+pub fn number_at(reply: Reply, path: Str) -> F64 {
+  reply.json_at(path).to_float() else panic("the field isn't a number")
+}
+
+// Whether these are the expected numbers to four decimals, in multiples of `unit`.
+pub fn are_about(numbers: [Text], expected: [F64], unit: F64 = 1.0) -> Bool {
+  numbers.size == expected.size and every i, text in numbers {
+    text.to_float() is some(number) and (number / unit).is_near(expected[i], 0.00005)
+  }
+}
