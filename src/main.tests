@@ -26,25 +26,8 @@ fn submit(
   client.post("/surveys/{survey}/runs", "\{\"grid\":{cells},\"edge\":{edge}{more}}")
 }
 
-// Submits a run of the survey "may", and returns its path.
-fn start_run(client: TestClient, cells: Str = small_grid, more: Str = "") -> Text {
-  "/surveys/may/runs/{submit(client, "may", cells, more: more).text_at("id")}"
-}
-
 fn reaches(client: TestClient, run: Str, status: Str) -> Bool {
   becomes_true(1m, () => client.get(run).text_at("status") == status)
-}
-
-// Kriging this takes a turn for each row. The cells are all beyond the edge, which is quick to
-// test.
-fn grid_of_turns(turns: Int) -> Text {
-  json.object()
-    .put("x", 1000)
-    .put("y", 0)
-    .put("cell_size", 1)
-    .put("columns", 1000)
-    .put("rows", turns)
-    .finish()
 }
 
 fn sheet_at(client: TestClient, path: Str) -> List<List<Text>> {
@@ -81,89 +64,12 @@ fn predictions(client: TestClient, run: Str) -> List<Text> {
   sheet_at(client, "{run}/check.csv")[1..].map(row => row[4])
 }
 
-test "a log run of the square has the same fits and variances in any unit" with scenarios {
-  with_server(() => {
-    unit = each(1.0, 10.0)
-    etna = group_with_survey("etna", square_survey(unit))
-    run = once_it_is("done", etna, submit_square(etna, on_log_scale))
-    shown = etna.get(run)
-    expect shown.text_at("scale") == "log" and shows(shown, "offset", 2.0, unit)
-    expect shown.int_at("variogram.0.pairs") == 6
-      and shows(shown, "variogram.0.semivariance", 0.8008)
-    expect shown.text_at("fits.0.model") == "spherical"
-      and shown.json_at("fits.0.is_used") == "true"
-    fit = ["nugget", "sill", "range"].map(name => shown.json_at("fits.0.{name}"))
-    expect are_about(fit, [0.0, 0.8008, 113.8071])
-
-    cells = sheet_at(etna, "{run}/grid.csv")[1..]
-    expect are_about([cells[4][2], cells[7][2]], [3.6569, 7.6188], unit)
-    expect are_about([cells[4][3], cells[7][3]], [0.7084, 0.5846])
-    expect are_about(cells[4][6..], [0.0, 20.5883], unit)
-    expect are_about(cells[7][6..], [0.7344, 31.8355], unit)
-    expect [2, 6, 7].all(column => cells[6][column] == "{6.0 * unit}")
-  })
-}
-
-test "a run is linear by default, and the fit table says which scale each is on" with scenarios {
-  with_server(() => {
-    etna = group_with_survey("etna", square_survey())
-    _ = once_it_is("done", etna, submit_square(etna, on_log_scale))
-    run = once_it_is("done", etna, submit_square(etna, each("", `,"scale":"linear"`)))
-    expect etna.get(run).text_at("scale") == "linear" and not etna.get(run).contains("offset")
-    cell = sheet_at(etna, "{run}/grid.csv")[8]
-    expect are_about(cell[2..4], [8.9464, 27.9874]) and are_about(cell[6..], [0.2438, 17.6489])
-    expect sheet_at(etna, "/surveys/may/fits.csv").map(row => row[9..].join(","))
-      == ["scale", "log", "log", "linear", "linear"]
-  })
-}
-
 const transect =
   "x,y,thickness\n0,0,40\n100,0,10\n200,0,2.5\n300,0,0\n400,0,0\n100,100,4\n300,100,0"
 
 fn submit_transect(client: TestClient, more: Str = "") -> Reply {
   cells = `{"x":50,"y":0,"cell_size":100,"columns":5,"rows":1}`
   submit(client, "may", cells, "[[-20,-50],[420,-50],[420,120],[-20,120]]", on_log_scale + more)
-}
-
-test "a clipped cell's bounds are around zero, and beyond the edge both are zero" with scenarios {
-  with_server(() => {
-    etna = group_with_survey("etna", transect)
-    run = once_it_is("done", etna, submit_transect(etna))
-    expect etna.get(run).json_at("offset") == "2.5"
-    cells = sheet_at(etna, "{run}/grid.csv")[1..]
-    expect are_about(cells.map(cell => cell[2]), [19.7490, 5.1211, 0.9810, 0.0, 0.0])
-    expect cells[3][5] == "clipped" and are_about([cells[3][3]], [0.2406])
-    expect cells[3][6] == "0" and are_about([cells[3][7]], [3.1026])
-    expect cells[4][5..] == ["beyond_edge", "0", "0"]
-  })
-}
-
-test "a log run of a survey that found no ash is all zeros" with scenarios {
-  with_server(() => {
-    etna = group_with_survey("etna", square_survey(0.0))
-    run = once_it_is("done", etna, submit_square(etna, on_log_scale))
-    shown = etna.get(run)
-    expect shown.json_at("offset") == "1"
-    expect shown.json_at("check") == `{"rmse":0}` and predictions(etna, run) == ["0", "0", "0", "0"]
-    expect shown.json_at("totals") == `{"volume":0,"isopachs":[],"is_partial":false}`
-    expect sheet_at(etna, "{run}/grid.csv")[1..].map(row => [row[2], row[6], row[7]].join(" "))
-      == List.filled(9, "0 0 0")
-  })
-}
-
-test "a run fails if a bound would overflow, and says so" with scenarios {
-  with_server(() => {
-    file = "x,y,thickness\n0,0,1e-300\n100,0,1e-200\n200,0,1e-100\n300,0,1"
-    etna = group_with_survey("etna", file)
-    far_cell = `{"x":10000,"y":0,"cell_size":50,"columns":1,"rows":1}`
-    edge = "[[-50,-50],[10050,-50],[10050,50],[-50,50]]"
-    _ = once_it_is("done", etna, submit(etna, "may", far_cell, edge))
-    run = once_it_is("failed", etna, submit(etna, "may", far_cell, edge, on_log_scale))
-    shown = etna.get(run)
-    expect shown.text_at("failure").contains("overflow")
-    expect not shown.contains(`"check"`) and not shown.contains("totals")
-    expect ["grid", "check"].all(sheet => etna.get("{run}/{sheet}.csv").status() == 409)
-  })
 }
 
 fn with_isopachs(thicknesses: [F64]) -> Text { `,"isopachs":` + json.encode(copy thicknesses) }
@@ -176,141 +82,6 @@ fn has_totals(shown: Reply, volume: F64, areas: [Int], unit: F64 = 1.0) -> Bool 
       shown.int_at("totals.isopachs.size"),
       i => shown.int_at("totals.isopachs.{i}.area"),
     ) == areas
-}
-
-test "a done run shows its volume and each isopach's area, and so does the list" with scenarios {
-  with_server(() => {
-    unit = each(1.0, 10.0)
-    etna = group_with_survey("etna", square_survey(unit))
-    isopachs = with_isopachs([2.0, 5.0, 14.0, 20.0].map(thickness => thickness * unit))
-    log = etna.get(once_it_is("done", etna, submit_square(etna, on_log_scale + isopachs)))
-    expect has_totals(log, 105_793.0, [17_500, 10_000, 2_500, 0], unit)
-    expect shows(log, "totals.isopachs.2.thickness", 14.0, unit)
-    expect log.json_at("totals.is_partial") == "false"
-    linear = etna.get(once_it_is("done", etna, submit_square(etna, isopachs)))
-    expect has_totals(linear, 123_750.0, [20_000, 12_500, 2_500, 0], unit)
-
-    listed = etna.get("/surveys/may/runs")
-    for field in ["scale", "offset", "check", "totals"] {
-      expect listed.json_at("runs.0.{field}") == log.json_at(field)
-    }
-  })
-}
-
-test "the totals are partial if a corner of the edge is outside the grid's cells" with scenarios {
-  with_server(() => {
-    etna = group_with_survey("etna", square_survey())
-    edge = around_square.replace("[125,125]", "[125.001,125]")
-    isopachs = with_isopachs([2.0, 5.0, 14.0, 20.0])
-    shown = etna.get(once_it_is("done", etna, submit_square(etna, isopachs, edge)))
-    expect has_totals(shown, 123_750.0, [20_000, 12_500, 2_500, 0])
-    expect shown.json_at("totals.is_partial") == "true"
-
-    hekla = group_with_survey("hekla", transect)
-    strip = hekla.get(once_it_is("done", hekla, submit_transect(hekla, with_isopachs([1.0]))))
-    expect has_totals(strip, 258_512.0, [20_000]) and strip.json_at("totals.is_partial") == "true"
-  })
-}
-
-test "isopachs are up to 20 rising thicknesses above zero" with scenarios {
-  with_server(() => {
-    etna = group_with_survey("etna", square_survey())
-    rising = List.filled_by(21, i => F64(i + 1))
-    for list in ["[0]", "[-1]", "[5,2]", "[2,2]", json.encode(rising), "[1e999]", "2", "null"] {
-      expect submit_square(etna, `,"isopachs":` + list).status() == 400
-    }
-
-    expect etna.get("/surveys/may/runs").int_at("runs.size") == 0
-    for count in [0, 20] {
-      run = once_it_is("done", etna, submit_square(etna, with_isopachs(rising[..count])))
-      expect etna.get(run).int_at("totals.isopachs.size") == count
-    }
-  })
-}
-
-test "a done run shows how well it predicts each site from the others" with scenarios {
-  with_server(() => {
-    unit = each(1.0, 10.0)
-    etna = group_with_survey("etna", square_survey(unit))
-    log = once_it_is("done", etna, submit_square(etna, on_log_scale))
-    expect shows(etna.get(log), "check.rmse", 6.8929, unit)
-    expect shows(etna.get(log), "check.within_factor_two", 0.3333)
-    expect are_about(predictions(etna, log), [5.8404, 4.3071, 3.0736, 2.0814], unit)
-
-    linear = once_it_is("done", etna, submit_square(etna, ""))
-    expect shows(etna.get(linear), "check.rmse", 7.0702, unit)
-    expect are_about(predictions(etna, linear), [7.1395, 6.6860, 5.4302, 2.7442], unit)
-
-    hekla = group_with_survey("hekla", transect)
-    strip = once_it_is("done", hekla, submit_transect(hekla))
-    expect shows(hekla.get(strip), "check.rmse", 11.9154)
-    expect hekla.get(strip).json_at("check.within_factor_two") == "0.5"
-    expect are_about(predictions(hekla, strip), [
-      8.8927, 9.8596, 2.5780, 0.7608, 0.0, 9.0488, 0.2862,
-    ])
-  })
-}
-
-test "the check's sheet has a row for each site in the file's order, until its run is deleted"
-    with scenarios {
-  with_server(() => {
-    etna = group_with_survey("etna", "x,y,thickness\n100,0,7.5\n\n0,0,12\n0,0,1\n900,0.5,0\n")
-    run = start_run(etna, grid_of_turns(4), `,"bins":2`)
-    expect etna.get("{run}/check.csv").text_at("error") == "not_ready"
-    expect reaches(etna, run, "done")
-
-    sheet = sheet_at(etna, "{run}/check.csv")
-    expect sheet[0] == ["line", "x", "y", "thickness", "predicted"]
-    expect sheet[1..].map(row => row[..4].join(" "))
-      == ["2 100.000 0.000 7.5", "4 0.000 0.000 12", "6 900.000 0.500 0"]
-    expect etna.delete(run).status() == 204 and etna.get("{run}/check.csv").status() == 404
-  })
-}
-
-// Checking this survey takes three turns.
-test "a check goes on from where it was, and the run isn't done until it is" with scenarios {
-  set_time_limit(5m)
-  with_server(() => {
-    rows = List.filled_by(1_001, i => "{i % 40},{i / 40},{i % 7}\n")
-    etna = group_with_survey("etna", "x,y,thickness\n{rows.join("")}")
-    undisturbed = start_run(etna, grid_of_turns(1), on_log_scale)
-    expect reaches(etna, undisturbed, "done")
-
-    run = start_run(etna, grid_of_turns(1), on_log_scale)
-    while etna.get(run).int_at("cells_done") == 0 {}
-    set_disk_fault(:full)
-    wait(1m)
-    shown = etna.get(run)
-    expect shown.text_at("status") == "kriging" and not shown.contains("totals")
-    expect ["grid", "check"].all(sheet => etna.get("{run}/{sheet}.csv").status() == 409)
-
-    set_disk_fault(:ok)
-    power_loss()
-    start([])
-    expect reaches(etna, run, "done")
-    expect predictions(etna, run).size == 1_001
-    expect etna.get("{run}/check.csv").body == etna.get("{undisturbed}/check.csv").body
-    expect etna.get(run).json_at("check") == etna.get(undisturbed).json_at("check")
-  })
-}
-
-test "any other scale is refused" with scenarios {
-  with_server(() => {
-    etna = group_with_survey("etna", square_survey())
-    for scale in [`"sqrt"`, `"LOG"`, "1", "null", `{"log":2}`] {
-      expect submit_square(etna, `,"scale":` + scale).status() == 400
-    }
-
-    expect etna.get("/surveys/may/runs").int_at("runs.size") == 0
-  })
-}
-
-test "a log run whose thicknesses are too far apart fails, and says so" with scenarios {
-  with_server(() => {
-    etna = group_with_survey("etna", "{square_survey()}50,50,1e-320\n")
-    run = once_it_is("failed", etna, submit_square(etna, on_log_scale))
-    expect etna.get(run).text_at("failure").contains("overflow")
-  })
 }
 
 // No cell of this grid is on a site.

@@ -1,6 +1,5 @@
 // Calls the server as a group would.
-import format { Flat }
-import json { Json, RawJson }
+import json { Json }
 import server/scenarios { Reply, TestClient, anonymous, as_user, becomes_true }
 
 pub fn sign_up(name: Str) -> TestClient {
@@ -45,13 +44,6 @@ pub data NewRun is Json {
   scale: Text? = none,
   isopachs: List<F64>? = none,
   trace: F64? = none,
-  raw: Flat<Map<Text, RawJson>> = Flat(Map<Text, RawJson>()),
-}
-
-// Also sends one option just as it's written here, for a value that its field can't hold.
-pub fn NewRun.with_raw(self, option: Str, value: Str) -> NewRun {
-  written = RawJson.read_json(value) else panic("the value isn't JSON")
-  NewRun { ..self, raw: Flat(Map.of_pairs([(Text(option), written)])) }
 }
 
 // This suits `small_survey`.
@@ -69,6 +61,12 @@ pub fn long_run(turns: Int) -> NewRun {
 
 pub fn submit(client: TestClient, new: NewRun, survey: Str = "may") -> Reply {
   client.post("/surveys/{survey}/runs", json.encode(new))
+}
+
+// Adds one option whose JSON is sent just as it's written, for a value that a NewRun can't hold.
+pub fn submit_with_raw(client: TestClient, new: NewRun, option: Str, value: Str) -> Reply {
+  unclosed = json.encode(new).trim_suffix("\}")
+  client.post("/surveys/may/runs", "{unclosed},\"{option}\":{value}\}")
 }
 
 pub fn list_runs(client: TestClient) -> Reply { client.get("/surveys/may/runs") }

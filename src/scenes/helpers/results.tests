@@ -67,3 +67,14 @@ pub fn are_about(numbers: [Text], expected: [F64], unit: F64 = 1.0) -> Bool {
     text.to_float() is some(number) and (number / unit).is_near(expected[i], 0.00005)
   }
 }
+
+pub fn shows_about(reply: Reply, path: Str, expected: F64, unit: F64 = 1.0) -> Bool {
+  are_about([reply.json_at(path)], [expected], unit)
+}
+
+// The volume is rounded to the unit.
+pub fn has_totals(shown: Reply, volume: F64, areas: [Int], unit: F64 = 1.0) -> Bool {
+  count = shown.int_at("totals.isopachs.size")
+  (number_at(shown, "totals.volume") / unit).round() == volume
+    and List.filled_by(count, i => shown.int_at("totals.isopachs.{i}.area")) == areas
+}
