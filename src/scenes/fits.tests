@@ -1,5 +1,5 @@
 // A run's variogram and its fits, and the runs that fail because their bins can't be fitted.
-import server/scenarios { Reply, becomes_true, kill, start }
+import server/scenarios { becomes_true, kill, start }
 import /src/main { with_server }
 import /src/samples { point }
 import /src/survey_file

@@ -1,9 +1,7 @@
 // The linear and log scales, and a cell's bounds on each.
 import server/scenarios
 import /src/main { with_server }
-import ./helpers/api {
-  Grid, NewRun, group_with_survey, list_runs, run_until, submit, submit_with_raw,
-}
+import ./helpers/api { Grid, NewRun, group_with_survey, list_runs, run_until, submit_with_raw }
 import ./helpers/examples {
   square_log_run, square_run, square_survey, transect_log_run, transect_survey,
 }

@@ -2,7 +2,7 @@
 import json
 import server/scenarios
 import /src/main { with_server }
-import ./helpers/api { NewRun, group_with_survey, list_runs, run_until, submit, submit_with_raw }
+import ./helpers/api { NewRun, group_with_survey, list_runs, run_until, submit_with_raw }
 import ./helpers/examples {
   square_log_run, square_run, square_survey, transect_log_run, transect_survey,
 }
