@@ -7,7 +7,7 @@ import ./helpers/api {
   Grid, NewRun, group_with_survey, run_until, small_run, square_edge, start_run,
 }
 import ./helpers/examples { lattice }
-import ./helpers/results { are_about, grid_rows, number_at }
+import ./helpers/results { are_about, grid_rows, number_at, shows_about }
 
 test "a run is done in the background, and shows its variogram and both fits" with scenarios {
   with_server(() => {
@@ -20,6 +20,25 @@ test "a run is done in the background, and shows its variogram and both fits" wi
       and shown.json_at("fits.0.is_used") == "false"
     expect shown.text_at("fits.1.model") == "exponential"
       and shown.json_at("fits.1.is_used") == "true"
+  })
+}
+
+test "the default max_distance is half of the diagonal for 30 sites, and all of it for 29"
+    with scenarios {
+  with_server(() => {
+    thirty = lattice(columns: 6, rows: 5, step: 100, (x, y) => F64(1 + x / 100 + y / 50))
+    twenty_nine = thirty.replace("200,200,7\n", "")
+    (file, max_distance, pairs, bins) =
+      each((thirty, 320.1562, 284, 6), (twenty_nine, 640.3124, 406, 13))
+    new = NewRun {
+      grid: Grid { x: 50.0, y: 50.0, cell_size: 100.0, columns: 5, rows: 4 },
+      edge: [(0.0, 0.0), (500.0, 0.0), (500.0, 400.0), (0.0, 400.0)],
+    }
+
+    shown = run_until("done", group_with_survey("etna", file), new).show()
+    expect shows_about(shown, "max_distance", max_distance)
+    expect shown.int_at("variogram.size") == bins
+    expect List.filled_by(bins, i => shown.int_at("variogram.{i}.pairs")).sum() == pairs
   })
 }
 

@@ -8,7 +8,35 @@ import /src/prediction
 import /src/samples { point, square }
 import /src/survey_file
 import ./helpers/api { Grid, NewRun, group_with_survey, long_run, run_until, small_run, start_run }
+import ./helpers/examples { distal_log_run, distal_survey }
 import ./helpers/results { BinRow, bin_rows, fit_rows, grid_rows }
+
+test "each sheet is named for its survey, and has one byte order mark and CR LF endings"
+    with scenarios {
+  with_server(() => {
+    etna = group_with_survey("etna", distal_survey)
+    run = run_until("done", etna, distal_log_run)
+    sheets = [
+      (run.download("grid.csv"), "may-{run.id}-grid.csv"),
+      (run.download("check.csv"), "may-{run.id}-check.csv"),
+      (run.download("variogram.csv"), "may-{run.id}-variogram.csv"),
+      (etna.get("/surveys/may/fits.csv"), "may-fits.csv"),
+    ]
+
+    for (sheet, name) in sheets {
+      expect sheet.header("content-disposition").contains("filename=\"{name}\"")
+      text = sheet.body
+      expect text.starts_with("\u{feff}") and text.count("\u{feff}") == 1
+      expect text.ends_with("\r\n")
+      expect text.count("\r") == text.count("\r\n") and text.count("\n") == text.count("\r\n")
+    }
+
+    // The survey's own file gets neither.
+    file = etna.get("/surveys/may/file")
+    expect file.header("content-disposition").contains(`filename="may.csv"`)
+    expect file.body == distal_survey
+  })
+}
 
 // The other tests find a column by its name, so only this one would notice if it moved.
 test "each sheet has its columns in order, whatever the run's options" with scenarios {

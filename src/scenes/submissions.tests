@@ -7,7 +7,8 @@ import ./helpers/api {
   Grid, NewRun, Run, group_with_survey, list_runs, run_until, small_run, small_survey, square_edge,
   start_run, submit, upload,
 }
-import ./helpers/results { grid_rows }
+import ./helpers/examples { distal_log_run, distal_survey }
+import ./helpers/results { are_about, grid_rows }
 
 test "a run is saved with its survey, which can't be deleted before it" with scenarios {
   with_server(() => {
@@ -24,6 +25,30 @@ test "a run is saved with its survey, which can't be deleted before it" with sce
     expect run.delete().status() == 204
     expect run.show().status() == 404
     expect etna.delete("/surveys/may").status() == 204
+  })
+}
+
+test "the first reply has a log run's offset, even from a site beyond the edge" with scenarios {
+  with_server(() => {
+    submitted = submit(group_with_survey("etna", distal_survey), distal_log_run)
+    expect submitted.status() == 202
+    expect submitted.json_at("offset") == "0.25" and submitted.int_at("sites_beyond_edge") == 1
+  })
+}
+
+test "a cell size is rounded to the millimeter, which can move a center off a site" with scenarios {
+  with_server(() => {
+    etna = group_with_survey("etna", distal_survey)
+    submitted = submit(etna, distal_log_run)
+    expect submitted.json_at("grid.cell_size") == "33.333"
+    run = Run(etna, submitted)
+    expect run.reaches("done")
+
+    cells = grid_rows(run)
+    expect cells.map(cell => cell.x) == ["0.000", "33.333", "66.666", "99.999"]
+    expect are_about(cells.map(cell => cell.thickness), [12.0, 9.8666, 8.3571, 7.5])
+    expect cells.map(cell => cell.basis) == ["measured", "kriged", "kriged", "kriged"]
+    expect cells[0].thickness == "12" and cells[3].thickness != "7.5"
   })
 }
 
@@ -90,6 +115,31 @@ test "a run that can't be done is refused, with the reason" with scenarios {
     expect upload(etna, "two", "x,y,thickness\n0,0,1\n1,1,2\n").status() == 201
     expect submit(etna, small_run, survey: "two").text_at("error") == "too_few_sites"
     expect list_runs(etna).int_at("runs.size") == 0
+  })
+}
+
+test "a run has 1 to 100 bins" with scenarios {
+  with_server(() => {
+    etna = group_with_survey("etna", distal_survey)
+    for bins in [1, 100] {
+      expect submit(etna, NewRun { ..distal_log_run, bins }).status() == 202
+    }
+
+    for bins in [0, 101] {
+      refused = submit(etna, NewRun { ..distal_log_run, bins })
+      expect refused.status() == 400 and refused.text_at("field") == "bins"
+    }
+  })
+}
+
+test "an edge may have 10,000 corners" with scenarios {
+  with_server(() => {
+    etna = group_with_survey("etna", distal_survey)
+    last_corner = distal_log_run.edge[3]
+    edge = distal_log_run.edge + List.filled(10_000 - 4, last_corner)
+    expect submit(etna, NewRun { ..distal_log_run, edge }).status() == 202
+    refused = submit(etna, NewRun { ..distal_log_run, edge: edge + [last_corner] })
+    expect refused.status() == 400 and refused.text_at("error") == "bad_edge"
   })
 }
 

@@ -27,6 +27,16 @@ pub const transect_log_run = NewRun {
   scale: "log",
 }
 
+// The thinnest ash is at a distal site, far from the other four.
+pub const distal_survey = "x,y,thickness\n0,0,12\n100,0,7.5\n0,100,6\n100,100,2\n500,500,0.25\n"
+
+// The edge leaves out the distal site, and the cell size isn't a whole number of millimeters.
+pub const distal_log_run = NewRun {
+  grid: Grid { x: 0.0, y: 0.0, cell_size: 33.3333, columns: 4, rows: 1 },
+  edge: square_edge(from: -20.0, to: 180.0),
+  scale: "log",
+}
+
 // The sites are `step` meters apart from (0, 0), row by row from the south.
 pub fn lattice(columns: Size, rows: Size, step: Int, thickness_at: fn(Int, Int) -> F64) -> Text {
   var file = "x,y,thickness\n"
