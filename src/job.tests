@@ -2,9 +2,9 @@ import sim
 import ./samples { deposit, point, sites_of, square }
 import ./scale { ScaleName }
 
-fn plan_for(sites: [Site], cells: Grid, shape: Shape? = none, scale: ScaleName = :linear) -> Plan {
+fn plan_for(sites: [Site], grid: Grid, shape: Shape? = none, scale: ScaleName = :linear) -> Plan {
   Plan {
-    grid: cells,
+    grid,
     shape,
     bin_count: 15,
     max_distance: variogram.default_max_distance(sites),
@@ -13,9 +13,13 @@ fn plan_for(sites: [Site], cells: Grid, shape: Shape? = none, scale: ScaleName =
   }
 }
 
-// Returns the last stage, and all the cells.
-fn finish(plan: Plan, sites: [Site], edge: Edge) -> (Stage, List<Cell>) {
-  var stage = plan.first_stage(), cells = List<Cell>()
+fn one_cell() -> Grid { Grid(point(0.0, 0.0), 1, 1, 1) }
+
+// A run's last stage, and all that its turns returned to be saved.
+data Outcome { stage: Stage, cells: List<Cell>, predictions: List<F64> }
+
+fn finish(plan: Plan, sites: [Site], edge: Edge) -> Outcome {
+  var stage = plan.first_stage(), cells = List<Cell>(), predictions = List<F64>()
   while not stage.is_finished() {
     turn = take_turn(plan, stage, sites, edge)
     if turn.block is some(block) {
@@ -23,15 +27,36 @@ fn finish(plan: Plan, sites: [Site], edge: Edge) -> (Stage, List<Cell>) {
       cells.extend(block.cells)
     }
 
+    if turn.checked is some(checked) { predictions.extend(checked.predicted) }
     stage = turn.next
   }
 
-  (stage, cells)
+  Outcome { stage, cells, predictions }
 }
 
-// Whether the sites differ though no binned pair does, in which case the run has to fail. A
+// The run has to be done.
+fn Outcome.analysis(self) -> Analysis {
+  :done(analysis) = @stage else panic("the run failed")
+  analysis
+}
+
+// Sites and cells share a small lattice, so they're often in line, tied or on top of each other.
+type Small = Int where 0 <= it <= 5
+
+// Reads drawn rows as a file, so that a repeated position is dropped. Each has x, y and a thickness
+// in multiples of `unit`. Returns none if that leaves too few sites for a run.
+fn drawn_survey<Meters: Shown + Plain>(
+  rows: [(Meters, Meters, u8)],
+  unit: F64 = 1.0,
+) -> List<Site>? {
+  lines = rows.map(((x, y, thickness)) => "\n{x},{y},{F64(thickness) * unit}")
+  sites = survey_file.read("x,y,thickness{lines.join("")}").sites
+  if sites.size < min_sites { none } else { sites }
+}
+
+// Whether the sites differ, and some pairs are binned, but none of those pairs differs. A
 // difference that's too small to square counts as none.
-fn fails_for_no_difference(plan: Plan, sites: [Site]) -> Bool {
+fn bins_miss_every_difference(plan: Plan, sites: [Site]) -> Bool {
   if sites.all(site => site.thickness == sites[0].thickness) { return false }
   values = plan.scale.applied_to(sites)
   var squares = List<F64>()
@@ -42,19 +67,16 @@ fn fails_for_no_difference(plan: Plan, sites: [Site]) -> Bool {
     }
   }
 
-  if squares.max() != 0.0 { return false }
-  expect finish(plan, sites, square(5.0)).0 == :failed(:no_difference)
-  true
+  squares.max() == 0.0
 }
 
 test "the map of a noisy survey is close to the deposit that it came from" {
   sites = deposit(600)
-  cells = Grid(point(50.0, 50.0), 100, 10, 10)
-  (stage, predicted) =
-    finish(plan_for(sites, cells, scale: each(ScaleName.all)), sites, square(1000.0))
-  expect stage is :done(_) and predicted.size == 100
-  for number, cell in predicted {
-    center = cells.center(number)
+  grid = Grid(point(50.0, 50.0), 100, 10, 10)
+  run = finish(plan_for(sites, grid, scale: each(ScaleName.all)), sites, square(1000.0))
+  expect run.stage is :done(_) and run.cells.size == 100
+  for number, cell in run.cells {
+    center = grid.center(number)
     truth = 50.0 * (-((F64(center.x) - 200.0) / 2.0).hypot(F64(center.y) - 500.0) / 150.0).exp()
     expect cell.thickness.is_near(truth, 0.15 * truth)
   }
@@ -62,36 +84,30 @@ test "the map of a noisy survey is close to the deposit that it came from" {
 
 test "a grid that takes several turns has each cell once, in its place" {
   sites = deposit(5)
-  cells = Grid(point(0.0, 0.0), 25, each(40, 41), 50)
-  (stage, predicted) = finish(plan_for(sites, cells), sites, square(1000.0))
-  :done(analysis) = stage else panic("the run failed")
-  centers = List.filled_by(cells.cell_count(), number => cells.center(number))
-  expect predicted
+  grid = Grid(point(0.0, 0.0), 25, each(40, 41), 50)
+  run = finish(plan_for(sites, grid), sites, square(1000.0))
+  analysis = run.analysis()
+  centers = List.filled_by(grid.cell_count(), number => grid.center(number))
+  expect run.cells
     == prediction.predict(sites, :linear, analysis.used.model, square(1000.0), centers)
 }
 
 test "the totals count each cell once, however many turns the grid takes" {
   sites = deposit(5)
-  cells = Grid(point(0.0, 0.0), 25, each(1, 40, 41), 50)
-  plan = Plan { ..plan_for(sites, cells, scale: each(ScaleName.all)), isopachs: [0.1, 5.0, 9.0] }
-  (:done(analysis), predicted) = finish(plan, sites, square(1000.0)) else panic("the run failed")
-  totals = analysis.totals else panic("the run has no totals")
-  expect totals.volume.is_near(625.0 * predicted.sum(cell => cell.thickness), 1e-12 * totals.volume)
+  grid = Grid(point(0.0, 0.0), 25, each(1, 40, 41), 50)
+  plan = Plan { ..plan_for(sites, grid, scale: each(ScaleName.all)), isopachs: [0.1, 5.0, 9.0] }
+  run = finish(plan, sites, square(1000.0))
+  totals = run.analysis().totals else panic("the run has no totals")
+  expect totals.volume.is_near(625.0 * run.cells.sum(cell => cell.thickness), 1e-12 * totals.volume)
   expect totals.isopachs.map(isopach => isopach.cells)
-    == plan.isopachs.map(thickness => predicted.count(cell => cell.thickness >= thickness))
+    == plan.isopachs.map(thickness => run.cells.count(cell => cell.thickness >= thickness))
 }
 
 test "the check has each site once, in its place, and ignores the edge" {
   sites = deposit(each(3, 500, 501))
-  plan = plan_for(sites, Grid(point(0.0, 0.0), 1, 1, 1), scale: :log)
-  var stage = plan.first_stage(), predicted = List<F64>()
-  while not stage.is_finished() {
-    turn = take_turn(plan, stage, sites, square(9.0))
-    if turn.checked is some(checked) { predicted.extend(checked.predicted) }
-    stage = turn.next
-  }
-
-  :done(analysis) = stage else panic("the run failed")
+  plan = plan_for(sites, one_cell(), scale: :log)
+  run = finish(plan, sites, square(9.0))
+  (analysis, predicted) = (run.analysis(), run.predictions)
   expect predicted == prediction.predict_from_others(sites, plan.scale, analysis.used.model, sites)
   squares = List.filled_by(sites.size, i => (predicted[i] - sites[i].thickness).powi(2))
   score = analysis.score else panic("the run has no score")
@@ -102,8 +118,7 @@ test "the check has each site once, in its place, and ignores the edge" {
 test "the shape that's asked for is used, and otherwise the better fit" {
   sites = deposit(40, each(1, 2, 3))
   wanted: Shape? = each(none, some(Shape.spherical), some(Shape.exponential))
-  (stage, _) = finish(plan_for(sites, Grid(point(0.0, 0.0), 1, 1, 1), wanted), sites, square(9.0))
-  :done(analysis) = stage else panic("the run failed")
+  analysis = finish(plan_for(sites, one_cell(), wanted), sites, square(9.0)).analysis()
   expect analysis.fits.map(fit => fit.model.shape) == [:spherical, :exponential]
   match wanted {
     some(shape) => expect analysis.used.model.shape == shape
@@ -113,34 +128,28 @@ test "the shape that's asked for is used, and otherwise the better fit" {
 
 test "a run fails if no pair is near enough to bin" {
   sites = deposit(5)
-  plan = Plan { ..plan_for(sites, Grid(point(0.0, 0.0), 1, 1, 1)), max_distance: 0.5 }
-  expect finish(plan, sites, square(9.0)).0 == :failed(:no_pairs)
+  plan = Plan { ..plan_for(sites, one_cell()), max_distance: 0.5 }
+  expect finish(plan, sites, square(9.0)).stage == :failed(:no_pairs)
 }
 
 test "a run fails if its sites differ by too little to give a sill" {
   (name, first, second) =
     each((ScaleName.linear, 1e-200, 2e-200), (ScaleName.log, 1e6, 999_999.9999999999))
   sites = sites_of([(0.0, 0.0, first), (1.0, 0.0, second), (0.0, 900.0, 1e-200)])
-  plan = Plan { ..plan_for(sites, Grid(point(0.0, 0.0), 1, 1, 1), scale: name), max_distance: 5.0 }
-  expect finish(plan, sites, square(9.0)).0 == :failed(:no_difference)
+  plan = Plan { ..plan_for(sites, one_cell(), scale: name), max_distance: 5.0 }
+  expect finish(plan, sites, square(9.0)).stage == :failed(:no_difference)
 }
 
-// Sites and cells share a small lattice, so they're often in line, tied or on top of each other.
-type Small = Int where 0 <= it <= 5
-
 test "any survey's map keeps the spec's rules" (rows: List<(Small, Small, u8)>, shape: Shape?) {
-  scale = sim.one_of([0.0, 1e-160, 1.0, 3000.0])
-  lines = rows.map(((x, y, thickness)) => "\n{x},{y},{F64(thickness) * scale}")
-  sites = survey_file.read("x,y,thickness{lines.join("")}").sites
-  if sites.size < min_sites { return }
-
-  cells = Grid(point(0.0, 0.0), 1, 7, 7)
-  (stage, predicted) = finish(plan_for(sites, cells, shape), sites, square(5.0))
-  :done(analysis) = stage else panic("the run failed")
+  unit = sim.one_of([0.0, 1e-160, 1.0, 3000.0])
+  sites = drawn_survey(rows, unit) else return
+  grid = Grid(point(0.0, 0.0), 1, 7, 7)
+  run = finish(plan_for(sites, grid, shape), sites, square(5.0))
+  analysis = run.analysis()
   expect analysis.fits.all(
     fit => 0.0 <= fit.model.nugget <= fit.model.sill() and fit.model.range > 0.0
   )
-  for number, cell in predicted {
+  for number, cell in run.cells {
     expect 0.0 <= cell.thickness < 1e7 and 0.0 <= cell.variance < 1e14
     if number % 7 == 6 or number / 7 == 6 {
       expect cell.thickness == 0.0
@@ -148,7 +157,7 @@ test "any survey's map keeps the spec's rules" (rows: List<(Small, Small, u8)>, 
       expect cell.weight_sum is some(sum) and sum.is_near(1.0, 1e-9)
     }
 
-    expect sites.all(site => site.at != cells.center(number) or site.thickness == cell.thickness)
+    expect sites.all(site => site.at != grid.center(number) or site.thickness == cell.thickness)
   }
 }
 
@@ -162,18 +171,18 @@ test "a map is certain between its sites just if they all agree" (
   shape: Shape?,
   name: ScaleName,
 ) {
-  lines = rows.map(((x, y, thickness)) => "\n{x},{y},{thickness}")
-  sites = survey_file.read("x,y,thickness{lines.join("")}").sites
-  if sites.size < min_sites { return }
+  sites = drawn_survey(rows.map(((x, y, level)) => (x, y, u8(level)))) else return
+  grid = Grid(point(0.5, 0.5), 1, 5, 5)
+  plan = Plan { ..plan_for(sites, grid, shape, name), max_distance: F64(reach) }
+  run = finish(plan, sites, square(5.0))
+  if bins_miss_every_difference(plan, sites) {
+    expect run.stage == :failed(:no_difference)
+    return
+  }
 
-  cells = Grid(point(0.5, 0.5), 1, 5, 5)
-  plan = Plan { ..plan_for(sites, cells, shape, name), max_distance: F64(reach) }
-  if fails_for_no_difference(plan, sites) { return }
-
-  (stage, predicted) = finish(plan, sites, square(5.0))
-  expect stage is :done(_) | :failed(:no_pairs)
+  expect run.stage is :done(_) | :failed(:no_pairs)
   all_agree = sites.all(site => site.thickness == sites[0].thickness)
-  for cell in predicted {
+  for cell in run.cells {
     bounds = cell.bounds(plan.scale)
     expect (cell.variance == 0.0) == all_agree and (bounds.low == bounds.high) == all_agree
   }
@@ -191,7 +200,7 @@ test "a survey in millimeters gives the same map as in centimeters" {
 
   cells = [1.0, 10.0].map(unit => {
     sites = sites_of(rows.map(((x, y, thickness)) => (x, y, unit * thickness)))
-    finish(plan_for(sites, Grid(point(900.0, 600.0), 1, 1, 1)), sites, square(1000.0)).1[0]
+    finish(plan_for(sites, Grid(point(900.0, 600.0), 1, 1, 1)), sites, square(1000.0)).cells[0]
   })
 
   expect cells[1].thickness.is_near(10.0 * cells[0].thickness, 1e-6)
@@ -201,8 +210,8 @@ test "a survey in millimeters gives the same map as in centimeters" {
 test "if both shapes fit exactly, the spherical one is used" {
   sites =
     sites_of([(200.0, 100.0, 15.0), (0.0, 300.0, 6.0), (300.0, 500.0, 14.0), (0.0, 200.0, 5.0)])
-  plan = Plan { ..plan_for(sites, Grid(point(0.0, 0.0), 1, 1, 1)), bin_count: 2 }
-  :done(analysis) = finish(plan, sites, square(9.0)).0 else panic("the run failed")
+  plan = Plan { ..plan_for(sites, one_cell()), bin_count: 2 }
+  analysis = finish(plan, sites, square(9.0)).analysis()
   expect analysis.fits.all(fit => fit.error < 1e-9) and analysis.used.model.shape is :spherical
 }
 
@@ -213,18 +222,18 @@ test "neither the unit of thickness nor the order of the rows changes the fits o
   rows: FewRows,
   bin_count: BinCount,
 ) {
-  lines = rows.map(((x, y, thickness)) => "\n{x},{y},{thickness}")
-  sites = survey_file.read("x,y,thickness{lines.join("")}").sites
-  if sites.size < min_sites { return }
-
+  sites = drawn_survey(rows) else return
   unit = sim.one_of([1e-3, 0.1, 2.54, 10.0])
   converted = sites.reversed().map(site => Site { ..site, thickness: unit * site.thickness })
   plan = Plan { ..plan_for(sites, Grid(point(0.5, 0.5), 100, 3, 3)), bin_count }
-  if fails_for_no_difference(plan, sites) and fails_for_no_difference(plan, converted) { return }
+  (run, converted_run) =
+    (finish(plan, sites, square(255.0)), finish(plan, converted, square(255.0)))
+  if bins_miss_every_difference(plan, sites) {
+    expect run.stage == :failed(:no_difference) and converted_run.stage == run.stage
+    return
+  }
 
-  (:done(first), first_map) = finish(plan, sites, square(255.0)) else panic("the run failed")
-  (:done(second), second_map) = finish(plan, converted, square(255.0)) else panic("the run failed")
-
+  (first, second) = (run.analysis(), converted_run.analysis())
   expect second.used.model.shape == first.used.model.shape
   for i, fit in first.fits {
     (model, other) = (fit.model, second.fits[i].model)
@@ -233,8 +242,8 @@ test "neither the unit of thickness nor the order of the rows changes the fits o
     expect (other.sill() / unit.powi(2)).is_near(model.sill(), 1e-4 * model.sill())
   }
 
-  for i, cell in first_map {
-    other = second_map[i]
+  for i, cell in run.cells {
+    other = converted_run.cells[i]
     expect (other.thickness / unit).is_near(cell.thickness, 0.01)
     expect (other.variance / unit.powi(2)).is_near(cell.variance, 1e-4 * first.used.model.sill())
   }
@@ -245,15 +254,16 @@ test "on either scale, a cell is between its bounds, which at a site are its mea
   name: ScaleName,
 ) {
   unit = sim.one_of([0.0, 1e-320, 1e-160, 1.0, 3000.0])
-  lines = rows.map(((x, y, thickness)) => "\n{x},{y},{F64(thickness) * unit}")
-  sites = survey_file.read("x,y,thickness{lines.join("")}").sites
-  if sites.size < min_sites { return }
-
+  sites = drawn_survey(rows, unit) else return
   plan = plan_for(sites, Grid(point(0.0, 0.0), 1, 7, 7), scale: name)
-  if fails_for_no_difference(plan, sites) { return }
+  run = finish(plan, sites, square(5.0))
+  if bins_miss_every_difference(plan, sites) {
+    expect run.stage == :failed(:no_difference)
+    return
+  }
 
-  (:done(_), cells) = finish(plan, sites, square(5.0)) else panic("the run failed")
-  for number, cell in cells {
+  expect run.stage is :done(_)
+  for number, cell in run.cells {
     bounds = cell.bounds(plan.scale)
     expect 0.0 <= bounds.low <= cell.thickness <= bounds.high and bounds.high.is_finite()
     if sites.first_where(site => site.at == plan.grid.center(number)) is some(site) {
@@ -266,9 +276,9 @@ test "a log run is a linear run of the logarithms, turned back into thicknesses"
   sites = deposit(each(5, 501))
   offset = sites.map(site => site.thickness).min() else panic("there's no site")
   logarithms = sites.map(site => Site { ..site, thickness: (1.0 + site.thickness / offset).ln() })
-  cells = Grid(point(50.0, 50.0), 300, 4, 4)
-  (_, on_log_scale) = finish(plan_for(sites, cells, scale: :log), sites, square(1000.0))
-  (_, of_logarithms) = finish(plan_for(sites, cells), logarithms, square(1000.0))
+  grid = Grid(point(50.0, 50.0), 300, 4, 4)
+  on_log_scale = finish(plan_for(sites, grid, scale: :log), sites, square(1000.0)).cells
+  of_logarithms = finish(plan_for(sites, grid), logarithms, square(1000.0)).cells
   expect on_log_scale.size == 16
   for i, cell in on_log_scale {
     expect cell.thickness.is_near(offset * (of_logarithms[i].thickness.exp() - 1.0), 1e-4)
@@ -282,25 +292,24 @@ test "a trace zeroes the thin cells between the sites, and changes nothing else"
   pick: u8,
 ) {
   unit = sim.one_of([1e-320, 1.0, 3000.0])
-  lines = rows.map(((x, y, thickness)) => "\n{x},{y},{F64(thickness) * unit}")
-  sites = survey_file.read("x,y,thickness{lines.join("")}").sites
-  if sites.size < min_sites { return }
-
+  sites = drawn_survey(rows, unit) else return
   plan = Plan { ..plan_for(sites, Grid(point(0.0, 0.0), 1, 7, 7), scale: name), isopachs: [unit] }
-  if fails_for_no_difference(plan, sites) { return }
-
-  (:done(plain), plain_cells) = finish(plan, sites, square(5.0)) else panic("the run failed")
+  plain = finish(plan, sites, square(5.0))
+  if bins_miss_every_difference(plan, sites) {
+    expect plain.stage == :failed(:no_difference)
+    return
+  }
 
   // It's often some cell's own thickness, so that there's a tie.
-  least = Trace.of(plain_cells[Int(pick) % 49].thickness) else (F64(pick) + 1.0) * unit
-  (:done(traced), cells) =
-    finish(Plan { ..plan, trace: least }, sites, square(5.0)) else panic("the run failed")
-  expect Analysis { ..traced, totals: plain.totals } == plain
-  expect traced.totals?.volume == cells.sum(cell => cell.thickness)
-  expect traced.totals?.isopachs[0].cells == cells.count(cell => cell.thickness >= unit)
+  least = Trace.of(plain.cells[Int(pick) % 49].thickness) else (F64(pick) + 1.0) * unit
+  traced = finish(Plan { ..plan, trace: least }, sites, square(5.0))
+  totals = traced.analysis().totals
+  expect traced.analysis() == Analysis { ..plain.analysis(), totals }
+  expect totals?.volume == traced.cells.sum(cell => cell.thickness)
+  expect totals?.isopachs[0].cells == traced.cells.count(cell => cell.thickness >= unit)
 
-  for number, was in plain_cells {
-    cell = cells[number]
+  for number, was in plain.cells {
+    cell = traced.cells[number]
     is_on_site = sites.any(site => site.at == plan.grid.center(number))
     if is_on_site or was.thickness == 0.0 or was.thickness >= least {
       expect cell == was
