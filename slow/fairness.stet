@@ -3,7 +3,7 @@
 import exec
 import tasks
 import web
-import /test/client { sign_up, start, submit, upload, wait_until }
+import /test/client { download, sign_up, start, submit, upload_deposit, wait_until }
 
 fn time_of<E>(work: fn() fails E) -> Duration {
   began = Clock.monotonic()
@@ -34,16 +34,15 @@ fn is_served_during<E>(small: web.Client, count: Int, send: concurrent fn() fail
 fn main() {
   server = start()
   (large, small) = (sign_up("large"), sign_up("small"))
-  upload(large, 50, dusting: 0.5)
-  upload(small, 1000)
+  upload_deposit(large, 50, dusting: 0.5)
+  upload_deposit(small, 1000)
 
   map = submit(large, 100, corners: 8, origin: 1)
   wait_until(large, map, run => run.status == "done")
-  during_downloads = is_served_during(small, 2_000, () => {
-    _ = large.request("/surveys/may/runs/{map}/grid.csv", web.Request { timeout: 5m })
-  })
+  during_downloads =
+    is_served_during(small, 2_000, () => { _ = download(large, map, "grid.csv", timeout: 5m) })
 
-  // Each of these checks 20,000 sites against 10,000 corners, and then adds a dense run to the
+  // Each of these compares 20,000 sites with 10,000 corners, and then adds a dense run to the
   // backlog.
   during_submissions =
     is_served_during(small, 100, () => _ = submit(large, 10, corners: 10_000, origin: 1))

@@ -4,7 +4,9 @@ import exec
 import json { Json }
 import tasks
 import web
-import /test/client { Run, check_totals, progress, sign_up, start, submit, upload, wait_until }
+import /test/client {
+  Run, download, expect_totals_match, progress, sign_up, start, submit, upload_deposit, wait_until,
+}
 
 const cell_size = 50
 const cell_count = 40_000
@@ -17,22 +19,19 @@ fn count_being_checked(api: web.Client) -> Int {
 }
 
 fn sheets_of(api: web.Client, id: Str) -> List<Text> {
-  download = web.Request { max_body: 20 << 20 }
-  ["grid", "check", "variogram"].map(
-    sheet => api.request("/surveys/may/runs/{id}/{sheet}.csv", download).text()
-  )
+  ["grid.csv", "check.csv", "variogram.csv"].map(sheet => download(api, id, sheet))
 }
 
 fn main() {
   var server = start()
   (large, small) = (sign_up("large"), sign_up("small"))
-  upload(large, 50)
-  upload(small, 1000)
+  upload_deposit(large, 50)
+  upload_deposit(small, 1000)
 
   alone = submit(large, cell_size, corners: 8, origin: 1, scale: "log")
   wait_until(large, alone, run => run.status == "done")
   (expected, sheets) = (progress(large, alone), sheets_of(large, alone))
-  check_totals(expected, sheets[0], F64(cell_size * cell_size))
+  expect_totals_match(expected, sheets[0], F64(cell_size * cell_size))
   if expected.check is none or sheets[1].lines().size != 20_001 { panic("sites are missing") }
 
   backlog = tasks.map_index(20, _ => submit(large, cell_size, corners: 8, origin: 1, scale: "log"))

@@ -46,14 +46,20 @@ fn enter(path: Url, login: Login) -> web.Client {
   api
 }
 
+// Returns the report.
+pub fn upload(api: web.Client, survey: Str, file: Str) -> Text {
+  request = web.Request { method: "PUT", body: :bytes("text/csv", file) }
+  api.request("/surveys/{survey}", request).text()
+}
+
 // The ash thins to nothing at 1.5 km from a vent at (5000, 5000).
 pub fn thickness_at(x: Int, y: Int) -> F64 {
   max(15.0 - F64(x - 5000).hypot(F64(y - 5000)) / 100.0, 0.0)
 }
 
-// There's a site every `step` meters from west to east, and every 2 * `step` from south to north.
-// `dusting` is added to each one's thickness.
-pub fn upload(api: web.Client, step: Int, dusting: F64 = 0.0) {
+// Uploads the survey "may". It has a site every `step` meters from west to east, and every
+// 2 * `step` from south to north. `dusting` is added to each one's thickness.
+pub fn upload_deposit(api: web.Client, step: Int, dusting: F64 = 0.0) {
   var file = "x,y,thickness,notes\n"
   for y in 0..10_000 / (2 * step) {
     for x in 0..10_000 / step {
@@ -62,7 +68,7 @@ pub fn upload(api: web.Client, step: Int, dusting: F64 = 0.0) {
     }
   }
 
-  _ = api.request("/surveys/may", web.Request { method: "PUT", body: :bytes("text/csv", file) })
+  _ = upload(api, "may", file)
   if api.get("/surveys/may/file").text() != file { panic("the file has changed") }
 }
 
@@ -94,7 +100,25 @@ pub fn submit(
   json.decode<Run>(api.request("/surveys/may/runs", request).text()).id
 }
 
-pub fn progress(api: web.Client, id: Str) -> Run { api.get_json<Run>("/surveys/may/runs/{id}") }
+pub fn run_path(id: Str, survey: Str = "may") -> Url { "/surveys/{survey}/runs/{id}" }
+
+pub fn show(api: web.Client, id: Str, survey: Str = "may") -> Text {
+  api.get(run_path(id, survey)).text()
+}
+
+// The limits allow for the largest grid.
+pub fn download(
+  api: web.Client,
+  id: Str,
+  sheet: Str,
+  survey: Str = "may",
+  timeout: Duration = 60s,
+) -> Text {
+  request = web.Request { timeout, max_body: 200 << 20 }
+  api.request("{run_path(id, survey)}/{sheet}", request).text()
+}
+
+pub fn progress(api: web.Client, id: Str) -> Run { json.decode<Run>(show(api, id)) }
 
 pub fn wait_until(api: web.Client, id: Str, is_reached: fn(Run) -> Bool) {
   for _ in 0..30_000 {
@@ -108,7 +132,7 @@ pub fn wait_until(api: web.Client, id: Str, is_reached: fn(Run) -> Bool) {
 }
 
 // Adds up a grid's sheet again. `area` is one cell's.
-pub fn check_totals(run: Run, sheet: Str, area: F64, isopachs: [F64] = [1.0, 5.0, 10.0]) {
+pub fn expect_totals_match(run: Run, sheet: Str, area: F64, isopachs: [F64] = [1.0, 5.0, 10.0]) {
   totals = run.totals else panic("the run has no totals")
   thicknesses =
     sheet.lines()[1..].map(row => row.split(',').get(2)?.to_float() else panic("a row is bad"))

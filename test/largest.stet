@@ -5,9 +5,12 @@ import exec
 import json { Json }
 import unix
 import web
-import ./client { check_totals, progress, sign_up, start, submit, thickness_at, upload, wait_until }
+import ./client {
+  download, expect_totals_match, progress, run_path, sign_up, start, submit, thickness_at, upload,
+  upload_deposit, wait_until,
+}
 
-fn check_grid(sheet: Str) {
+fn expect_grid_matches_deposit(sheet: Str) {
   rows = sheet.lines()[1..]
   if rows.size != 1_000_000 { panic("cells are missing") }
   for number, row in rows {
@@ -26,13 +29,11 @@ data Counts { site_count: Int, rejection_count: Int }
 data Report is Json { survey: Counts }
 
 // Half of the lines are one note. Each of the rest opens a quote that no later line validly closes.
-fn check_quotes(api: web.Client) {
+fn expect_long_notes_are_read(api: web.Client) {
   words = "n".repeat(400)
   file =
     "x,y,thickness,note\r1,2,3,\"{"\r{words}".repeat(9_999)}\"{"\r4,5,6,\"{words}".repeat(10_000)}"
-  reply =
-    api.request("/surveys/notes", web.Request { method: "PUT", body: :bytes("text/csv", file) })
-  if json.decode<Report>(reply.text()).survey
+  if json.decode<Report>(upload(api, "notes", file)).survey
       != (Counts { site_count: 1, rejection_count: 10_000 }) {
     panic("the notes were misread")
   }
@@ -41,16 +42,16 @@ fn check_quotes(api: web.Client) {
 fn main() {
   var server = start()
   (large, small) = (sign_up("large"), sign_up("small"))
-  upload(large, 50)
-  upload(small, 1000)
-  check_quotes(large)
+  upload_deposit(large, 50)
+  upload_deposit(small, 1000)
+  expect_long_notes_are_read(large)
 
   // There are more of the large group's runs than there are workers.
   backlog = List.filled_by(20, _ => submit(large, 10, corners: 500))
   wait_until(small, submit(small, 100, corners: 10_000), run => run.status == "done")
   if backlog.any(id => progress(large, id).status == "done") { panic("the small group waited") }
   for id in backlog[1..] {
-    _ = large.request("/surveys/may/runs/{id}", web.Request { method: "DELETE" })
+    _ = large.request(run_path(id), web.Request { method: "DELETE" })
   }
 
   wait_until(large, backlog[0], run => run.cells_done >= 450_000)
@@ -59,11 +60,10 @@ fn main() {
   if progress(large, backlog[0]).cells_done < 450_000 { panic("the run started again") }
   wait_until(large, backlog[0], run => run.status == "done")
 
-  download = web.Request { timeout: 60s, max_body: 200 << 20 }
-  sheet = large.request("/surveys/may/runs/{backlog[0]}/grid.csv", download)
-  check_grid(sheet.text())
-  check_totals(progress(large, backlog[0]), sheet.text(), 100.0)
-  if large.get("/surveys/may/runs/{backlog[0]}/check.csv").text().lines().size != 20_001 {
+  sheet = download(large, backlog[0], "grid.csv")
+  expect_grid_matches_deposit(sheet)
+  expect_totals_match(progress(large, backlog[0]), sheet, 100.0)
+  if download(large, backlog[0], "check.csv").lines().size != 20_001 {
     panic("the check is missing sites")
   }
 

@@ -2,7 +2,7 @@
 // one that was left alone does.
 import exec
 import web
-import ./client { Run, check_totals, progress, sign_up, start, wait_until }
+import ./client { Run, download, expect_totals_match, progress, sign_up, start, upload, wait_until }
 
 const survey = "x,y,thickness\n0,0,0\n100,0,2\n0,100,6\n100,100,14\n"
 
@@ -12,19 +12,14 @@ const new_run = `{"grid":{"x":0.05,"y":0.05,"cell_size":0.1,"columns":1000,"rows
 
 fn submit(api: web.Client) -> Text { api.post_json<Run>("/surveys/may/runs", new_run).id }
 
-fn grid_of(api: web.Client, id: Str) -> Text {
-  api.request("/surveys/may/runs/{id}/grid.csv", web.Request { timeout: 60s, max_body: 200 << 20 })
-    .text()
-}
-
 fn main() {
   var server = start()
   etna = sign_up("etna")
-  _ = etna.request("/surveys/may", web.Request { method: "PUT", body: :bytes("text/csv", survey) })
+  _ = upload(etna, "may", survey)
   alone = submit(etna)
   wait_until(etna, alone, run => run.status == "done")
-  (expected, sheet) = (progress(etna, alone), grid_of(etna, alone))
-  check_totals(expected, sheet, 0.01, [1.0, 2.0, 5.0])
+  (expected, sheet) = (progress(etna, alone), download(etna, alone, "grid.csv"))
+  expect_totals_match(expected, sheet, 0.01, [1.0, 2.0, 5.0])
 
   // There are traces on both sides of the kill, since the west side is thin for most of its length.
   id = submit(etna)
@@ -38,7 +33,7 @@ fn main() {
   }
 
   wait_until(etna, id, run => run.status == "done")
-  if progress(etna, id) != (Run { ..expected, id }) or grid_of(etna, id) != sheet {
+  if progress(etna, id) != (Run { ..expected, id }) or download(etna, id, "grid.csv") != sheet {
     panic("a restart changed the run's results")
   }
 

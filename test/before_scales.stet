@@ -1,16 +1,12 @@
-// Starts the built server on data that the release before log scales saved before it was killed.
-// A scene can't, since real password hashes don't match there.
+// Opens the data of the last release to have no scales, checks or totals. Its runs have to be
+// linear, and keep their grids.
 import csv
 import exec
-import gzip
-import io
 import web
-import ./client { log_in, start, wait_until }
+import ./client { download, log_in, run_path, show, start, wait_until }
+import ./old_release { restore }
 
-const header: [u8] = embed "old_data/state.0"
-const journal: [u8] = embed "old_data/state.1.gz"
-const repeats: [u8] = embed "old_data/state.repeats"
-const survey = "x,y,thickness\n0,0,0\n100,0,2\n0,100,6\n100,100,14\n"
+const saved = embed "before_scales/"
 
 // The survey's runs. The first and last are of the same grid, and the other has 20,000 cells.
 const done = "06647bea6e3108806d0c4dce72edec8b"
@@ -30,29 +26,20 @@ const old_grid = """
   100.000,100.000,14,0,1,measured
   """
 
-fn restore() {
-  io.make_folders("data/blobs")
-  io.save("data/state.0", header)
-  io.save("data/state.1", gzip.decompress(journal, max_output: 1 << 20))
-  io.save("data/state.repeats", repeats)
-  io.save("data/blobs/-kit", "")
-  io.save("data/blobs/ccc9eb0284629d44ac7bf150c9a875ef", survey)
-}
-
 fn grid_of(api: web.Client, id: Str) -> List<List<Text>> {
-  csv.rows(api.get("/surveys/may/runs/{id}/grid.csv").text(), ',')
+  csv.rows(download(api, id, "grid.csv"), ',')
 }
 
 fn main() {
-  restore()
+  restore(saved)
   server = start()
   etna = log_in("etna", "etna password")
   for id in [done, half_kriged, queued] {
     wait_until(etna, id, run => run.status == "done")
-    shown = etna.get("/surveys/may/runs/{id}").text()
+    shown = show(etna, id)
     if not shown.contains(`"scale":"linear"`) { panic("an old run isn't linear") }
     if shown.contains("check") or shown.contains("totals") { panic("an old run was assessed") }
-    if etna.send("/surveys/may/runs/{id}/check.csv", web.Request {}).status() != 409 {
+    if etna.send("{run_path(id)}/check.csv", web.Request {}).status() != 409 {
       panic("an old run's check wasn't refused")
     }
   }
