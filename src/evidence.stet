@@ -3,11 +3,12 @@
 // this module can make one.
 import ./job { Inputs, Stage, Turn }
 import ./prediction
+import ./site { are_apart }
 import ./survey_file { Rows }
 
 // The rows of a survey file.
 pub type Reading { pub readonly rows: Rows }
-  claim survey_file.are_apart(@rows.sites)
+  claim are_apart(@rows.sites)
 
 pub fn Reading.new(file: [u8]) -> Reading {
   claim if succeeds {

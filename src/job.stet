@@ -9,7 +9,7 @@ import ./model { Fit, Shape }
 import ./prediction { Cell, Trace }
 import ./scale { Overflow, Scale }
 import ./score { Score }
-import ./survey_file { Site }
+import ./site { Site, are_apart, are_even, common_thickness }
 import ./totals { Isopachs, Totals }
 import ./variogram { Bin, BinCount, Distance, Tally }
 
@@ -39,7 +39,7 @@ pub data Plan {
 pub data Inputs { plan: Plan, sites: List<Site>, edge: Edge }
 
 pub spec fn Inputs.can_be_mapped(self) -> Bool {
-  survey_file.are_apart(@sites) and prediction.are_compatible(@sites, @edge, @plan.grid)
+  are_apart(@sites) and prediction.are_compatible(@sites, @edge, @plan.grid)
 }
 
 // Every shape is fitted, so that they can be compared. `used` is the one that the grid comes from.
@@ -198,7 +198,7 @@ pub fn take_turn(plan: Plan, stage: Stage, sites: [Site], edge: Edge) -> Turn {
     identical((after.bins, after.fits, after.used), (before.bins, before.fits, before.used))
   }
 
-  claim if survey_file.are_apart(sites) and prediction.are_compatible(sites, edge, plan.grid) {
+  claim if are_apart(sites) and prediction.are_compatible(sites, edge, plan.grid) {
     if result.block is some(block) { are_right(block.cells, block.first, plan, sites, edge) }
   }
 
@@ -209,11 +209,11 @@ pub fn take_turn(plan: Plan, stage: Stage, sites: [Site], edge: Edge) -> Turn {
 
   // A sill of zero makes every cell certain, so only sites that all agree are mapped with one.
   claim if stage is :binning(_) and result.next.analysis() is some(analysis) {
-    analysis.used.model.sill() > 0.0 or survey_file.are_even(sites)
+    analysis.used.model.sill() > 0.0 or are_even(sites)
   }
 
   claim if stage is :binning(_) and result.next is :failed(:no_difference) and sites.size > 0 {
-    not survey_file.are_even(sites)
+    not are_even(sites)
   }
 
   match stage {
@@ -277,18 +277,14 @@ fn bin_more(plan: Plan, take tally: Tally, sites: [Site], edge: Edge) -> Stage {
   fits = Shape.all.map(shape => model.fit(shape, bins))
   allowed = fits.filter(fit => plan.shape is none or plan.shape == fit.model.shape)
   used = model.best_shape(allowed, bins)
-  if used.model.sill() == 0.0 and survey_file.common_thickness(sites) is none {
-    return :failed(:no_difference)
-  }
+  if used.model.sill() == 0.0 and common_thickness(sites) is none { return :failed(:no_difference) }
 
   totals = if plan.is_assessed { Totals(plan.isopachs, plan.grid, edge) } else { none }
   :kriging(Analysis { bins, fits, used, totals }, 0)
 }
 
 fn krige_more(plan: Plan, analysis: Analysis, first: Int, sites: [Site], edge: Edge) -> Turn {
-  claim if succeeds
-      and survey_file.are_apart(sites)
-      and prediction.are_compatible(sites, edge, plan.grid) {
+  claim if succeeds and are_apart(sites) and prediction.are_compatible(sites, edge, plan.grid) {
     if result.block is some(block) { are_right(block.cells, block.first, plan, sites, edge) }
   }
 
@@ -299,7 +295,7 @@ fn krige_more(plan: Plan, analysis: Analysis, first: Int, sites: [Site], edge: E
   predicted = estimated.map(cell => cell.with_trace(plan.trace))
 
   prove every i in 0..centers.size {
-    if survey_file.are_apart(sites) and prediction.are_compatible(sites, edge, cells) {
+    if are_apart(sites) and prediction.are_compatible(sites, edge, cells) {
       prediction.honors(estimated[i], cells.center(first + i), sites)
     }
   } by {

@@ -1,6 +1,7 @@
 import sim
 import ./samples { deposit, point, sites_of, square }
 import ./scale { ScaleName }
+import ./survey_file
 
 fn plan_for(sites: [Site], grid: Grid, shape: Shape? = none, scale: ScaleName = :linear) -> Plan {
   Plan {

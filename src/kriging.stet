@@ -1,7 +1,7 @@
 // Ordinary kriging at one point.
 import ./model { Model }
 import ./plane { Point }
-import ./survey_file { Site }
+import ./site { Site }
 
 // How far from one the weights' sum may be. README.md states it.
 const tolerance = 1e-9

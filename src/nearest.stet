@@ -1,6 +1,6 @@
 // Finds the sites that are nearest to a point, without measuring to all of a dense survey's.
 import ./plane { Bounds, Point }
-import ./survey_file { Site }
+import ./site { Site }
 
 // Sites that lie close together.
 type Patch { bounds: Bounds, sites: List<Site> }

@@ -6,7 +6,7 @@ import ./model { Model }
 import ./nearest { SiteIndex }
 import ./plane { Point }
 import ./scale { Interval, Overflow, Scale }
-import ./survey_file { Site }
+import ./site { Site, are_apart, are_even, common_thickness }
 
 // Kriging from every site would take time that's cubic in their number, and far ones get almost no
 // weight anyway.
@@ -110,7 +110,7 @@ pub spec fn honors(cell: Cell, center: Point, sites: [Site]) -> Bool {
 
 // If the sites that it's kriged from all measured one thickness, this is exactly that.
 spec fn keeps_an_even_layer(thickness: F64, neighbors: [Site]) -> Bool {
-  if survey_file.are_even(neighbors) {
+  if are_even(neighbors) {
     every site in neighbors { thickness == site.thickness }
   }
 }
@@ -147,7 +147,7 @@ pub spec fn is_right(cell: Cell, scale: Scale, center: Point, sites: [Site], edg
   keeps_the_rules(cell, scale, center, edge)
     and cell.basis is not :trace(_)
     and (cell.basis is not :clipped | :beyond_edge or cell.thickness == 0.0)
-    and if survey_file.are_apart(sites) and edge.surrounds(center) { honors(cell, center, sites) }
+    and if are_apart(sites) and edge.surrounds(center) { honors(cell, center, sites) }
 }
 
 // Beyond the edge, a site that a cell is centered on found no ash, so zero is its measurement.
@@ -162,7 +162,7 @@ pub proof fn honored_anywhere(
   require 0 <= number < cells.cell_count()
     and is_right(cell, scale, cells.center(number), sites, edge)
 
-  claim if survey_file.are_apart(sites) and are_compatible(sites, edge, cells) {
+  claim if are_apart(sites) and are_compatible(sites, edge, cells) {
     honors(cell, cells.center(number), sites)
   }
 }
@@ -248,7 +248,7 @@ fn krige(neighbors: [Site], scale: Scale, fitted: Model, center: Point) -> Cell 
       and sum.is_near(1.0, 1e-9)
   }
 
-  claim if succeeds and neighbors.size > 0 and survey_file.are_even(neighbors) {
+  claim if succeeds and neighbors.size > 0 and are_even(neighbors) {
     result.basis is :kriged and keeps_an_even_layer(result.thickness, neighbors)
   }
 
@@ -256,7 +256,7 @@ fn krige(neighbors: [Site], scale: Scale, fitted: Model, center: Point) -> Cell 
   // a thickness. Either way, the variance is kept.
   claim if scale.applied_to(neighbors) returns values
       and kriging.estimate(values, fitted, center) returns raw {
-    expected = survey_file.common_thickness(neighbors)
+    expected = common_thickness(neighbors)
       else if raw.thickness < 0.0 { 0.0 } else { scale.thickness_of(raw.thickness) }
     if succeeds {
       result.thickness == expected and result.variance == raw.variance
@@ -270,7 +270,7 @@ fn krige(neighbors: [Site], scale: Scale, fitted: Model, center: Point) -> Cell 
 
   // The weights and the scale would give this too, but only to within rounding, and an isopach or a
   // trace is often just this thickness.
-  if survey_file.common_thickness(neighbors) is some(thickness) {
+  if common_thickness(neighbors) is some(thickness) {
     return Cell { basis: :kriged, thickness, variance, weight_sum }
   }
 

@@ -16,7 +16,7 @@ import ./run_view { Detail, Summary }
 import ./scale { Scale, ScaleName }
 import ./shares
 import ./state { Run, State, database, equal_sites_are_compatible }
-import ./survey_file { Site }
+import ./site { Site }
 import ./totals { Isopachs }
 import ./variogram { BinCount, Distance }
 

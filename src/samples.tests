@@ -2,7 +2,7 @@
 import random
 import ./edge { Edge }
 import ./plane { Point }
-import ./survey_file { Site }
+import ./site { Site }
 
 pub fn point(x: F64, y: F64) -> Point {
   Point {

@@ -1,6 +1,6 @@
 // The scale that a run bins, fits and kriges on.
 import json { Json }
-import ./survey_file { Site, Thickness }
+import ./site { Site, Thickness }
 
 pub type ScaleName = linear | log
 pub ScaleName is Json

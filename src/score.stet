@@ -1,6 +1,6 @@
 // How well a run predicts each site from the others. It's added up a part at a time.
 import ./scale { Overflow }
-import ./survey_file { Site }
+import ./site { Site }
 
 // `distance` is the root of the sum of the squared errors.
 pub data Score {

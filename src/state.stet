@@ -11,7 +11,8 @@ import ./evidence { Reading, Step }
 import ./grid { Grid }
 import ./job { Inputs, Plan, Stage }
 import ./prediction { Cell }
-import ./survey_file { Rows, Site }
+import ./site { Site, are_apart }
+import ./survey_file { Rows }
 
 // A survey never changes once it's uploaded.
 pub data Survey {

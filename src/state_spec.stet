@@ -19,7 +19,7 @@ pub spec fn State.has_inputs(self, key: RunKey, inputs: Inputs) -> Bool {
 // No two sites of a survey share a position.
 spec fn State.surveys_are_valid(self) -> Bool {
   every key: SurveyKey {
-    if inside(@survey_rows.row(key)) is some(rows) { survey_file.are_apart(rows.sites) }
+    if inside(@survey_rows.row(key)) is some(rows) { are_apart(rows.sites) }
   }
 }
 

@@ -4,15 +4,10 @@
 // would swallow the rows after it.
 import csv
 import ./plane { Coordinate, Point }
+import ./site { Site, Thickness, are_apart }
 
 pub const max_rows = 20_000
 const max_columns = 1_000
-
-// This is in whichever unit the survey uses.
-pub type Thickness = F64 where 0.0 <= it <= 1e6
-
-// Only a row that spans lines has a `last_line`.
-pub data Site { line: Int, last_line: Int? = none, at: Point, thickness: Thickness }
 
 pub type Column = x | y | thickness
 
@@ -161,32 +156,6 @@ pub spec fn accounts_for(rows: Rows, lines: [Str]) -> Bool {
     })
     and (every site in rows.sites { is_read_from(site, header, lines) })
     and every row in rows.rejections { is_deserved(row, header, lines, rows.sites) }
-}
-
-// No two sites have the same position.
-pub spec fn are_apart(sites: [Site]) -> Bool {
-  opaque
-  every i in 0..sites.size {
-    every j in 0..i { sites[i].at != sites[j].at }
-  }
-}
-
-// No two sites differ in thickness.
-pub spec fn are_even(sites: [Site]) -> Bool {
-  every site in sites {
-    every other in sites { site.thickness == other.thickness }
-  }
-}
-
-// Returns the thickness that every site measured, or none if they differ.
-pub fn common_thickness(sites: [Site]) -> Thickness? {
-  claim (result is not none) == (sites.size > 0 and are_even(sites))
-  claim if result is some(thickness) {
-    every site in sites { site.thickness == thickness }
-  }
-
-  first = try sites.first()
-  if sites.all(site => site.thickness == first.thickness) { first.thickness } else { none }
 }
 
 // Line numbers count from 1, which is where the header begins.

@@ -1,7 +1,7 @@
 // The empirical variogram: how much thicknesses differ, by the distance between their sites.
 import json { Json }
 import ./plane { Bounds }
-import ./survey_file { Site }
+import ./site { Site }
 
 pub type BinCount = Int where 1 <= it <= 100
 pub type Distance = F64 where 0.001 <= it <= 1e9
