@@ -2,6 +2,7 @@
 // later change, and a proof can only follow a fact that far if it's part of a value's type. Only
 // this module can make one.
 import ./job { Inputs, Stage, Turn }
+import ./line_endings
 import ./prediction
 import ./site { are_apart }
 import ./survey_file { Rows }
@@ -12,7 +13,7 @@ pub type Reading { pub readonly rows: Rows }
 
 pub fn Reading.new(file: [u8]) -> Reading {
   claim if succeeds {
-    survey_file.accounts_for(result.rows, survey_file.decode(file).lines())
+    survey_file.accounts_for(result.rows, line_endings.decode(file).lines())
   }
 
   Reading { rows: survey_file.read(file) }

@@ -2,7 +2,10 @@
 //
 // A quoted cell may span lines, but only if they make a whole, valid row. Otherwise a stray quote
 // would swallow the rows after it.
+part survey_file_spec
+
 import csv
+import ./line_endings { decode }
 import ./plane { Coordinate, Point }
 import ./site { Site, Thickness, are_apart }
 
@@ -49,113 +52,12 @@ pub fn read(bytes: [u8]) -> Rows {
     if begins_with_header(decode(bytes).lines()) { succeeds }
   }
 
-  // A last line ending doesn't start a row.
   text = decode(bytes)
-  line_endings = text.bytes.count(byte => byte == '\n') - Int(text.ends_with("\n"))
-  if line_endings > max_rows { fail FileError.too_many_rows }
+
+  // A last line ending doesn't start a row.
+  lines_after_first = text.bytes.count(byte => byte == '\n') - Int(text.ends_with("\n"))
+  if lines_after_first > max_rows { fail FileError.too_many_rows }
   read_lines(text.lines())
-}
-
-// Returns the file as text whose lines end in LF or CR LF.
-pub fn decode(bytes: [u8]) -> Text {
-  claim if not lone_returns_end_lines(bytes) and not bytes.contains("\r\r\n") {
-    result == bytes.utf8_lossy()
-  }
-
-  // The columns that matter are ASCII, so a site's name may be in any encoding that extends it.
-  text = bytes.utf8_lossy()
-  if lone_returns_end_lines(bytes) {
-    return without_returns_before_feeds(text).replace("\r", "\n")
-  }
-
-  if bytes.contains("\r\r\n") { without_returns_before_feeds(text) } else { text }
-}
-
-// A carriage return alone ends lines if it ends the header, or if the file has no line feed. The
-// header ends at the first line break that's outside quotes.
-fn lone_returns_end_lines(bytes: [u8]) -> Bool {
-  claim if result and bytes.has('\n') {
-    any at in 0..bytes.size { bytes[at] == '\r' and bytes.get(at + 1) != '\n' }
-  }
-
-  var is_quoted = false
-  for at, byte in bytes {
-    if byte == '"' { is_quoted = not is_quoted }
-    if byte is '\r' | '\n' and not is_quoted { return bytes.get(bytes.skip(at, "\r")) != '\n' }
-  }
-
-  not bytes.has('\n')
-}
-
-fn without_returns_before_feeds(text: Str) -> Text {
-  (ended, last) = text.cut_last('\n')
-  rest = last else return text
-  var plain = ""
-  for line in ended.split('\n') {
-    plain.add(line.trim_end_chars("\r"))
-    plain.push('\n')
-  }
-
-  plain + rest
-}
-
-spec fn begins_with_header(lines: [Str]) -> Bool {
-  lines.size > 0
-    and (read_header(lines[..1]) returns _
-      or (closing_line(lines, 1) is some(last) and read_header(lines[..last]) returns _))
-}
-
-// How many sites and rejections the line is part of.
-spec fn times_listed(sites: [Site], rejections: [Rejection], line: Int) -> Int {
-  sites.count(site => site.line <= line <= (site.last_line else site.line))
-    + rejections.count(row => row.line <= line <= (row.last_line else row.line))
-}
-
-// A row comes after the header, and doesn't begin with a blank line. If it spans lines, they're
-// valid CSV with the header's number of cells.
-spec fn is_row(header: Header, lines: [Str], line: Int, last_line: Int?) -> Bool {
-  header.line_count < line <= lines.size
-    and not lines[line - 1].is_blank()
-    and if last_line is some(last) {
-      line < last <= lines.size
-        and split_cells(lines[line - 1..last], header.separator) returns cells
-        and cells.size == header.cell_count
-    } else {
-      true
-    }
-}
-
-// The site has the numbers that are on its lines.
-spec fn is_read_from(site: Site, header: Header, lines: [Str]) -> Bool {
-  is_row(header, lines, site.line, site.last_line)
-    and header.measurement(lines[site.line - 1..(site.last_line else site.line)]) returns found
-    and found.0 == site.at
-    and found.1 == site.thickness
-}
-
-// Its lines have that fault, or else an earlier row, which it names, is a site at the same
-// position.
-spec fn is_deserved(row: Rejection, header: Header, lines: [Str], sites: [Site]) -> Bool {
-  if not is_row(header, lines, row.line, row.last_line) { return false }
-  own = lines[row.line - 1..(row.last_line else row.line)]
-  if header.measurement(own) returns found {
-    row.reason is :same_position(first)
-      and first < row.line
-      and any site in sites { site.line == first and site.at == found.0 }
-  } else {
-    header.measurement(own) fails reason and reason == row.reason
-  }
-}
-
-// Each line after the header is blank or is part of a site or a rejection, and none is part of two.
-pub spec fn accounts_for(rows: Rows, lines: [Str]) -> Bool {
-  find_header(lines) returns header
-    and (every line in header.line_count + 1..=lines.size {
-      times = times_listed(rows.sites, rows.rejections, line)
-      times == 1 or (times == 0 and lines[line - 1].is_blank())
-    })
-    and (every site in rows.sites { is_read_from(site, header, lines) })
-    and every row in rows.rejections { is_deserved(row, header, lines, rows.sites) }
 }
 
 // Line numbers count from 1, which is where the header begins.

@@ -9,10 +9,11 @@ import server/saved_state { Tx }
 import server/verbs { Verbs }
 import ./access
 import ./evidence { Reading }
+import ./line_endings
 import ./plane { Coordinate }
 import ./shares
 import ./state { State, Survey, database }
-import ./survey_file { FileError, Rows }
+import ./survey_file { Rows }
 
 const max_file_bytes = 8 << 20
 
@@ -88,7 +89,7 @@ fn report(name: Str, survey: Survey, rows: Rows) -> Report {
 
 fn read_file(bytes: [u8]) -> Reading {
   claim if succeeds {
-    survey_file.accounts_for(result.rows, survey_file.decode(bytes).lines())
+    survey_file.accounts_for(result.rows, line_endings.decode(bytes).lines())
   }
 
   Reading(bytes) catch e {
