@@ -1,9 +1,9 @@
 // Results that carry what's been proved of them. They're worked out on another core and saved in a
 // later change, and a proof can only follow a fact that far if it's part of a value's type. Only
 // this module can make one.
+import ./conflicts
 import ./job { Inputs, Stage, Turn }
 import ./line_endings
-import ./prediction
 import ./site { are_apart }
 import ./survey_file { Rows }
 
@@ -25,18 +25,18 @@ pub type Submission {
   pub readonly sites_beyond_edge: Int,
   pub readonly edge_misses_sites: Bool,
 }
-  claim prediction.are_compatible(@inputs.sites, @inputs.edge, @inputs.plan.grid)
-  claim @edge_misses_sites == prediction.misses_the_ash(@inputs.sites, @inputs.edge)
+  claim conflicts.are_compatible(@inputs.sites, @inputs.edge, @inputs.plan.grid)
+  claim @edge_misses_sites == conflicts.misses_the_ash(@inputs.sites, @inputs.edge)
 
 // The site on this line is a cell's center, and found ash beyond the edge.
 pub data Contradiction { line: Int }
 
 pub fn Submission.new(take inputs: Inputs) -> Submission {
-  if prediction.contradiction(inputs.sites, inputs.edge, inputs.plan.grid) is some(site) {
+  if conflicts.contradiction(inputs.sites, inputs.edge, inputs.plan.grid) is some(site) {
     fail Contradiction { line: site.line }
   }
 
-  sites_beyond_edge = prediction.ash_beyond_edge(inputs.sites, inputs.edge).size
+  sites_beyond_edge = conflicts.ash_beyond_edge(inputs.sites, inputs.edge).size
   with_ash = inputs.sites.count(site => site.thickness > 0.0)
   Submission {
     inputs,

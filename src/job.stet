@@ -2,6 +2,7 @@
 //
 // It's done in short turns, each of which starts from a `Stage` and returns the next. So other
 // groups' turns can come in between, and a saved stage is all that's needed to go on after a crash.
+import ./conflicts
 import ./edge { Edge }
 import ./grid { Grid }
 import ./kriging
@@ -39,7 +40,7 @@ pub data Plan {
 pub data Inputs { plan: Plan, sites: List<Site>, edge: Edge }
 
 pub spec fn Inputs.can_be_mapped(self) -> Bool {
-  are_apart(@sites) and prediction.are_compatible(@sites, @edge, @plan.grid)
+  are_apart(@sites) and conflicts.are_compatible(@sites, @edge, @plan.grid)
 }
 
 // Every shape is fitted, so that they can be compared. `used` is the one that the grid comes from.
@@ -198,7 +199,7 @@ pub fn take_turn(plan: Plan, stage: Stage, sites: [Site], edge: Edge) -> Turn {
     identical((after.bins, after.fits, after.used), (before.bins, before.fits, before.used))
   }
 
-  claim if are_apart(sites) and prediction.are_compatible(sites, edge, plan.grid) {
+  claim if are_apart(sites) and conflicts.are_compatible(sites, edge, plan.grid) {
     if result.block is some(block) { are_right(block.cells, block.first, plan, sites, edge) }
   }
 
@@ -284,7 +285,7 @@ fn bin_more(plan: Plan, take tally: Tally, sites: [Site], edge: Edge) -> Stage {
 }
 
 fn krige_more(plan: Plan, analysis: Analysis, first: Int, sites: [Site], edge: Edge) -> Turn {
-  claim if succeeds and are_apart(sites) and prediction.are_compatible(sites, edge, plan.grid) {
+  claim if succeeds and are_apart(sites) and conflicts.are_compatible(sites, edge, plan.grid) {
     if result.block is some(block) { are_right(block.cells, block.first, plan, sites, edge) }
   }
 
@@ -295,7 +296,7 @@ fn krige_more(plan: Plan, analysis: Analysis, first: Int, sites: [Site], edge: E
   predicted = estimated.map(cell => cell.with_trace(plan.trace))
 
   prove every i in 0..centers.size {
-    if are_apart(sites) and prediction.are_compatible(sites, edge, cells) {
+    if are_apart(sites) and conflicts.are_compatible(sites, edge, cells) {
       prediction.honors(estimated[i], cells.center(first + i), sites)
     }
   } by {

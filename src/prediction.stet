@@ -1,4 +1,5 @@
 // What the map says at each cell.
+import ./conflicts
 import ./edge { Edge }
 import ./grid { Grid }
 import ./kriging
@@ -125,24 +126,6 @@ pub spec fn keeps_the_trace(cell: Cell, least: Trace?) -> Bool {
   }
 }
 
-// No cell has to be both a site's measurement and zero.
-pub spec fn are_compatible(sites: [Site], edge: Edge, cells: Grid) -> Bool {
-  opaque
-  every number in 0..cells.cell_count() {
-    every site in sites {
-      if site.at == cells.center(number) and not edge.surrounds(site.at) { site.thickness == 0.0 }
-    }
-  }
-}
-
-// Some site found ash, and none of those that did is within the edge.
-pub spec fn misses_the_ash(sites: [Site], edge: Edge) -> Bool {
-  opaque
-  (any site in sites { site.thickness > 0.0 }) and every site in sites {
-    if site.thickness > 0.0 { not edge.surrounds(site.at) }
-  }
-}
-
 pub spec fn is_right(cell: Cell, scale: Scale, center: Point, sites: [Site], edge: Edge) -> Bool {
   keeps_the_rules(cell, scale, center, edge)
     and cell.basis is not :trace(_)
@@ -162,7 +145,7 @@ pub proof fn honored_anywhere(
   require 0 <= number < cells.cell_count()
     and is_right(cell, scale, cells.center(number), sites, edge)
 
-  claim if are_apart(sites) and are_compatible(sites, edge, cells) {
+  claim if are_apart(sites) and conflicts.are_compatible(sites, edge, cells) {
     honors(cell, cells.center(number), sites)
   }
 }
@@ -281,24 +264,4 @@ fn krige(neighbors: [Site], scale: Scale, fitted: Model, center: Point) -> Cell 
   thickness = scale.thickness_of(value)
   if not (thickness >= 0.0 and thickness.is_finite()) { fail Overflow {} }
   Cell { basis: :kriged, thickness, variance, weight_sum }
-}
-
-// The sites that found ash where the edge says that there's none.
-pub fn ash_beyond_edge(sites: [Site], edge: Edge) -> List<Site> {
-  sites.filter(site => site.thickness > 0.0 and not edge.encloses(site.at))
-}
-
-// Finds a site whose cell would have to be both its measurement and zero.
-pub fn contradiction(sites: [Site], edge: Edge, cells: Grid) -> Site? {
-  claim if result is none { are_compatible(sites, edge, cells) }
-  claim if result is some(site) {
-    sites.has(site)
-      and site.thickness > 0.0
-      and not edge.surrounds(site.at)
-      and cells.has_center(site.at)
-  }
-
-  try sites.first_where(site => {
-    site.thickness > 0.0 and cells.has_center(site.at) and not edge.encloses(site.at)
-  })
 }

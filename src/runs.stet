@@ -1,10 +1,11 @@
 // The routes for runs. A run is one kriging of a survey, onto one grid and within one edge.
 import error
 import json { Json }
-import server/http { Accepted, Reply, Request, Response, SignedIn }
+import server/http { Accepted, Request, Response, SignedIn }
 import server/private_rows { Private }
 import server/verbs { Verbs }
 import ./access { Viewer }
+import ./conflicts { equal_sites_are_compatible }
 import ./edge { Edge }
 import ./evidence { Submission }
 import ./grid { Grid }
@@ -15,7 +16,7 @@ import ./prediction { Trace }
 import ./run_view { Detail, Summary }
 import ./scale { Scale, ScaleName }
 import ./shares
-import ./state { Run, State, database, equal_sites_are_compatible }
+import ./state { Run, State, database }
 import ./site { Site }
 import ./totals { Isopachs }
 import ./variogram { BinCount, Distance }
@@ -136,7 +137,7 @@ fn add_run(edit state: State, viewer: Viewer, survey: Str, id: Str, run: Run, ch
   }
 
   proof equal_sites_are_compatible(checked.inputs.sites, sites, checked.inputs.edge, run.plan.grid)
-  prove prediction.are_compatible(sites, checked.inputs.edge, run.plan.grid)
+  prove conflicts.are_compatible(sites, checked.inputs.edge, run.plan.grid)
   state.runs.insert(viewer.run_key(survey, id), Private(viewer.group(), run))
   state.edges.insert(viewer.run_key(survey, id), Private(viewer.group(), checked.inputs.edge))
 }

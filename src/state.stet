@@ -6,12 +6,12 @@ import server/attachments
 import server/private_rows { Private }
 import server/saved_state { Tx }
 import server/store
+import ./conflicts { equal_sites_are_compatible }
 import ./edge { Edge }
 import ./evidence { Reading, Step }
-import ./grid { Grid }
 import ./job { Inputs, Plan, Stage }
 import ./prediction { Cell }
-import ./site { Site, are_apart }
+import ./site { are_apart }
 import ./survey_file { Rows }
 
 // A survey never changes once it's uploaded.

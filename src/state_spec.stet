@@ -29,7 +29,7 @@ spec fn State.runs_are_valid(self) -> Bool {
     if inside(@runs.row(key)) is some(run) {
       inside(@survey_rows.row((key.0, key.1))) is some(rows)
         and inside(@edges.row(key)) is some(outline)
-        and prediction.are_compatible(rows.sites, outline, run.plan.grid)
+        and conflicts.are_compatible(rows.sites, outline, run.plan.grid)
     }
   }
 }
@@ -102,19 +102,12 @@ pub spec fn State.new_edges_hold_ash(self, before: State) -> Bool {
     if before.runs.row(key) is none and @runs.row(key) is not none {
       inside(@survey_rows.row((key.0, key.1))) is some(rows)
         and inside(@edges.row(key)) is some(outline)
-        and not prediction.misses_the_ash(rows.sites, outline)
+        and not conflicts.misses_the_ash(rows.sites, outline)
     }
   }
 }
 
 pub proof fn a_new_store_is_valid() { claim State {}.is_valid() }
-
-// Sites that are equal may still differ in the sign of a zero, so a proof can't just swap them.
-pub proof fn equal_sites_are_compatible(sites: [Site], others: [Site], outline: Edge, cells: Grid) {
-  claim if sites == others and prediction.are_compatible(sites, outline, cells) {
-    prediction.are_compatible(others, outline, cells)
-  }
-}
 
 proof fn step_fits_equal_inputs(step: Step, inputs: Inputs) {
   require inputs == step.inputs.value
