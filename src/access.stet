@@ -3,9 +3,9 @@ import error
 import server/http
 import server/private_rows { Private, Reader }
 import server/saved_state { Operator, Tx }
+import ./cell { Cell }
 import ./edge { Edge }
 import ./job { Inputs }
-import ./prediction { Cell }
 import ./state { Run, RunKey, State, Survey, SurveyKey, inside }
 import ./survey_file { Rows }
 

@@ -5,8 +5,8 @@ import server/http { Request, Response, SignedIn }
 import server/sheets
 import server/verbs { Verbs }
 import ./access
+import ./cell { Cell }
 import ./plane { Point }
-import ./prediction { Cell }
 import ./run_view
 import ./scale { Scale }
 import ./shares

@@ -2,12 +2,13 @@
 //
 // It's done in short turns, each of which starts from a `Stage` and returns the next. So other
 // groups' turns can come in between, and a saved stage is all that's needed to go on after a crash.
+import ./cell { Cell, Trace }
 import ./conflicts
 import ./edge { Edge }
 import ./grid { Grid }
 import ./kriging
 import ./model { Fit, Shape }
-import ./prediction { Cell, Trace }
+import ./prediction
 import ./scale { Overflow, Scale }
 import ./score { Score }
 import ./site { Site, are_apart, are_even, common_thickness }
@@ -117,9 +118,12 @@ pub spec fn are_right(cells: [Cell], first: Int, plan: Plan, sites: [Site], edge
   opaque
   grid = plan.grid
   0 <= first and first + cells.size <= grid.cell_count() and every i, cell in cells {
-    prediction.keeps_the_rules(cell, plan.scale, grid.center(first + i), edge)
-      and prediction.honors(cell, grid.center(first + i), sites)
-      and prediction.keeps_the_trace(cell, plan.trace)
+    center = grid.center(first + i)
+    cell.has_bounds(plan.scale)
+      and cell.is_zero_if_beyond(edge, center)
+      and cell.is_weighted_if_within(edge, center)
+      and cell.honors(sites, center)
+      and cell.keeps_the_trace(plan.trace)
   }
 }
 
@@ -297,7 +301,7 @@ fn krige_more(plan: Plan, analysis: Analysis, first: Int, sites: [Site], edge: E
 
   prove every i in 0..centers.size {
     if are_apart(sites) and conflicts.are_compatible(sites, edge, cells) {
-      prediction.honors(estimated[i], cells.center(first + i), sites)
+      estimated[i].honors(sites, cells.center(first + i))
     }
   } by {
     prediction.honored_anywhere(estimated[i], plan.scale, first + i, sites, edge, cells)

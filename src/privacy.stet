@@ -4,8 +4,8 @@
 // The lists of surveys and of runs are left to the tests, since a proof can't compare two walks.
 import error
 import ./access { Viewer }
+import ./cell { Cell }
 import ./edge { Edge }
-import ./prediction { Cell }
 import ./state { BlockKey, Run, RunKey, State, Survey, SurveyKey }
 import ./survey_file { Rows }
 

@@ -5,6 +5,7 @@ import server/http { Accepted, Request, Response, SignedIn }
 import server/private_rows { Private }
 import server/verbs { Verbs }
 import ./access { Viewer }
+import ./cell { Trace }
 import ./conflicts { equal_sites_are_compatible }
 import ./edge { Edge }
 import ./evidence { Submission }
@@ -12,7 +13,6 @@ import ./grid { Grid }
 import ./job { Inputs, Plan }
 import ./model { Shape }
 import ./plane { Coordinate, Point }
-import ./prediction { Trace }
 import ./run_view { Detail, Summary }
 import ./scale { Scale, ScaleName }
 import ./shares

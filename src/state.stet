@@ -6,11 +6,11 @@ import server/attachments
 import server/private_rows { Private }
 import server/saved_state { Tx }
 import server/store
+import ./cell { Cell }
 import ./conflicts { equal_sites_are_compatible }
 import ./edge { Edge }
 import ./evidence { Reading, Step }
 import ./job { Inputs, Plan, Stage }
-import ./prediction { Cell }
 import ./site { are_apart }
 import ./survey_file { Rows }
 

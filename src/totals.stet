@@ -1,8 +1,8 @@
 // The deposit's volume, and the area that each isopach encloses. They're added up a block of cells
 // at a time, as the grid is kriged.
+import ./cell { Cell }
 import ./edge { Edge }
 import ./grid { Grid }
-import ./prediction { Cell }
 import ./scale { Overflow }
 
 // The thicknesses that a group wants the areas of.
