@@ -55,7 +55,7 @@ pub type Step {
     or job.is_a_step(@turn, @from, @inputs.sites.size, @inputs.plan)
   claim job.counts_its_cells(@turn, @from, @inputs.plan)
   claim if @turn.block is some(block) and @inputs.can_be_mapped() {
-    job.are_right(block.cells, block.first, @inputs.plan, @inputs.sites, @inputs.edge)
+    job.is_a_valid_block(block.cells, block.first, @inputs.plan, @inputs.sites, @inputs.edge)
   }
 
 pub fn Step.new(inputs: Frozen<Inputs>, from: Stage) -> Step {

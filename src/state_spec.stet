@@ -41,7 +41,7 @@ spec fn State.cells_are_valid(self) -> Bool {
       inside(@runs.row((key.0, key.1, key.2))) is some(run)
         and inside(@survey_rows.row((key.0, key.1))) is some(rows)
         and inside(@edges.row((key.0, key.1, key.2))) is some(outline)
-        and job.are_right(cells, key.3, run.plan, rows.sites, outline)
+        and job.is_a_valid_block(cells, key.3, run.plan, rows.sites, outline)
     }
   }
 }
@@ -113,7 +113,7 @@ proof fn step_fits_equal_inputs(step: Step, inputs: Inputs) {
   require inputs == step.inputs.value
 
   claim if step.turn.block is some(block) and inputs.can_be_mapped() {
-    job.are_right(block.cells, block.first, inputs.plan, inputs.sites, inputs.edge)
+    job.is_a_valid_block(block.cells, block.first, inputs.plan, inputs.sites, inputs.edge)
   }
 
   equal_sites_are_compatible(inputs.sites, step.inputs.sites, inputs.edge, inputs.plan.grid)
