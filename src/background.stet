@@ -118,9 +118,9 @@ fn save_step(edit state: State, viewer: Viewer, survey: Str, id: Str, step: Step
   // The proof that saved cells are right rests on this, since it can't see across two changes.
   inputs = viewer.inputs(state, survey, id)
   if inputs != step.inputs.value { panic("a run's inputs never change") }
-  if step.turn.checked is some(checked) {
-    earlier = if checked.first == 0 { [] } else { viewer.predictions(state, survey, id) }
-    state.checks.put(key, Private(group, earlier + checked.predicted))
+  if step.turn.predictions is some(predictions) {
+    earlier = if predictions.first == 0 { [] } else { viewer.predictions(state, survey, id) }
+    state.checks.put(key, Private(group, earlier + predictions.thicknesses))
   }
 
   saved.stage = step.turn.next

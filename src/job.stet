@@ -87,20 +87,20 @@ pub type Stage =
 // The cells that are numbered from `first` on.
 pub data Block { first: Int, cells: List<Cell> }
 
-// What's predicted for the sites that are numbered from `first` on, each from the others.
-pub data Checked { first: Int, predicted: List<F64> }
+// What the check predicts for the sites that are numbered from `first` on, each from the others.
+pub data Predictions { first: Int, thicknesses: List<F64> }
 
-pub data Turn { next: Stage, block: Block? = none, checked: Checked? = none }
+pub data Turn { next: Stage, block: Block? = none, predictions: Predictions? = none }
 
 pub fn Plan.first_stage(self) -> Stage { :binning(Tally(@max_distance, @bin_count)) }
 
 pub fn Stage.is_finished(self) -> Bool { self is :done(_) | :failed(_) }
 
-pub fn Stage.cells_done(self, cells: Grid) -> Int {
+pub fn Stage.cells_done(self, grid: Grid) -> Int {
   match self {
     :binning(_) | :failed(_) => 0
     :kriging(_, cells_done) => cells_done
-    :checking(_, _) | :done(_) => cells.cell_count()
+    :checking(_, _) | :done(_) => grid.cell_count()
   }
 }
 
@@ -181,26 +181,23 @@ fn krige_more(plan: Plan, analysis: Analysis, first: Int, sites: [Site], edge: E
     }
   }
 
-  cells = plan.grid
-  end = min(first + cells_per_turn, cells.cell_count())
-  centers = List.filled_by(end - first, i => cells.center(first + i))
-  estimated = prediction.predict(sites, plan.scale, analysis.used.model, edge, centers)
-  predicted = estimated.map(cell => cell.with_trace(plan.trace))
+  grid = plan.grid
+  end = min(first + cells_per_turn, grid.cell_count())
+  centers = List.filled_by(end - first, i => grid.center(first + i))
+  untraced = prediction.predict(sites, plan.scale, analysis.used.model, edge, centers)
+  cells = untraced.map(cell => cell.with_trace(plan.trace))
 
   prove every i in 0..centers.size {
-    if are_apart(sites) and conflicts.are_compatible(sites, edge, cells) {
-      estimated[i].honors(sites, cells.center(first + i))
+    if are_apart(sites) and conflicts.are_compatible(sites, edge, grid) {
+      untraced[i].honors(sites, grid.center(first + i))
     }
   } by {
-    prediction.honored_anywhere(estimated[i], plan.scale, first + i, sites, edge, cells)
+    prediction.honored_anywhere(untraced[i], plan.scale, first + i, sites, edge, grid)
   }
 
-  so_far = Analysis {
-    ..analysis,
-    totals: analysis.totals.map(totals => totals.plus(predicted, cells)),
-  }
+  so_far = Analysis { ..analysis, totals: analysis.totals.map(totals => totals.plus(cells, grid)) }
 
-  next: Stage = if end < cells.cell_count() {
+  next: Stage = if end < grid.cell_count() {
     :kriging(so_far, end)
   } else if plan.is_assessed {
     :checking(so_far, Score {})
@@ -208,7 +205,7 @@ fn krige_more(plan: Plan, analysis: Analysis, first: Int, sites: [Site], edge: E
     :done(so_far)
   }
 
-  Turn { next, block: Block { first, cells: predicted } }
+  Turn { next, block: Block { first, cells } }
 }
 
 fn check_more(plan: Plan, analysis: Analysis, take score: Score, sites: [Site]) -> Turn {
@@ -222,6 +219,6 @@ fn check_more(plan: Plan, analysis: Analysis, take score: Score, sites: [Site]) 
     } else {
       :done(Analysis { ..analysis, score })
     },
-    checked: Checked { first, predicted },
+    predictions: Predictions { first, thicknesses: predicted },
   }
 }

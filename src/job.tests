@@ -28,7 +28,7 @@ fn finish(plan: Plan, sites: [Site], edge: Edge) -> Outcome {
       cells.extend(block.cells)
     }
 
-    if turn.checked is some(checked) { predictions.extend(checked.predicted) }
+    if turn.predictions is some(more) { predictions.extend(more.thicknesses) }
     stage = turn.next
   }
 

@@ -37,14 +37,15 @@ pub spec fn Stage.sites_checked(self, plan: Plan, site_count: Int) -> Int {
 // A turn goes on from where the last one stopped. It does some work, and never much.
 pub spec fn is_a_step(turn: Turn, stage: Stage, site_count: Int, plan: Plan) -> Bool {
   cell_count = plan.grid.cell_count()
-  if turn.checked is some(checked) {
-    end = checked.first + checked.predicted.size
+  if turn.predictions is some(predictions) {
+    end = predictions.first + predictions.thicknesses.size
     return turn.block is none
       and stage is :checking(_, before)
-      and checked.first == before.sites_done
-      and checked.predicted.size <= 500
+      and predictions.first == before.sites_done
+      and predictions.thicknesses.size <= 500
       and match turn.next {
-        :checking(_, after) => checked.first < end and after.sites_done == end and end < site_count
+        :checking(_, after) =>
+          predictions.first < end and after.sites_done == end and end < site_count
         :done(_) => end == site_count
         :binning(_) | :kriging(_, _) | :failed(_) => false
       }

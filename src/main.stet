@@ -55,7 +55,7 @@ fn main() {
 
   http_config = http.Config { max_body: 65_536 }
 
-  // Check the settings first, since opening the data may upgrade it, and that can't be undone.
+  // Validate the settings first, since opening the data may upgrade it, and that can't be undone.
   http_config.validate(host)
   with slots.Slots = slots.SlotTable.new(),
       saved_state.Store = saved_state_disk.open(database),

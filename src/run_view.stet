@@ -66,12 +66,12 @@ pub fn fits(analysis: Analysis) -> List<FitView> {
   })
 }
 
-fn totals_view(totals: Totals, cells: Grid) -> TotalsView {
+fn totals_view(totals: Totals, grid: Grid) -> TotalsView {
   TotalsView {
     volume: totals.volume,
     isopachs: totals.isopachs.map(isopach => IsopachView {
       thickness: isopach.thickness,
-      area: F64(isopach.cells) * cells.cell_area(),
+      area: F64(isopach.cells) * grid.cell_area(),
     }),
     is_partial: totals.is_partial,
   }
@@ -101,10 +101,10 @@ pub fn summary(id: Str, run: Run) -> Summary {
   }
 }
 
-pub fn detail(id: Str, run: Run, outline: Edge) -> Detail {
+pub fn detail(id: Str, run: Run, edge: Edge) -> Detail {
   Detail {
     summary: Flat(summary(id, run)),
     variogram: run.stage.analysis()?.bins else [],
-    edge: outline.corners.map(corner => (corner.x, corner.y)),
+    edge: edge.corners.map(corner => (corner.x, corner.y)),
   }
 }

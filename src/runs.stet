@@ -72,13 +72,13 @@ fn read_edge(corners: [(Number, Number)]) -> Edge {
   Edge { corners: corners.map(((x, y)) => Point { x: rounded(x), y: rounded(y) }) }
 }
 
-fn check_run(new: NewRun, cells: Grid, outline: Edge, sites: [Site]) -> Submission {
+fn validate_submission(new: NewRun, grid: Grid, edge: Edge, sites: [Site]) -> Submission {
   if sites.size < job.min_sites {
     fail error.new(422, "A run needs at least {job.min_sites} sites.", code: "too_few_sites")
   }
 
   plan = Plan {
-    grid: cells,
+    grid,
     shape: new.model,
     bin_count: new.bins,
     max_distance: new.max_distance else variogram.default_max_distance(sites),
@@ -89,7 +89,7 @@ fn check_run(new: NewRun, cells: Grid, outline: Edge, sites: [Site]) -> Submissi
     trace: new.trace,
   }
 
-  Submission(Inputs { plan, sites, edge: outline }) catch e {
+  Submission(Inputs { plan, sites, edge }) catch e {
     fail error.new(
       422,
       "Line {e.line} measured ash at a cell's center, but the edge leaves that cell out.",
@@ -99,36 +99,44 @@ fn check_run(new: NewRun, cells: Grid, outline: Edge, sites: [Site]) -> Submissi
 }
 
 fn submit(caller: SignedIn<Text>, request: Request, survey: Str, new: NewRun) -> Response {
-  (cells, outline) = (read_grid(new.grid), read_edge(new.edge))
-  checked = shares.one_at_a_time(caller.id, () => {
+  (grid, edge) = (read_grid(new.grid), read_edge(new.edge))
+  submission = shares.one_at_a_time(caller.id, () => {
     sites =
       database.read(request, state => access.viewer_for(caller).survey_rows(state, survey).sites)
-    request.compute(() => check_run(new, cells, outline, sites))
+    request.compute(() => validate_submission(new, grid, edge, sites))
   })
 
   database.write(request, caller, (state, tx) => {
-    (id, plan, sites_beyond_edge) = (tx.new_id(), checked.inputs.plan, checked.sites_beyond_edge)
+    (id, plan, sites_beyond_edge) =
+      (tx.new_id(), submission.inputs.plan, submission.sites_beyond_edge)
     run = Run { submitted_at: tx.now, plan, sites_beyond_edge, stage: plan.first_stage() }
-    add_run(edit state, access.writer_for(tx), survey, id, run, checked)
+    add_run(edit state, access.writer_for(tx), survey, id, run, submission)
     Accepted(run_view.summary(id, run)).respond()
   })
 }
 
-fn add_run(edit state: State, viewer: Viewer, survey: Str, id: Str, run: Run, checked: Submission) {
-  require run.plan.grid == checked.inputs.plan.grid and run.stage is :binning(_)
+fn add_run(
+  edit state: State,
+  viewer: Viewer,
+  survey: Str,
+  id: Str,
+  run: Run,
+  submission: Submission,
+) {
+  require run.plan.grid == submission.inputs.plan.grid and run.stage is :binning(_)
 
   claim if (old state).is_valid() { state.is_valid() }
   claim state.new_edges_hold_ash(old state)
 
   _ = viewer.survey(state, survey)
   sites = viewer.survey_rows(state, survey).sites
-  if sites != checked.inputs.sites {
+  if sites != submission.inputs.sites {
     fail error.conflict("The survey was replaced just now.", code: "survey_replaced")
   }
 
   // This comes after every other refusal, and after a repeated request has got its first reply.
-  if checked.edge_misses_sites {
-    state.check_room_for_run(viewer.group())
+  if submission.edge_misses_sites {
+    state.ensure_room_for_run(viewer.group())
     fail error.new(
       422,
       "Every site that found ash is beyond the edge. Is it in other coordinates, or listed twice?",
@@ -136,10 +144,12 @@ fn add_run(edit state: State, viewer: Viewer, survey: Str, id: Str, run: Run, ch
     )
   }
 
-  proof equal_sites_are_compatible(checked.inputs.sites, sites, checked.inputs.edge, run.plan.grid)
-  prove conflicts.are_compatible(sites, checked.inputs.edge, run.plan.grid)
+  proof equal_sites_are_compatible(
+    submission.inputs.sites, sites, submission.inputs.edge, run.plan.grid,
+  )
+  prove conflicts.are_compatible(sites, submission.inputs.edge, run.plan.grid)
   state.runs.insert(viewer.run_key(survey, id), Private(viewer.group(), run))
-  state.edges.insert(viewer.run_key(survey, id), Private(viewer.group(), checked.inputs.edge))
+  state.edges.insert(viewer.run_key(survey, id), Private(viewer.group(), submission.inputs.edge))
 }
 
 data Runs is Json { runs: List<Summary> }

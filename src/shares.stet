@@ -1,5 +1,5 @@
 // Limits how much of the machine one group's requests can take. Runs get fair turns from
-// background.stet, but reading a file, checking a submission and writing a large sheet happen in
+// background.stet, but reading a file, validating a submission and writing a large sheet happen in
 // requests, which a group may send by the hundred.
 import error
 import server/slots

@@ -64,7 +64,7 @@ const max_runs_per_group = 200
 const too_many_runs: Literal = "A group may keep 200 runs. Delete one first."
 
 // Gives the refusal that `State.rules` would, which only runs once a change has succeeded.
-pub fn State.check_room_for_run(self, group: Str) {
+pub fn State.ensure_room_for_run(self, group: Str) {
   if @runs.count_under(group) >= max_runs_per_group { fail error.conflict("{too_many_runs}") }
 }
 

@@ -12,8 +12,8 @@ pub spec fn inside<T: Copy>(stored: Private<T>?) -> T? {
 pub spec fn State.has_inputs(self, key: RunKey, inputs: Inputs) -> Bool {
   inside(@runs.row(key)) is some(run)
     and inside(@survey_rows.row((key.0, key.1))) is some(rows)
-    and inside(@edges.row(key)) is some(outline)
-    and identical(inputs, Inputs { plan: run.plan, sites: rows.sites, edge: outline })
+    and inside(@edges.row(key)) is some(edge)
+    and identical(inputs, Inputs { plan: run.plan, sites: rows.sites, edge })
 }
 
 // No two sites of a survey share a position.
@@ -28,8 +28,8 @@ spec fn State.runs_are_valid(self) -> Bool {
   every key: RunKey {
     if inside(@runs.row(key)) is some(run) {
       inside(@survey_rows.row((key.0, key.1))) is some(rows)
-        and inside(@edges.row(key)) is some(outline)
-        and conflicts.are_compatible(rows.sites, outline, run.plan.grid)
+        and inside(@edges.row(key)) is some(edge)
+        and conflicts.are_compatible(rows.sites, edge, run.plan.grid)
     }
   }
 }
@@ -40,8 +40,8 @@ spec fn State.cells_are_valid(self) -> Bool {
     if inside(@cells.row(key)) is some(cells) {
       inside(@runs.row((key.0, key.1, key.2))) is some(run)
         and inside(@survey_rows.row((key.0, key.1))) is some(rows)
-        and inside(@edges.row((key.0, key.1, key.2))) is some(outline)
-        and job.is_a_valid_block(cells, key.3, run.plan, rows.sites, outline)
+        and inside(@edges.row((key.0, key.1, key.2))) is some(edge)
+        and job.is_a_valid_block(cells, key.3, run.plan, rows.sites, edge)
     }
   }
 }
@@ -101,8 +101,8 @@ pub spec fn State.new_edges_hold_ash(self, before: State) -> Bool {
   every key: RunKey {
     if before.runs.row(key) is none and @runs.row(key) is not none {
       inside(@survey_rows.row((key.0, key.1))) is some(rows)
-        and inside(@edges.row(key)) is some(outline)
-        and not conflicts.misses_the_ash(rows.sites, outline)
+        and inside(@edges.row(key)) is some(edge)
+        and not conflicts.misses_the_ash(rows.sites, edge)
     }
   }
 }
@@ -142,11 +142,11 @@ pub proof fn a_step_keeps_it_valid(
     identical(after.cells, before.cells)
   }
 
-  require if step.turn.checked is some(checked) {
-    earlier = if checked.first == 0 { 0 } else { inside(before.checks.row(key))?.size else 0 }
+  require if step.turn.predictions is some(predictions) {
+    earlier = if predictions.first == 0 { 0 } else { inside(before.checks.row(key))?.size else 0 }
     after.checks.differs_only_at(before.checks, key)
       and inside(after.checks.row(key)) is some(predicted)
-      and predicted.size == earlier + checked.predicted.size
+      and predicted.size == earlier + predictions.thicknesses.size
   } else {
     identical(after.checks, before.checks)
   }
