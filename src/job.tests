@@ -59,12 +59,12 @@ fn drawn_survey<Meters: Shown + Plain>(
 // difference that's too small to square counts as none.
 fn bins_miss_every_difference(plan: Plan, sites: [Site]) -> Bool {
   if sites.all(site => site.thickness == sites[0].thickness) { return false }
-  values = plan.scale.applied_to(sites)
+  scaled = plan.scale.applied_to(sites)
   var squares = List<F64>()
-  for i, site in values {
-    for other in values[..i] {
+  for i, site in scaled {
+    for other in scaled[..i] {
       if site.at.distance_to(other.at) > plan.max_distance { continue }
-      squares.push((site.thickness - other.thickness).powi(2))
+      squares.push((site.value - other.value).powi(2))
     }
   }
 

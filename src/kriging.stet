@@ -1,7 +1,7 @@
 // Ordinary kriging at one point.
 import ./model { Model }
 import ./plane { Point }
-import ./site { Site }
+import ./scale { ScaledSite }
 
 // How far from one the weights' sum may be. README.md states it.
 const tolerance = 1e-9
@@ -9,12 +9,12 @@ const tolerance = 1e-9
 // The equations couldn't be solved that accurately.
 pub data Unsolvable {}
 
-// `thickness` may be negative, since a weight may be.
-pub data Estimate { thickness: F64, variance: F64, weight_sum: F64 }
+// `value` is on the sites' scale. It may be negative, since a weight may be.
+pub data Estimate { value: F64, variance: F64, weight_sum: F64 }
 
-pub fn estimate(sites: [Site], fitted: Model, target: Point) -> Estimate {
+pub fn estimate(sites: [ScaledSite], fitted: Model, target: Point) -> Estimate {
   claim if succeeds {
-    result.weight_sum.is_near(1.0, 1e-9) and result.thickness.is_finite()
+    result.weight_sum.is_near(1.0, 1e-9) and result.value.is_finite()
   }
 
   claim if succeeds { result.variance >= 0.0 and result.variance.is_finite() }
@@ -23,14 +23,14 @@ pub fn estimate(sites: [Site], fitted: Model, target: Point) -> Estimate {
   to_target = sites.map(site => unit.semivariance(site.at.distance_to(target)))
   (weights, multiplier) = solve_weights(sites, unit, to_target)
   weight_sum = weights.sum()
-  thickness = dot(weights, sites.map(site => site.thickness))
+  value = dot(weights, sites.map(site => site.value))
   variance = fitted.sill() * (dot(weights, to_target) + multiplier)
-  if not (weight_sum.is_near(1.0, tolerance) and thickness.is_finite() and variance.is_finite()) {
+  if not (weight_sum.is_near(1.0, tolerance) and value.is_finite() and variance.is_finite()) {
     fail Unsolvable {}
   }
 
   // Rounding can take a variance of nearly zero below it.
-  Estimate { thickness, variance: if variance > 0.0 { variance } else { 0.0 }, weight_sum }
+  Estimate { value, variance: if variance > 0.0 { variance } else { 0.0 }, weight_sum }
 }
 
 // Scaling a model doesn't change the weights, and this scale keeps the equations balanced whatever
@@ -43,7 +43,7 @@ fn with_unit_sill(fitted: Model) -> Model {
 
 // Returns a weight for each site, and the Lagrange multiplier. There's an equation for each site,
 // and a last one which says that the weights add up to one.
-fn solve_weights(sites: [Site], unit: Model, to_target: [F64]) -> (List<F64>, F64) {
+fn solve_weights(sites: [ScaledSite], unit: Model, to_target: [F64]) -> (List<F64>, F64) {
   count = sites.size
   var equations = List.filled(count + 1, List.filled(count + 2, 1.0))
   for i, site in sites {

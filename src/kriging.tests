@@ -1,9 +1,14 @@
 import ./model { Shape }
 import ./samples { deposit, point, sites_of }
+import ./scale { Scale }
+
+fn linear_sites(rows: [(F64, F64, F64)]) -> List<ScaledSite> {
+  Scale.linear.applied_to(sites_of(rows))
+}
 
 // From Isaaks and Srivastava, An Introduction to Applied Geostatistics, chapter 12.
 test "matches the textbook's worked example" {
-  sites = sites_of([
+  sites = linear_sites([
     (61.0, 139.0, 477.0),
     (63.0, 140.0, 696.0),
     (64.0, 129.0, 227.0),
@@ -15,33 +20,33 @@ test "matches the textbook's worked example" {
 
   fitted = Model { shape: :exponential, nugget: 0.0, partial_sill: 10.0, range: 10.0 }
   found = estimate(sites, fitted, point(65.0, 137.0))
-  expect found.thickness.is_near(592.7, 0.05) and found.variance.is_near(8.96, 0.005)
+  expect found.value.is_near(592.7, 0.05) and found.variance.is_near(8.96, 0.005)
 }
 
 test "with only a nugget, the estimate is the mean" {
-  sites = sites_of([(0.0, 0.0, 1.0), (5.0, 0.0, 2.0), (0.0, 90.0, 4.0), (7.0, 7.0, 9.0)])
+  sites = linear_sites([(0.0, 0.0, 1.0), (5.0, 0.0, 2.0), (0.0, 90.0, 4.0), (7.0, 7.0, 9.0)])
   fitted = Model { shape: each(Shape.all), nugget: 8.0, partial_sill: 0.0, range: 50.0 }
   found = estimate(sites, fitted, point(1.0, 1.0))
-  expect found.thickness.is_near(4.0, 1e-12) and found.variance.is_near(8.0 + 8.0 / 4.0, 1e-12)
+  expect found.value.is_near(4.0, 1e-12) and found.variance.is_near(8.0 + 8.0 / 4.0, 1e-12)
 }
 
 test "the equations themselves give a site its measurement" {
-  sites = deposit(12)
+  sites = Scale.linear.applied_to(deposit(12))
   site = sites[each(0..12)]
   fitted = Model { shape: each(Shape.all), nugget: each(0.0, 3.0), partial_sill: 9.0, range: 400.0 }
   found = estimate(sites, fitted, site.at)
-  expect found.thickness.is_near(site.thickness, 1e-9) and found.variance < 1e-9
+  expect found.value.is_near(site.value, 1e-9) and found.variance < 1e-9
 }
 
 test "two sites at one place are refused, and not given made-up weights" {
   fitted = Model { shape: :spherical, nugget: 0.0, partial_sill: 1.0, range: 10.0 }
-  twins = sites_of([(0.0, 0.0, 1.0), (0.0, 0.0, 2.0)])
+  twins = linear_sites([(0.0, 0.0, 1.0), (0.0, 0.0, 2.0)])
   expect estimate(twins, fitted, point(1.0, 1.0)) fails Unsolvable {}
 }
 
 test "a variance that overflows is refused" {
   fitted = Model { shape: :spherical, nugget: 0.0, partial_sill: F64.max_value(), range: 1.0 }
-  sites = sites_of([(0.0, 0.0, 1.0), (10.0, 0.0, 2.0)])
+  sites = linear_sites([(0.0, 0.0, 1.0), (10.0, 0.0, 2.0)])
   expect estimate(sites, fitted, point(5.0, 5.0)) fails Unsolvable {}
 }
 
@@ -65,7 +70,7 @@ test "an even layer stays even, however badly its sites are placed" (
   exponent: Exponent,
 ) {
   places = Set.of([first] + rest).keys()
-  sites = places.map(place => Site { line: 2, at: place.point(), thickness: 7.0 })
+  sites = places.map(place => ScaledSite { at: place.point(), value: 7.0 })
   fitted = Model {
     shape,
     nugget: F64(nugget),
@@ -74,5 +79,5 @@ test "an even layer stays even, however badly its sites are placed" (
   }
 
   found = estimate(sites, fitted, target.point())
-  expect found.thickness.is_near(7.0, 7e-9) and 0.0 <= found.variance <= 2.001 * fitted.sill()
+  expect found.value.is_near(7.0, 7e-9) and 0.0 <= found.variance <= 2.001 * fitted.sill()
 }

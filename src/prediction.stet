@@ -103,10 +103,10 @@ fn krige(neighbors: [Site], scale: Scale, fitted: Model, center: Point) -> Cell 
 
   // Where the sites differ, a value below zero becomes zero, and any other is only turned back into
   // a thickness. Either way, the variance is kept.
-  claim if scale.applied_to(neighbors) returns values
-      and kriging.estimate(values, fitted, center) returns raw {
+  claim if scale.applied_to(neighbors) returns scaled
+      and kriging.estimate(scaled, fitted, center) returns raw {
     expected = common_thickness(neighbors)
-      else if raw.thickness < 0.0 { 0.0 } else { scale.thickness_of(raw.thickness) }
+      else if raw.value < 0.0 { 0.0 } else { scale.thickness_of(raw.value) }
     if succeeds {
       result.thickness == expected and result.variance == raw.variance
     } else {
@@ -114,7 +114,7 @@ fn krige(neighbors: [Site], scale: Scale, fitted: Model, center: Point) -> Cell 
     }
   }
 
-  kriging.Estimate { thickness: value, variance, weight_sum } =
+  kriging.Estimate { value, variance, weight_sum } =
     kriging.estimate(scale.applied_to(neighbors), fitted, center)
 
   // The weights and the scale would give this too, but only to within rounding, and an isopach or a

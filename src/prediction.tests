@@ -18,8 +18,8 @@ test "a cell is measured at a site, zero beyond the edge, and otherwise kriged" 
 test "behind a row of bare sites, a value below zero becomes zero and keeps its variance" {
   sites = sites_of([(0.0, 50.0, 90.0), (20.0, 40.0, 0.0), (20.0, 50.0, 0.0), (20.0, 60.0, 0.0)])
   center = point(30.0, 50.0)
-  raw = kriging.estimate(sites, no_nugget, center)
-  expect raw.thickness < -1.0
+  raw = kriging.estimate(Scale.linear.applied_to(sites), no_nugget, center)
+  expect raw.value < -1.0
 
   cell = predict(sites, :linear, no_nugget, square(100.0), [center])[0]
   expect cell.basis is :clipped and cell.thickness == 0.0
@@ -39,8 +39,8 @@ test "a cell is kriged from its 32 nearest sites" {
   fitted = Model { ..no_nugget, shape: :exponential, range: 900.0 }
   cell = predict(sites, :linear, fitted, square(1000.0), [center])[0]
   by_distance = sites.sorted_by(site => site.at.distance_to(center))
-  expected = kriging.estimate(by_distance.first_items(32), fitted, center)
-  expect cell.thickness == expected.thickness and cell.variance == expected.variance
+  expected = kriging.estimate(Scale.linear.applied_to(by_distance.first_items(32)), fitted, center)
+  expect cell.thickness == expected.value and cell.variance == expected.variance
 }
 
 test "a site is predicted just as a cell would be, had it not been surveyed" {

@@ -1,6 +1,7 @@
 // The scale that a run bins, fits and kriges on.
 import json { Json }
-import ./site { Site, Thickness }
+import ./plane { Point }
+import ./site { Site }
 
 pub type ScaleName = linear | log
 pub ScaleName is Json
@@ -42,14 +43,16 @@ pub fn Scale.thickness_of(self, value: F64) -> F64 {
   }
 }
 
-// Returns the sites with each one's value in place of its thickness.
-pub fn Scale.applied_to(self, sites: [Site]) -> List<Site> {
+// A site as it's binned and kriged. `value` is its thickness on the run's scale.
+pub data ScaledSite { at: Point, value: F64 }
+
+pub fn Scale.applied_to(self, sites: [Site]) -> List<ScaledSite> {
   claim if self is :linear { succeeds }
 
-  // No finite logarithm is too large for a Thickness.
-  sites.map(site => Site {
-    ..site,
-    thickness: Thickness.of(@value_of(site.thickness)) else fail Overflow {},
+  sites.map(site => {
+    value = @value_of(site.thickness)
+    if not value.is_finite() { fail Overflow {} }
+    ScaledSite { at: site.at, value }
   })
 }
 

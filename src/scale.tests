@@ -1,4 +1,5 @@
 import ./samples { sites_of }
+import ./site { Thickness }
 
 fn sites_with(thicknesses: [F64]) -> List<Site> {
   sites_of(List.filled_by(thicknesses.size, i => (F64(i), 0.0, thicknesses[i])))

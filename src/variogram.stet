@@ -1,6 +1,7 @@
 // The empirical variogram: how much thicknesses differ, by the distance between their sites.
 import json { Json }
 import ./plane { Bounds }
+import ./scale { ScaledSite }
 import ./site { Site }
 
 pub type BinCount = Int where 1 <= it <= 100
@@ -12,7 +13,7 @@ pub data Bin is Json {
   to: F64,
   pairs: Int,
   mean_distance: F64,
-  semivariance: F64,  // half of the mean squared difference in thickness
+  semivariance: F64,  // half of the mean squared difference, on the run's scale
 }
 
 // Pairs that span over half of a survey only compare its margins, so they're usually left out. A
@@ -47,7 +48,7 @@ pub fn Tally.new(max_distance: Distance, bin_count: BinCount) -> Tally {
 const border_margin = 1e-12
 
 // Pairs each of the next `count` sites with every site before it.
-pub fn Tally.add_sites(edit self, sites: [Site], count: Size) {
+pub fn Tally.add_sites(edit self, sites: [ScaledSite], count: Size) {
   end = min(@sites_done + count, sites.size)
   bin_count = @sums.size
   reach = @max_distance * (1.0 + border_margin)
@@ -57,7 +58,7 @@ pub fn Tally.add_sites(edit self, sites: [Site], count: Size) {
     for earlier in sites[..i] {
       distance = site.at.distance_to(earlier.at)
       if distance > reach { continue }
-      difference = site.thickness - earlier.thickness
+      difference = site.value - earlier.value
 
       // A pair that's exactly `max_distance` apart goes in the last bin.
       edit sums = @sums[(distance * bins_per_meter).to_int_clamped(0, bin_count - 1)]

@@ -1,8 +1,9 @@
 import ./samples { deposit, sites_of }
+import ./scale { Scale }
 
 fn bins_of(sites: [Site], max_distance: Distance, bin_count: BinCount) -> List<Bin> {
   var tally = Tally.new(max_distance, bin_count)
-  tally.add_sites(sites, sites.size)
+  tally.add_sites(Scale.linear.applied_to(sites), sites.size)
   tally.bins()
 }
 
@@ -28,7 +29,7 @@ test "each pair is counted once, however the work is divided" (
 ) {
   sites = deposit(60)
   var tally = Tally.new(2000.0, bin_count)
-  while tally.sites_done < sites.size { tally.add_sites(sites, part) }
+  while tally.sites_done < sites.size { tally.add_sites(Scale.linear.applied_to(sites), part) }
   expect tally.bins() == bins_of(sites, 2000.0, bin_count)
   expect tally.bins().sum(bin => bin.pairs) == 60 * 59 / 2
   expect tally.bins().all(bin => bin.from <= bin.mean_distance < bin.to)
@@ -72,6 +73,6 @@ test "each pair is in the bin that exact arithmetic gives it" (
   step = F64(spacing) / 1000.0
   sites = sites_of(places.map(((x, y)) => (step * F64(x), step * F64(y), 1.0)))
   var tally = Tally.new(step * F64(reach_squared).sqrt(), bin_count)
-  tally.add_sites(sites, sites.size)
+  tally.add_sites(Scale.linear.applied_to(sites), sites.size)
   expect tally.sums.map(sums => sums.pairs) == expected
 }
