@@ -53,9 +53,9 @@ Surveys:
 
 Submissions:
 - A run needs three sites.
-- The refusal for ash at a cell's center beyond the edge has the site's line number. Any other site
-  beyond the edge still informs the cells inside it, and counts in the check and toward `offset`.
-  `sites_beyond_edge` counts only those that found ash.
+- A run is refused, with the site's line number, when ash was measured at a cell's center beyond the
+  edge. Any other site beyond the edge still informs the cells inside it, and counts in the check
+  and toward `offset`. `sites_beyond_edge` counts only those that found ash.
 - `edge_misses_sites` comes after every other refusal, even that of a group's 201st run.
 - A null `scale` or `isopachs` gets 400, but a null `trace` is the same as none.
 - A log run shows its `offset` from the moment that it's submitted.

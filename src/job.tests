@@ -229,6 +229,8 @@ test "neither the unit of thickness nor the order of the rows changes the fits o
   plan = Plan { ..plan_for(sites, Grid(point(0.5, 0.5), 100, 3, 3)), bin_count }
   (run, converted_run) =
     (finish(plan, sites, square(255.0)), finish(plan, converted, square(255.0)))
+
+  // This is seldom drawn, since every pair of a survey with under 30 sites is binned.
   if bins_miss_every_difference(plan, sites) {
     expect run.stage == :failed(:no_difference) and converted_run.stage == run.stage
     return
